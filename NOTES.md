@@ -1,0 +1,13 @@
+# Notes
+
+## Open questions
+- **Whose load?** SPEC.md says that the map grows "when it fills". Here each stripe grows when its own entries pass the chosen load, and the callers that pass through that stripe do the work. A count for the whole map would put every insert behind one lock. Keys spread evenly, so stripes fill at about the same time, but one may start a little before the whole map is past the load.
+- **A move onto a key that's in use.** SPEC.md doesn't say. It's refused and changes nothing, since overwriting would lose an update. That includes a move of a key onto itself.
+
+## Rules that must always hold
+1. No update is lost, however many threads call at once, and whether or not the map is growing.
+2. A moved value is never under both keys or neither.
+3. Iteration returns every entry that was present throughout exactly once.
+4. Growth starts only past the chosen load.
+5. No call migrates more than its quota.
+6. The slowest call stays short: none rehashes, copies, clears or frees a whole table.
