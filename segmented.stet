@@ -1,0 +1,34 @@
+// A list that grows without ever moving its items. A plain List copies everything when it runs out
+// of room, and that one push would be as slow as the rehash that this package exists to avoid.
+
+// The first segment has 2^first_bits items, and each later one has twice as many as the one before.
+const first_bits = 4
+
+pub type Segmented<T: Owned> { segments: List<List<T>> = [], pub readonly size: Size = 0 }
+
+pub fn Segmented.new() -> Segmented<T> { Segmented {} }
+
+pub inline fn Segmented.at(self, index: Size) -> edit T {
+  (segment, offset) = locate(index)
+  @segments[segment][offset]
+}
+
+pub fn Segmented.push(edit self, take item: T) {
+  (segment, offset) = locate(@size)
+  if offset == 0 {
+    // Reserving doesn't touch the memory, so it's quick at any size.
+    var items = List<T>()
+    items.reserve_exact(1 << (segment + first_bits))
+    @segments.push(items)
+  }
+
+  @segments[segment].push(item)
+  @size += 1
+}
+
+// Returns an index's segment, and its offset in that segment.
+inline fn locate(index: Size) -> (Int, Int) {
+  shifted = index + (1 << first_bits)
+  top_bit = shifted.bit_width() - 1
+  (top_bit - first_bits, shifted - (1 << top_bit))
+}

@@ -1,0 +1,22 @@
+test locate {
+  0           => (0, 0)
+  15          => (0, 15)
+  16          => (1, 0)
+  47          => (1, 31)
+  48          => (2, 0)
+  0xffff_ffff => (28, 15)
+}
+
+test "items keep their indexes as segments are added" {
+  var list = Segmented<Int>.new()
+  for n in 0..1000 { list.push(n) }
+  for n in 0..1000 { list.at(n) *= 3 }
+  expect list.size == 1000
+  for n in 0..1000 { expect list.at(n) == 3 * n }
+}
+
+test "a segment never outgrows the room that was reserved for it" {
+  var list = Segmented<Int>.new()
+  for n in 0..1000 { list.push(n) }
+  expect list.segments.map(items => items.size) == [16, 32, 64, 128, 256, 504]
+}
