@@ -1,0 +1,36 @@
+const secret: Secret = [7; 16]
+
+data Seat { row: Int, name: Text }
+
+Seat is Hashable {
+  fn hash_into(self, edit hasher: Hasher) {
+    hasher.add(@row)
+    hasher.add(@name)
+  }
+}
+
+// Whether 6,400 numbers fall about equally on their 64 remainders.
+fn is_even(number_at: fn(Int) -> Int) -> Bool {
+  var counts = [0; 64]
+  for n in 0..6400 { counts[number_at(n) % 64] += 1 }
+  counts.all(count => 50 <= count <= 150)
+}
+
+test "keys that follow a pattern spread over the stripes" {
+  expect is_even(n => route_of(n * 64))
+  expect is_even(n => route_of(u64(n) << 40))
+  expect is_even(n => route_of(Text("session-{n}")))
+  expect is_even(n => route_of(Seat { row: n / 80, name: "{n % 80}" }))
+}
+
+test "the keys of one stripe spread over its buckets" {
+  keys = List.filled_by(30_000, n => n).filter(n => route_of(n) % 4 == 0)
+  expect is_even(n => hash_of(keys[n], secret))
+}
+
+test "a key's bucket depends on the secret, and on each of its parts" {
+  seat = Seat { row: 1, name: "a" }
+  expect hash_of(seat, secret) != hash_of(seat, [8; 16])
+  expect hash_of(seat, secret) != hash_of(Seat { ..seat, row: 2 }, secret)
+  expect hash_of(seat, secret) != hash_of(Seat { ..seat, name: "b" }, secret)
+}
