@@ -1,5 +1,9 @@
 // One stripe's hash table, which knows nothing of locks. Each bucket has a chain of nodes, and an
 // entry stays in the same node, called its slot, until it's removed. The caller supplies hashes.
+//
+// The table doubles in place, a run of buckets at a time. With n buckets, bucket i is migrated by
+// moving the keys whose next bit of hash is set to a new bucket i + n, and leaving a forwarding
+// mark in i. So there's never a large table to clear or an old one to free, and only links change.
 import ./segmented { Segmented }
 
 pub type Slot = u32
@@ -10,6 +14,17 @@ const no_slot: Slot = 0xffff_ffff
 // A new table has 2^first_depth buckets.
 const first_depth = 2
 
+// A hash has no more bits to tell buckets apart by.
+const max_depth = 32
+
+type Depth = u8 where it <= max_depth
+
+pub type Positive = Int where it >= 1
+
+// `max_load_percent` is the most entries for each 100 buckets before growth starts, and `quota` is
+// the most buckets that one call migrates.
+pub data Policy { max_load_percent: Positive, quota: Positive }
+
 pub data Entry<K, V> { key: K, value: V }
 
 // A node with no entry is vacant, and its `next` is then the next vacant slot.
@@ -17,9 +32,14 @@ type Node<K: Owned, V: Owned> { hash: u32, next: Slot, entry: Entry<K, V>? }
 
 // `filter` has the `filter_bit` of every hash in the chain, and may have stale ones. It lets most
 // searches for an absent key end without a cache miss on a node.
-type Bucket { first: Slot = no_slot, filter: u16 = 0 }
+//
+// `depth` is how many low bits of hash its keys share. Where that's more than the table's depth,
+// it's the forwarding mark, which sends a search on by one more bit.
+type Bucket { first: Slot = no_slot, filter: u16 = 0, depth: Depth }
 
+// There are 2^depth buckets, and one more for each that the current growth has migrated.
 pub type Chains<K: Owned + Equal, V: Owned> {
+  depth: Depth = first_depth,
   buckets: Segmented<Bucket>,
   nodes: Segmented<Node<K, V>>,
   first_vacant: Slot = no_slot,
@@ -28,7 +48,7 @@ pub type Chains<K: Owned + Equal, V: Owned> {
 
 pub fn Chains.new() -> Chains<K, V> {
   var buckets = Segmented<Bucket>.new()
-  for _ in 0..1 << first_depth { buckets.push(Bucket {}) }
+  for _ in 0..1 << first_depth { buckets.push(Bucket { depth: first_depth }) }
   Chains { buckets, nodes: Segmented.new() }
 }
 
@@ -90,7 +110,50 @@ pub fn Chains.remove(edit self, slot: Slot) -> V {
   removed.value
 }
 
-inline fn Chains.bucket_of(self, hash: u32) -> Size { Int(hash) & (@buckets.size - 1) }
+// This goes up by one for each bucket that's migrated.
+pub fn Chains.bucket_count(self) -> Size { @buckets.size }
+
+pub fn Chains.is_growing(self) -> Bool { @buckets.size > 1 << @depth }
+
+// Whether `help_grow` has work to do, if `entries` entries count toward the load.
+pub inline fn Chains.needs_help(self, policy: Policy, entries: Size) -> Bool {
+  is_past_load = i128(entries) * 100 > i128(policy.max_load_percent) * i128(@buckets.size)
+  @is_growing() or (is_past_load and @depth < max_depth)
+}
+
+// Claims the next run of buckets and migrates it, if growth is under way or due.
+pub fn Chains.help_grow(edit self, policy: Policy, entries: Size) {
+  if not @needs_help(policy, entries) { return }
+
+  old_count = 1 << @depth
+  start = @buckets.size - old_count
+  end = start + min(policy.quota, old_count - start)
+  for index in start..end { @migrate(index) }
+  if end == old_count { @depth += 1 }
+}
+
+// Splits the first bucket that has no forwarding mark, between itself and a new last bucket.
+fn Chains.migrate(edit self, index: Size) {
+  var halves = [Bucket { depth: @depth + 1 }; 2], slot = @buckets.at(index).first
+  while slot != no_slot {
+    edit node = @nodes.at(slot)
+    edit half = halves[(Int(node.hash) >> @depth) & 1]
+    next = replace(edit node.next, half.first)
+    half.link(slot, node.hash)
+    slot = next
+  }
+
+  @buckets.at(index) = halves[0]
+  @buckets.push(halves[1])
+}
+
+// Returns the bucket for a hash, following a forwarding mark if there is one.
+inline fn Chains.bucket_of(self, hash: u32) -> Size {
+  home = low_bits(hash, @depth)
+  if @is_growing() { low_bits(hash, @buckets.at(home).depth) } else { home }
+}
+
+inline fn low_bits(hash: u32, count: Depth) -> Size { Int(hash) & ((1 << count) - 1) }
 
 // Puts a slot at the front of the chain. Its node has to point to the slot that was there.
 inline fn Bucket.link(edit self, slot: Slot, hash: u32) {

@@ -1,5 +1,6 @@
 type SmallKey = Int where 0 <= it < 24
-type Step = put(SmallKey, u8) | remove(SmallKey)
+type SmallQuota = Int where 1 <= it <= 5
+type Step = put(SmallKey, u8) | remove(SmallKey) | grow(SmallQuota)
 type Spread = identity | scattered | colliding
 
 fn Spread.hash(self, key: Size) -> u32 {
@@ -30,6 +31,7 @@ test "it agrees with a Map, however the hashes fall" (spread: Spread, steps: Lis
         removed = chains.find(spread.hash(key), key).map(slot => chains.remove(slot))
         expect removed == model.swap_remove(key)
       }
+      :grow(quota) => chains.help_grow(Policy { max_load_percent: 10, quota }, chains.size)
     }
 
     expect chains.size == model.size
@@ -57,4 +59,49 @@ test "a steady turnover of keys needs no more memory" {
   }
 
   expect chains.nodes.size == 6
+}
+
+test "growth starts with the first entry past the load" {
+  (max_load_percent, most) = each((24, 0), (25, 1), (75, 3), (99, 3), (100, 4), (250, 10))
+  policy = Policy { max_load_percent, quota: 1 }
+  var chains = Chains<Int, Int>.new()
+  chains.help_grow(policy, most)
+  expect chains.bucket_count() == 4 and not chains.is_growing()
+  chains.help_grow(policy, most + 1)
+  expect chains.bucket_count() == 5 and chains.is_growing()
+}
+
+test "each call marks the next run of buckets, and a growth finishes even if the load falls" {
+  policy = Policy { max_load_percent: 75, quota: 3 }
+  var chains = Chains<Int, Int>.new()
+  chains.help_grow(policy, 4)
+  expect List.filled_by(4, i => chains.buckets.at(i).depth > chains.depth)
+    == [true, true, true, false]
+  expect List.filled_by(8, hash => chains.bucket_of(u32(hash))) == [0, 1, 2, 3, 4, 5, 6, 3]
+  chains.help_grow(policy, 0)
+  expect chains.bucket_count() == 8 and not chains.is_growing()
+}
+
+test "the largest load and quota don't overflow" {
+  var chains = Chains<Int, Int>.new()
+  chains.help_grow(Policy { max_load_percent: Int.max_value(), quota: 1 }, 1 << 56)
+  expect chains.bucket_count() == 4
+  chains.help_grow(Policy { max_load_percent: 1, quota: Int.max_value() }, 1)
+  expect chains.bucket_count() == 8
+}
+
+test "every key is found at every point of many growths" {
+  policy = Policy { max_load_percent: each(50, 300), quota: each(1, 7) }
+  var chains = Chains<Int, Int>.new()
+  for added in 0..150 {
+    chains.add(Spread.scattered.hash(added), added, -added)
+    before = chains.bucket_count()
+    chains.help_grow(policy, chains.size)
+    expect chains.bucket_count() - before <= policy.quota
+    for key in 0..=added {
+      expect lookup(chains, Spread.scattered.hash(key), key) == -key
+    }
+  }
+
+  expect chains.bucket_count() >= 50
 }
