@@ -1,0 +1,54 @@
+// What each call should do, written from the spec on a plain Map, and how to make the real call.
+import stripedmap
+
+pub locked port Numbers = stripedmap.Stripe<Int, Int>
+
+pub type Request = get(Int) | insert(Int, u8) | insert_new(Int, u8) | remove(Int) | update(Int, u8)
+pub type Reply = value(Int?) | flag(Bool)
+
+// Two of these give different results in the other order, so a test notices a wrong order too.
+pub fn scramble(edit value: Int, by: Int) { value = (value * 3 + by) % 1_000_003 }
+
+pub fn call_model(edit model: Map<Int, Int>, request: Request) -> Reply {
+  match request {
+    :get(key) => :value(model.get(key))
+    :insert(key, value) => {
+      previous = model.swap_remove(key)
+      model[key] = value
+      :value(previous)
+    }
+    :insert_new(key, value) => {
+      if model.has(key) { return :flag(false) }
+      model[key] = value
+      :flag(true)
+    }
+    :remove(key) => :value(model.swap_remove(key))
+    :update(key, by) => {
+      edit value = model.get(key) else return :flag(false)
+      scramble(edit value, by)
+      :flag(true)
+    }
+  }
+}
+
+pub fn call_map(request: Request) -> Reply {
+  match request {
+    :get(key) => :value(stripedmap.get(Numbers, key))
+    :insert(key, value) => :value(stripedmap.insert(Numbers, key, Int(value)))
+    :insert_new(key, value) => :flag(stripedmap.insert_new(Numbers, key, Int(value)))
+    :remove(key) => :value(stripedmap.remove(Numbers, key))
+    :update(key, by) => :flag(stripedmap.update(Numbers, key, scramble(_, Int(by))))
+  }
+}
+
+// Makes a request on the keys below `key_count`, where `below(n)` chooses a number under n.
+pub fn choose_request(key_count: Int, below: fn(Int) -> Int) -> Request {
+  key = below(key_count)
+  match below(6) {
+    0 => :get(key)
+    1 | 2 => :insert(key, u8(below(256)))
+    3 => :insert_new(key, u8(below(256)))
+    4 => :remove(key)
+    else => :update(key, u8(below(256)))
+  }
+}
