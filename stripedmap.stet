@@ -11,9 +11,9 @@
 
 pub module
 
-part stripe
+part stripe, moves
 
-import ./chains { Chains, Policy }
+import ./chains { Chains, Policy, Slot }
 import ./hashing { Secret, hash_of, route_of }
 
 // Int, u64 and Text are keys already. For a type of your own, add each part that `==` compares:
@@ -43,11 +43,12 @@ pub fn new<K: Hashable, V: Copy + Owned>(options: Options = Options {}) -> List<
   var secret = [u8(0); 16]
   secret[..].copy_from(Random.bytes(16))
   policy = Policy { max_load_percent: options.max_load_percent, quota: options.quota }
-  List.filled_by(options.stripes, _ => Stripe<K, V> {
-    stripe_count: options.stripes,
+  List.filled_by(options.stripes, index => Stripe<K, V> {
+    index,
     secret,
     policy,
     chains: Chains.new(),
+    receipts: List.filled(options.stripes, Receipt {}),
   })
 }
 
@@ -55,7 +56,7 @@ pub fn new<K: Hashable, V: Copy + Owned>(options: Options = Options {}) -> List<
 // get in between a `get` and an `insert`.
 pub fn get<K: Hashable, V: Copy + Owned>(map: port Stripe<K, V>, key: K) -> V? {
   route = route_of(key)
-  lookup = map.get(route, key)
+  lookup = until_done(map, () => map.get(route, key))
   if lookup.needs_help { map.help_grow(route) }
   lookup.value
 }
@@ -66,7 +67,8 @@ pub fn insert<K: Hashable, V: Copy + Owned>(
   key: K,
   take value: V,
 ) -> ignorable V? {
-  map.insert(route_of(key), key, value)
+  var parcel: V? = value
+  until_done(map, () => map.insert(route_of(key), key, edit parcel))
 }
 
 // Stores a value unless the key already has one, and returns whether it did.
@@ -75,12 +77,13 @@ pub fn insert_new<K: Hashable, V: Copy + Owned>(
   key: K,
   take value: V,
 ) -> Bool {
-  map.insert_new(route_of(key), key, value)
+  var parcel: V? = value
+  until_done(map, () => map.insert_new(route_of(key), key, edit parcel))
 }
 
 // Removes a key, and returns its value.
 pub fn remove<K: Hashable, V: Copy + Owned>(map: port Stripe<K, V>, key: K) -> ignorable V? {
-  map.remove(route_of(key), key)
+  until_done(map, () => map.remove(route_of(key), key))
 }
 
 // Changes a key's value in place, and returns whether the key was there. `change` is a named
@@ -91,12 +94,40 @@ pub fn update<K: Hashable, V: Copy + Owned>(
   key: K,
   take change: fn(edit V),
 ) -> Bool {
-  map.update(route_of(key), key, Change { apply: change })
+  stored = Change { apply: change }
+  until_done(map, () => map.update(route_of(key), key, stored))
+}
+
+// `missing` means that `from` had no value, and `occupied` that both keys had one.
+pub type MoveResult = moved | missing | occupied
+
+// Moves a value to a key that has none. At every instant it's under exactly one of the two keys.
+// Unless the result is `:moved`, nothing changes. The value is copied, so keep a large one in a
+// `Frozen`.
+pub fn move<K: Hashable, V: Copy + Owned>(map: port Stripe<K, V>, from: K, to: K) -> MoveResult {
+  // Such a move would be blocked by its own mark.
+  if from == to {
+    return if get(map, from) is none { :missing } else { :occupied }
+  }
+
+  (source, destination) = (route_of(from), route_of(to))
+  loop {
+    (ticket, value) =
+      until_done(map, () => map.begin_move(source, from, destination)) else return :missing
+    var parcel: V? = value
+    arrival = until_done(map, () => map.arrive(destination, ticket, to, edit parcel))
+    map.end_move(source, ticket, arrival is :landed)
+    match arrival {
+      :landed => return :moved
+      :occupied => return :occupied
+      :called_off => continue
+    }
+  }
 }
 
 // Returns how full each stripe is. It looks at one stripe at a time, and migrates nothing.
 pub fn stats<K: Hashable, V: Copy + Owned>(map: port Stripe<K, V>) -> List<Stats> {
-  List.filled_by(map.count_stripes(0), index => map.stats(index))
+  List.filled_by(map.count_stripes(0), index => until_done(map, () => map.stats(index)))
 }
 
 // Returns the number of entries. That's exact unless other threads change the map meanwhile.

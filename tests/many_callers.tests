@@ -58,3 +58,34 @@ test "no update is lost while the map grows" (stripes: Few) {
     for key in 0..8 { expect stripedmap.get(Numbers, key) == 111 }
   }
 }
+
+// The keys below 4 that have values, and those values, at one instant.
+fn snapshot() -> List<Int> {
+  atomic Numbers {
+    List.filled_by(4, key => key).filter_map(key => stripedmap.get(Numbers, key)).sorted()
+  }
+}
+
+test "a moved value is never under both keys or neither" (stripes: Few) {
+  // These chase each other around a ring, both ways, so they also meet head on.
+  routes: List<List<(Int, Int)>> = [
+    [(0, 2), (2, 1), (1, 3)],
+    [(1, 0), (1, 2), (2, 0)],
+    [(0, 1), (3, 0)],
+  ]
+  with Numbers = growing_map(stripes) {
+    stripedmap.insert(Numbers, 0, 70)
+    stripedmap.insert(Numbers, 1, 71)
+    _ = simulate(only: [], () => cores.map([0, 1, 2, 3], caller => {
+      if routes.get(caller) is some(route) {
+        for (from, to) in route { _ = stripedmap.move(Numbers, from, to) }
+      } else {
+        for _ in 0..6 { expect snapshot() == [70, 71] }
+      }
+
+      caller
+    }))
+
+    expect snapshot() == [70, 71]
+  }
+}

@@ -3,8 +3,15 @@ import stripedmap
 
 pub locked port Numbers = stripedmap.Stripe<Int, Int>
 
-pub type Request = get(Int) | insert(Int, u8) | insert_new(Int, u8) | remove(Int) | update(Int, u8)
-pub type Reply = value(Int?) | flag(Bool)
+pub type Request =
+  | get(Int)
+  | insert(Int, u8)
+  | insert_new(Int, u8)
+  | remove(Int)
+  | update(Int, u8)
+  | move(Int, Int)
+
+pub type Reply = value(Int?) | flag(Bool) | move(stripedmap.MoveResult)
 
 // Two of these give different results in the other order, so a test notices a wrong order too.
 pub fn scramble(edit value: Int, by: Int) { value = (value * 3 + by) % 1_000_003 }
@@ -28,6 +35,13 @@ pub fn call_model(edit model: Map<Int, Int>, request: Request) -> Reply {
       scramble(edit value, by)
       :flag(true)
     }
+    :move(from, to) => {
+      value = model.get(from) else return :move(:missing)
+      if model.has(to) { return :move(:occupied) }
+      model[to] = value
+      _ = model.swap_remove(from)
+      :move(:moved)
+    }
   }
 }
 
@@ -38,17 +52,19 @@ pub fn call_map(request: Request) -> Reply {
     :insert_new(key, value) => :flag(stripedmap.insert_new(Numbers, key, Int(value)))
     :remove(key) => :value(stripedmap.remove(Numbers, key))
     :update(key, by) => :flag(stripedmap.update(Numbers, key, scramble(_, Int(by))))
+    :move(from, to) => :move(stripedmap.move(Numbers, from, to))
   }
 }
 
 // Makes a request on the keys below `key_count`, where `below(n)` chooses a number under n.
 pub fn choose_request(key_count: Int, below: fn(Int) -> Int) -> Request {
   key = below(key_count)
-  match below(6) {
+  match below(10) {
     0 => :get(key)
     1 | 2 => :insert(key, u8(below(256)))
     3 => :insert_new(key, u8(below(256)))
     4 => :remove(key)
-    else => :update(key, u8(below(256)))
+    5 => :update(key, u8(below(256)))
+    else => :move(key, below(key_count))
   }
 }

@@ -39,9 +39,25 @@ test "every kind of call helps a growth along, even one that finds nothing" {
 
     key = each(0, 99)
     _ = call_map(
-      each(:get(key), :insert(key, 1), :insert_new(key, 1), :remove(key), :update(key, 1))
+      each(
+        :get(key),
+        :insert(key, 1),
+        :insert_new(key, 1),
+        :remove(key),
+        :update(key, 1),
+        :move(key, 0),
+        :move(key, 50),
+      )
     )
     expect stripedmap.stats(Numbers)[0].buckets == 12
+  }
+}
+
+test "a move within a stripe that's just at its load doesn't start a growth" {
+  with Numbers = stripedmap.new<Int, Int>(Options { stripes: 1, max_load_percent: 100 }) {
+    for key in 0..4 { stripedmap.insert(Numbers, key, 0) }
+    expect stripedmap.move(Numbers, 0, 9) == :moved
+    expect stripedmap.stats(Numbers)[0].buckets == 4
   }
 }
 

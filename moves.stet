@@ -1,0 +1,100 @@
+// The steps of an atomic move. Generic code can't hold two of a port's locks at once, since
+// `atomic` has to name the port. So a move takes one lock at a time:
+//
+// 1. `begin_move` marks the entry as leaving, which freezes it, and copies its value.
+// 2. `arrive` stores the copy under the new key, and writes a receipt in that key's stripe.
+// 3. `end_move` drops the mark, and the old entry too if the copy landed.
+//
+// The move happens at the instant of step 2. A marked entry may or may not still count, so no step
+// answers from one. Its caller asks for the receipt, which calls the move off if there's none yet,
+// and does step 3 itself. So nobody waits for a mover, even one that's been stopped for good, and a
+// mover that's been called off starts again.
+//
+// A stripe has one entry leaving at most. That's why only the latest receipt from each source has
+// to be kept: any earlier move from there has ended.
+
+part of stripedmap
+
+// Names one try at a move. `source` is a stripe's index, `serial` counts the moves begun there, and
+// `destination` is the new key's route.
+internal data Ticket { source: Size, serial: Size, destination: Int }
+
+type Leaving { slot: Slot, ticket: Ticket }
+
+// How the latest move from one stripe was decided. Serials start at 1.
+type Receipt { serial: Size = 0, landed: Bool = false }
+
+internal type Arrival = landed | occupied | called_off
+
+// Returns the ticket and a copy of the value, or none if the key is missing.
+internal fn Stripe.begin_move(
+  edit self,
+  route: Int,
+  key: K,
+  destination: Int,
+) -> Attempt<(Ticket, V)?> {
+  slot = @chains.find(hash_of(key, @secret), key) else {
+    @help_grow(route)
+    return :done(none)
+  }
+
+  if @leaving is some(other) { return :blocked(other.ticket) }
+  @moves_begun += 1
+  ticket = Ticket { source: @index, serial: @moves_begun, destination }
+  @leaving = Leaving { slot, ticket }
+  :done((ticket, copy @chains.value(slot)))
+}
+
+// Only the mover calls this. It migrates only if it decides the move, so once at most for each call
+// of `move`.
+internal fn Stripe.arrive(
+  edit self,
+  route: Int,
+  ticket: Ticket,
+  key: K,
+  edit parcel: V?,
+) -> Attempt<Arrival> {
+  if @receipts[ticket.source].serial >= ticket.serial { return :done(:called_off) }
+  landed = match @insert_new(route, key, edit parcel) {
+    :done(is_new) => is_new
+    :blocked(other) => return :blocked(other)
+  }
+
+  @receipts[ticket.source] = Receipt { serial: ticket.serial, landed }
+  :done(if landed { :landed } else { :occupied })
+}
+
+// Returns whether a move has landed, and if not, makes sure that it never will. The answer means
+// nothing for a move that has ended, and `end_move` then ignores it.
+internal fn Stripe.decide_move(edit self, _route: Int, ticket: Ticket) -> Bool {
+  edit receipt = @receipts[ticket.source]
+  if receipt.serial < ticket.serial { receipt = Receipt { serial: ticket.serial, landed: false } }
+  receipt.landed
+}
+
+// Several callers may try to end one move, and only the first has any effect.
+internal fn Stripe.end_move(edit self, _route: Int, ticket: Ticket, landed: Bool) {
+  leaving = @leaving else return
+  if leaving.ticket != ticket { return }
+  if landed { _ = @chains.remove(leaving.slot) }
+  @leaving = none
+}
+
+// Returns the move that's taking an entry away, if there is one.
+inline fn Stripe.move_from(self, found: Slot?) -> Ticket? {
+  if @leaving is some(leaving) and found == leaving.slot { leaving.ticket } else { none }
+}
+
+// Repeats a step until it isn't blocked, and ends each move that's in its way.
+inline fn until_done<K: Hashable, V: Copy + Owned, T: Owned>(
+  map: port Stripe<K, V>,
+  step: fn() -> Attempt<T>,
+) -> T {
+  loop {
+    match take step() {
+      :done(answer) => return answer
+      :blocked(ticket) =>
+        map.end_move(ticket.source, ticket, map.decide_move(ticket.destination, ticket))
+    }
+  }
+}

@@ -1,0 +1,60 @@
+// These play a mover by hand, so that it can stop between any two steps.
+import ./tests/model { Numbers, Request, call_map, call_model }
+
+fn begin(from: Int, to: Int) -> (Ticket, Int) {
+  :done(some(begun)) =
+    Numbers.begin_move(route_of(from), from, route_of(to)) else panic("it can leave")
+  begun
+}
+
+fn arrive(ticket: Ticket, to: Int, value: Int) -> Attempt<Arrival> {
+  var parcel: Int? = value
+  Numbers.arrive(ticket.destination, ticket, to, edit parcel)
+}
+
+test "a mover that stops halfway holds nobody up, and loses nothing" {
+  with Numbers = new<Int, Int>(Options { stripes: each(1, 64) }) {
+    insert(Numbers, 1, 70)
+    insert(Numbers, 3, 30)
+    (ticket, value) = begin(1, 2)
+    has_landed = each(false, true)
+    if has_landed { expect arrive(ticket, 2, value) == :done(:landed) }
+    var model = Map.of_pairs([(if has_landed { 2 } else { 1 }, 70), (3, 30)])
+    if each(false, true) { expect size(Numbers) == 2 }
+
+    key = each(1, 2)
+    request: Request = each(
+      :get(key),
+      :insert(key, 5),
+      :insert_new(key, 5),
+      :remove(key),
+      :update(key, 5),
+      :move(key, 4),
+      :move(3, key),
+      :move(key, 3 - key),
+    )
+    expect call_map(request) == call_model(edit model, request)
+    for other in 1..=4 { expect get(Numbers, other) == model.get(other) }
+  }
+}
+
+test "a mover that wakes up late can't land an old value, or end a later move" {
+  with Numbers = new<Int, Int>(Options { stripes: each(1, 64) }) {
+    insert(Numbers, 1, 70)
+    (late, stale) = begin(1, 2)
+    insert(Numbers, 1, 71)
+    (ticket, value) = begin(1, 2)
+    expect arrive(late, 2, stale) == :done(:called_off)
+    Numbers.end_move(late.source, late, false)
+
+    expect arrive(ticket, 2, value) == :done(:landed)
+    _ = Numbers.decide_move(late.destination, late)
+    expect get(Numbers, 1) is none and remove(Numbers, 2) == 71
+    expect arrive(late, 2, stale) == :done(:called_off)
+
+    insert(Numbers, 1, 72)
+    _ = begin(1, 2)
+    Numbers.end_move(ticket.source, ticket, true)
+    expect get(Numbers, 1) == 72 and size(Numbers) == 1
+  }
+}
