@@ -110,6 +110,26 @@ pub fn Chains.remove(edit self, slot: Slot) -> V {
   removed.value
 }
 
+// Every entry is in a slot below this, which never goes down.
+pub fn Chains.slot_count(self) -> Size { @nodes.size }
+
+// Returns copies of the entries in the slots from `start` up to `end`.
+pub fn Chains.entries_in<K: Owned + Equal + Copy, V: Owned + Copy>(
+  self,
+  start: Size,
+  end: Size,
+) -> List<Entry<K, V>> {
+  require start <= end <= @slot_count()
+
+  var entries = List<Entry<K, V>>()
+  entries.reserve(end - start)
+  for slot in start..end {
+    if @nodes.at(slot).entry is some(entry) { entries.push(entry) }
+  }
+
+  entries
+}
+
 // This goes up by one for each bucket that's migrated.
 pub fn Chains.bucket_count(self) -> Size { @buckets.size }
 

@@ -96,6 +96,18 @@ internal fn Stripe.update(edit self, route: Int, key: K, change: Change<V>) -> A
   :done(found is not none)
 }
 
+internal fn Stripe.count_slots(self, _route: Int) -> Size { @chains.slot_count() }
+
+internal fn Stripe.entries_in(
+  self,
+  _route: Int,
+  start: Size,
+  end: Size,
+) -> Attempt<List<Entry<K, V>>> {
+  if @leaving is some(leaving) and start <= leaving.slot < end { return :blocked(leaving.ticket) }
+  :done(@chains.entries_in(start, end))
+}
+
 // Returns the entries that count toward growth. One that's leaving may already be gone.
 fn Stripe.load(self) -> Size { @chains.size - Int(@leaving is not none) }
 

@@ -13,8 +13,11 @@ pub module
 
 part stripe, moves
 
-import ./chains { Chains, Policy, Slot }
+import ./chains { Chains, Entry, Policy, Slot }
 import ./hashing { Secret, hash_of, route_of }
+
+// The most slots that iteration reads while it holds a lock.
+const batch_size = 64
 
 // Int, u64 and Text are keys already. For a type of your own, add each part that `==` compares:
 //
@@ -121,6 +124,27 @@ pub fn move<K: Hashable, V: Copy + Owned>(map: port Stripe<K, V>, from: K, to: K
       :landed => return :moved
       :occupied => return :occupied
       :called_off => continue
+    }
+  }
+}
+
+// Calls `visit` with copies of the entries, in no particular order, and stops if it fails. No lock
+// is held meanwhile, so `visit` may wait or change the map. Iteration itself migrates nothing.
+//
+// An entry that's present throughout is visited exactly once, with a value that it had during this
+// call. This isn't a snapshot: a key that's added, removed or moved meanwhile may be missed, and
+// one that's removed and added again may be visited again.
+pub fn for_each<K: Hashable, V: Copy + Owned, E>(map: port Stripe<K, V>, visit: fn(K, V) fails E)
+    fails E {
+  // This goes by slots and not by buckets, because growth never changes an entry's slot. Slots that
+  // are added later are left out, so it ends however fast the map grows.
+  for stripe in 0..map.count_stripes(0) {
+    slot_count = map.count_slots(stripe)
+    for start in 0..slot_count by batch_size {
+      end = min(start + batch_size, slot_count)
+      for entry in until_done(map, () => map.entries_in(stripe, start, end)) {
+        visit(entry.key, entry.value)
+      }
     }
   }
 }

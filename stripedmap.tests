@@ -1,5 +1,5 @@
 // These play a mover by hand, so that it can stop between any two steps.
-import ./tests/model { Numbers, Request, call_map, call_model }
+import ./tests/model { Numbers, Request, call_map, call_model, entries_of, visited }
 
 fn begin(from: Int, to: Int) -> (Ticket, Int) {
   :done(some(begun)) =
@@ -20,7 +20,11 @@ test "a mover that stops halfway holds nobody up, and loses nothing" {
     has_landed = each(false, true)
     if has_landed { expect arrive(ticket, 2, value) == :done(:landed) }
     var model = Map.of_pairs([(if has_landed { 2 } else { 1 }, 70), (3, 30)])
-    if each(false, true) { expect size(Numbers) == 2 }
+    match each(0..3) {
+      0 => expect size(Numbers) == 2
+      1 => expect visited() == entries_of(model)
+      else => {}  // The request below is then the first to meet the move.
+    }
 
     key = each(1, 2)
     request: Request = each(

@@ -3,7 +3,7 @@ import concurrency_check { Timing }
 import cores
 import random
 import stripedmap { Options }
-import ./model { Numbers, Request, call_map, call_model, choose_request }
+import ./model { Numbers, Request, call_map, call_model, choose_request, visited }
 
 type Few = Int where 1 <= it <= 3
 
@@ -87,5 +87,27 @@ test "a moved value is never under both keys or neither" (stripes: Few) {
     }))
 
     expect snapshot() == [70, 71]
+  }
+}
+
+test "iteration visits what stays exactly once, while others change the map" (
+  stripes: Few,
+  seed: u64,
+) {
+  var rng = random.new(seed)
+  plans = List.filled_by(2, _ => List.filled_by(8, _ => choose_request(4, n => rng.below(n))))
+  staying = List.filled_by(70, n => (n - 70, n))
+  with Numbers = growing_map(stripes) {
+    for key in 0..2 { stripedmap.insert(Numbers, key, key) }
+    for (key, value) in staying { stripedmap.insert(Numbers, key, value) }
+    _ = simulate(only: [], () => cores.map([0, 1, 2], caller => {
+      if plans.get(caller) is some(plan) {
+        for request in plan { _ = call_map(request) }
+      } else {
+        for _ in 0..2 { expect visited().filter(((key, _)) => key < 0) == staying }
+      }
+
+      caller
+    }))
   }
 }

@@ -56,6 +56,17 @@ pub fn call_map(request: Request) -> Reply {
   }
 }
 
+// Returns what an iteration visits, sorted.
+pub fn visited() -> List<(Int, Int)> {
+  var entries = List<(Int, Int)>()
+  stripedmap.for_each(Numbers, (key, value) => entries.push((key, value)))
+  entries.sorted()
+}
+
+pub fn entries_of(model: Map<Int, Int>) -> List<(Int, Int)> {
+  model.map((key, value) => (key, value)).sorted()
+}
+
 // Makes a request on the keys below `key_count`, where `below(n)` chooses a number under n.
 pub fn choose_request(key_count: Int, below: fn(Int) -> Int) -> Request {
   key = below(key_count)

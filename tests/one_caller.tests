@@ -1,6 +1,6 @@
 import random
 import stripedmap { Options }
-import ./model { Numbers, call_map, call_model, choose_request }
+import ./model { Numbers, call_map, call_model, choose_request, entries_of, visited }
 
 type Few = Int where 1 <= it <= 5
 type Load = Int where 10 <= it <= 400
@@ -28,6 +28,7 @@ test "it agrees with a Map, and grows by the rules" (
       }
     }
 
+    expect visited() == entries_of(model)
     for key in 0..104 { expect stripedmap.get(Numbers, key) == model.get(key) }
   }
 }
@@ -58,6 +59,60 @@ test "a move within a stripe that's just at its load doesn't start a growth" {
     for key in 0..4 { stripedmap.insert(Numbers, key, 0) }
     expect stripedmap.move(Numbers, 0, 9) == :moved
     expect stripedmap.stats(Numbers)[0].buckets == 4
+  }
+}
+
+test "iteration visits what stays exactly once, while its visitor grows and churns the map" (
+  stripes: Few,
+  quota: Few,
+  seed: u64,
+) {
+  var rng = random.new(seed), visits = Map<Int, Int>()
+  with Numbers = stripedmap.new<Int, Int>(Options { stripes, quota }) {
+    // The negative keys stay. Vacant slots are left among them, for new keys to take.
+    for n in 0..150 {
+      stripedmap.insert(Numbers, -1 - n, 0)
+      stripedmap.insert(Numbers, n, 0)
+    }
+
+    for n in 0..150 by 2 { stripedmap.remove(Numbers, n) }
+    before = stripedmap.stats(Numbers).sum(each => each.buckets)
+    var next_key = 200
+    stripedmap.for_each(Numbers, (key, _) => {
+      visits.increment(key)
+      _ = call_map(choose_request(200, n => rng.below(n)))
+      stripedmap.insert(Numbers, -1 - rng.below(150), 1)
+      for _ in 0..2 {
+        stripedmap.insert(Numbers, next_key, 0)
+        next_key += 1
+      }
+    })
+
+    expect stripedmap.stats(Numbers).sum(each => each.buckets) > before
+    for key in -150..0 { expect visits.get(key) == 1 }
+  }
+}
+
+test "iteration covers maps that end around the edge of a batch" {
+  count = each(0, 1, 63, 64, 65, 128, 129)
+  with Numbers = stripedmap.new<Int, Int>(Options { stripes: 1 }) {
+    for key in 0..count { stripedmap.insert(Numbers, key, -key) }
+    expect visited() == List.filled_by(count, key => (key, -key))
+  }
+}
+
+data Found { value: Int }
+
+test "iteration stops at its visitor's first failure" {
+  with Numbers = stripedmap.new<Int, Int>() {
+    for key in 0..9 { stripedmap.insert(Numbers, key, 7) }
+    var visits = 0
+    expect stripedmap.for_each(Numbers, (_, value) => {
+      visits += 1
+      fail Found { value }
+    }) fails Found { value: 7 }
+
+    expect visits == 1
   }
 }
 
