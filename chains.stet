@@ -148,6 +148,13 @@ pub fn Chains.help_grow(edit self, policy: Policy, entries: Size) {
   old_count = 1 << @depth
   start = @buckets.size - old_count
   end = start + min(policy.quota, old_count - start)
+
+  // The run's first nodes are scattered, so their cache misses are made to overlap.
+  for index in start..end {
+    first = @buckets.at(index).first
+    if first != no_slot { @nodes.prefetch(first) }
+  }
+
   for index in start..end { @migrate(index) }
   if end == old_count { @depth += 1 }
 }

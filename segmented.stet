@@ -13,6 +13,12 @@ pub inline fn Segmented.at(self, index: Size) -> edit T {
   @segments[segment][offset]
 }
 
+// Starts loading an item into the cache.
+pub inline fn Segmented.prefetch(self, index: Size) {
+  (segment, offset) = locate(index)
+  @segments[segment].prefetch(offset)
+}
+
 pub fn Segmented.push(edit self, take item: T) {
   (segment, offset) = locate(@size)
   if offset == 0 {
