@@ -97,15 +97,15 @@ fn main() {
     else => fail Usage {}
   }
 
+  // These are nested so that no map is dropped until all have been timed. The allocator returns
+  // freed memory to the system during some later call, which takes milliseconds.
   with Striped = stripedmap.new<Int, Int>() {
     print_slowest_inserts("striped", count, call_striped)
+    with Striped = stripedmap.new<Int, Int>(stripedmap.Options { stripes: 1 }) {
+      print_slowest_inserts("one stripe", count, call_striped)
+      with OneLock = PlainMap {} { print_slowest_inserts("one lock", count, call_one_lock) }
+    }
   }
-
-  with Striped = stripedmap.new<Int, Int>(stripedmap.Options { stripes: 1 }) {
-    print_slowest_inserts("one stripe", count, call_striped)
-  }
-
-  with OneLock = PlainMap {} { print_slowest_inserts("one lock", count, call_one_lock) }
 
   Console.print("million calls a second{Job.all.map(job => job.name.pad_start(8)).join("")}")
   for threads in [1, cores.count()] {
