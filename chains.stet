@@ -45,6 +45,7 @@ pub type Chains<K: Owned + Equal, V: Owned> {
   first_vacant: Slot = no_slot,
   pub readonly size: Size = 0,
 }
+  claim 1 << @depth <= @buckets.size < 2 << @depth
 
 pub fn Chains.new() -> Chains<K, V> {
   var buckets = Segmented<Bucket>.new()
@@ -143,6 +144,14 @@ pub inline fn Chains.needs_help(self, policy: Policy, entries: Size) -> Bool {
 
 // Claims the next run of buckets and migrates it, if growth is under way or due.
 pub fn Chains.help_grow(edit self, policy: Policy, entries: Size) {
+  spec before = old @buckets.size
+  spec is_due = (old self).is_growing() or entries * 100 > policy.max_load_percent * before
+
+  claim before <= @buckets.size <= before + policy.quota
+  claim if not is_due { identical(self, old self) }
+  claim if is_due and before < 1 << max_depth { @buckets.size > before }
+  claim @size == old @size
+
   if not @needs_help(policy, entries) { return }
 
   old_count = 1 << @depth
@@ -156,11 +165,12 @@ pub fn Chains.help_grow(edit self, policy: Policy, entries: Size) {
   }
 
   for index in start..end { @migrate(index) }
-  if end == old_count { @depth += 1 }
 }
 
 // Splits the first bucket that has no forwarding mark, between itself and a new last bucket.
 fn Chains.migrate(edit self, index: Size) {
+  claim @buckets.size == old @buckets.size + 1 and @size == old @size
+
   var halves = [Bucket { depth: @depth + 1 }; 2], slot = @buckets.at(index).first
   while slot != no_slot {
     edit node = @nodes.at(slot)
@@ -172,6 +182,7 @@ fn Chains.migrate(edit self, index: Size) {
 
   @buckets.at(index) = halves[0]
   @buckets.push(halves[1])
+  if @buckets.size == 2 << @depth { @depth += 1 }
 }
 
 // Returns the bucket for a hash, following a forwarding mark if there is one.

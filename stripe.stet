@@ -15,6 +15,20 @@ pub port type Stripe<K: Hashable, V: Copy + Owned> {
   moves_begun: Size = 0,
   receipts: List<Receipt>,
 }
+  claim every method { @policy == old @policy }
+
+  // No step migrates more than the quota.
+  claim every method {
+    0 <= @chains.bucket_count() - (old self).chains.bucket_count() <= @policy.quota
+  }
+
+  // Growth starts only past the load.
+  claim every method {
+    if not (old self).chains.is_growing()
+        and @chains.bucket_count() != (old self).chains.bucket_count() {
+      @chains.size * 100 > @policy.max_load_percent * (old self).chains.bucket_count()
+    }
+  }
 
 // A step that meets an entry on its way to another key does nothing, and says which move it met.
 internal type Attempt<T> = done(T) | blocked(Ticket)
