@@ -134,7 +134,12 @@ pub fn Chains.entries_in<K: Owned + Equal + Copy, V: Owned + Copy>(
 // This goes up by one for each bucket that's migrated.
 pub fn Chains.bucket_count(self) -> Size { @buckets.size }
 
-pub fn Chains.is_growing(self) -> Bool { @buckets.size > 1 << @depth }
+pub fn Chains.is_growing(self) -> Bool {
+  // A doubling has started and not finished.
+  claim result == not @buckets.size.is_power_of_two()
+
+  @buckets.size > 1 << @depth
+}
 
 // Whether `help_grow` has work to do, if `entries` entries count toward the load.
 pub inline fn Chains.needs_help(self, policy: Policy, entries: Size) -> Bool {

@@ -54,6 +54,15 @@ internal fn Stripe.arrive(
   key: K,
   edit parcel: V?,
 ) -> Attempt<Arrival> {
+  spec was_decided = (old @receipts)[ticket.source].serial >= ticket.serial
+
+  claim (result is :done(:called_off)) == was_decided
+  claim if result is :done(:landed | :occupied) {
+    @receipts[ticket.source] == Receipt { serial: ticket.serial, landed: result is :done(:landed) }
+  } else {
+    identical(self, old self) and identical(parcel, old parcel)
+  }
+
   if @receipts[ticket.source].serial >= ticket.serial { return :done(:called_off) }
   landed = match @insert_new(route, key, edit parcel) {
     :done(is_new) => is_new
@@ -67,6 +76,15 @@ internal fn Stripe.arrive(
 // Returns whether a move has landed, and if not, makes sure that it never will. The answer means
 // nothing for a move that has ended, and `end_move` then ignores it.
 internal fn Stripe.decide_move(edit self, _route: Int, ticket: Ticket) -> Bool {
+  spec before = (old @receipts)[ticket.source]
+
+  claim @receipts[ticket.source].serial >= ticket.serial
+  claim if before.serial <= ticket.serial {
+    result == (before.serial == ticket.serial and before.landed)
+  }
+
+  claim result == @receipts[ticket.source].landed
+
   edit receipt = @receipts[ticket.source]
   if receipt.serial < ticket.serial { receipt = Receipt { serial: ticket.serial, landed: false } }
   receipt.landed
@@ -74,6 +92,12 @@ internal fn Stripe.decide_move(edit self, _route: Int, ticket: Ticket) -> Bool {
 
 // Several callers may try to end one move, and only the first has any effect.
 internal fn Stripe.end_move(edit self, _route: Int, ticket: Ticket, landed: Bool) {
+  claim if old @leaving is some(was) and was.ticket == ticket {
+    @leaving is none and @chains.size == old @chains.size - Int(landed)
+  } else {
+    identical(self, old self)
+  }
+
   leaving = @leaving else return
   if leaving.ticket != ticket { return }
   if landed { _ = @chains.remove(leaving.slot) }

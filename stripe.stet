@@ -30,6 +30,13 @@ pub port type Stripe<K: Hashable, V: Copy + Owned> {
     }
   }
 
+  // Once a move is decided, nothing changes the decision or opens it again.
+  claim every method {
+    @receipts.size == old @receipts.size and every source, was in old @receipts {
+      @receipts[source] == was or @receipts[source].serial > was.serial
+    }
+  }
+
 // A step that meets an entry on its way to another key does nothing, and says which move it met.
 internal type Attempt<T> = done(T) | blocked(Ticket)
 
