@@ -48,7 +48,7 @@ A key is an Int, a u64, a Text or a type of yours that's `Hashable`, as stripedm
 
 ## What's proved
 These are about one locked step on one stripe, and are checked for maps from Int to Int.
-- Growth starts only when the stripe is past the chosen load.
+- Growth starts only when the stripe holds more entries than the chosen load allows. That an entry on its way out is left out of the count is only tested.
 - No step migrates more than the quota.
 - A try at a move is decided once: after it has landed, been refused or been called off, it can't land. Ending a move that has already ended changes nothing.
 
