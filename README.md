@@ -42,8 +42,9 @@ demo/main.stet is a longer example, with a table of sessions. `stet run demo/mai
 A key is an Int, a u64, a Text or a type of yours that's `Hashable`, as stripedmap.stet shows. Buckets are picked by SipHash with a random secret, so keys may come from outside. A value is anything that can be copied.
 
 ## How it works
-- **Growth** (chains.stet). A stripe doubles in place, by splitting its buckets in order. Its lists grow by segments (segmented.stet), so nothing large is ever copied, cleared or freed.
-- **Iteration** goes by the slots that entries are stored in, and growth never changes those.
+- **Growth** (buckets.stet). A stripe doubles in place, by splitting its buckets in order. Its lists grow by segments (segmented.stet), so nothing large is ever copied, cleared or freed.
+- **A search** usually waits for one cache miss. Neighboring buckets share a group, which holds their first five entries itself, and only the rest are in a chain.
+- **Iteration** goes through the hashes in an order that growth doesn't change.
 - **A move** (moves.stet) marks the old entry, stores a copy under the new key, and drops the old entry. Whoever meets the mark finishes the move or calls it off, and never waits for the mover. So a thread that's stopped halfway loses nothing and blocks nobody. A move that's called off starts again.
 
 ## What's proved

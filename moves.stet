@@ -19,7 +19,7 @@ part of stripedmap
 // `destination` is the new key's route.
 internal data Ticket { source: Size, serial: Size, destination: Int }
 
-type Leaving { slot: Slot, ticket: Ticket }
+type Leaving<K> { hash: u32, key: K, ticket: Ticket }
 
 // How the latest move from one stripe was decided. Serials start at 1.
 type Receipt { serial: Size = 0, landed: Bool = false }
@@ -33,7 +33,8 @@ internal fn Stripe.begin_move(
   key: K,
   destination: Int,
 ) -> Attempt<(Ticket, V)?> {
-  slot = @chains.find(hash_of(key, @secret), key) else {
+  hash = hash_of(key, @secret)
+  place = @buckets.find(hash, key) else {
     @help_grow(route)
     return :done(none)
   }
@@ -41,8 +42,8 @@ internal fn Stripe.begin_move(
   if @leaving is some(other) { return :blocked(other.ticket) }
   @moves_begun += 1
   ticket = Ticket { source: @index, serial: @moves_begun, destination }
-  @leaving = Leaving { slot, ticket }
-  :done((ticket, copy @chains.value(slot)))
+  @leaving = Leaving { hash, key, ticket }
+  :done((ticket, copy @buckets.value(place)))
 }
 
 // Only the mover calls this. It migrates only if it decides the move, so once at most for each call
@@ -56,8 +57,8 @@ internal fn Stripe.arrive(
 ) -> Attempt<Arrival> {
   spec was_decided = (old @receipts)[ticket.source].serial >= ticket.serial
 
-  claim (result is :done(:called_off)) == was_decided
-  claim if result is :done(:landed | :occupied) {
+  tested claim (result is :done(:called_off)) == was_decided
+  tested claim if result is :done(:landed | :occupied) {
     @receipts[ticket.source] == Receipt { serial: ticket.serial, landed: result is :done(:landed) }
   } else {
     identical(self, old self) and identical(parcel, old parcel)
@@ -78,12 +79,12 @@ internal fn Stripe.arrive(
 internal fn Stripe.decide_move(edit self, _route: Int, ticket: Ticket) -> Bool {
   spec before = (old @receipts)[ticket.source]
 
-  claim @receipts[ticket.source].serial >= ticket.serial
-  claim if before.serial <= ticket.serial {
+  tested claim @receipts[ticket.source].serial >= ticket.serial
+  tested claim if before.serial <= ticket.serial {
     result == (before.serial == ticket.serial and before.landed)
   }
 
-  claim result == @receipts[ticket.source].landed
+  tested claim result == @receipts[ticket.source].landed
 
   edit receipt = @receipts[ticket.source]
   if receipt.serial < ticket.serial { receipt = Receipt { serial: ticket.serial, landed: false } }
@@ -92,21 +93,25 @@ internal fn Stripe.decide_move(edit self, _route: Int, ticket: Ticket) -> Bool {
 
 // Several callers may try to end one move, and only the first has any effect.
 internal fn Stripe.end_move(edit self, _route: Int, ticket: Ticket, landed: Bool) {
-  claim if old @leaving is some(was) and was.ticket == ticket {
-    @leaving is none and @chains.size == old @chains.size - Int(landed)
+  tested claim if old @leaving is some(was) and was.ticket == ticket {
+    @leaving is none and @buckets.size == old @buckets.size - Int(landed)
   } else {
     identical(self, old self)
   }
 
   leaving = @leaving else return
   if leaving.ticket != ticket { return }
-  if landed { _ = @chains.remove(leaving.slot) }
+  if landed {
+    _ = @buckets.remove(@buckets.find(leaving.hash, leaving.key) else panic("it was frozen"))
+  }
+
   @leaving = none
 }
 
-// Returns the move that's taking an entry away, if there is one.
-inline fn Stripe.move_from(self, found: Slot?) -> Ticket? {
-  if @leaving is some(leaving) and found == leaving.slot { leaving.ticket } else { none }
+// Returns the move that's taking a key's entry away, if there is one.
+inline fn Stripe.move_from(self, hash: u32, key: K) -> Ticket? {
+  leaving = try @leaving
+  if leaving.hash == hash and leaving.key == key { leaving.ticket } else { none }
 }
 
 // Repeats a step until it isn't blocked, and ends each move that's in its way.

@@ -8,10 +8,10 @@ pub port type Stripe<K: Hashable, V: Copy + Owned> {
   index: Size,
   secret: Secret,
   policy: Policy,
-  chains: Chains<K, V>,
+  buckets: Buckets<K, V>,
 
   // moves.stet explains these. There's a receipt for each stripe of the map.
-  leaving: Leaving? = none,
+  leaving: Leaving<K>? = none,
   moves_begun: Size = 0,
   receipts: List<Receipt>,
 }
@@ -19,14 +19,14 @@ pub port type Stripe<K: Hashable, V: Copy + Owned> {
 
   // No step migrates more than the quota.
   claim every method {
-    0 <= @chains.bucket_count() - (old self).chains.bucket_count() <= @policy.quota
+    0 <= @buckets.bucket_count - (old self).buckets.bucket_count <= @policy.quota
   }
 
   // Growth starts only past the load.
   claim every method {
-    if not (old self).chains.is_growing()
-        and @chains.bucket_count() != (old self).chains.bucket_count() {
-      @chains.size * 100 > @policy.max_load_percent * (old self).chains.bucket_count()
+    if not (old self).buckets.is_growing()
+        and @buckets.bucket_count != (old self).buckets.bucket_count {
+      @buckets.size * 100 > @policy.max_load_percent * (old self).buckets.bucket_count
     }
   }
 
@@ -46,6 +46,9 @@ internal data Change<V> { apply: fn(edit V) }
 // Readers share the lock and so can't migrate. They're told when to come back and help.
 internal data Lookup<V> { value: V?, needs_help: Bool }
 
+// The entries that iteration reads while it holds a lock, and where it goes on from.
+internal data Batch<K, V> { entries: List<Entry<K, V>>, next: Cursor }
+
 // How full one stripe is. `buckets` goes up by one for each bucket that's migrated.
 pub data Stats { entries: Size, buckets: Size, is_growing: Bool }
 
@@ -54,34 +57,35 @@ internal fn Stripe.count_stripes(self, _route: Int) -> Size { @receipts.size }
 internal fn Stripe.stats(self, _route: Int) -> Attempt<Stats> {
   if @leaving is some(leaving) { return :blocked(leaving.ticket) }
   :done(Stats {
-    entries: @chains.size,
-    buckets: @chains.bucket_count(),
-    is_growing: @chains.is_growing(),
+    entries: @buckets.size,
+    buckets: @buckets.bucket_count,
+    is_growing: @buckets.is_growing(),
   })
 }
 
 internal fn Stripe.get(self, _route: Int, key: K) -> Attempt<Lookup<V>> {
-  found = @chains.find(hash_of(key, @secret), key)
-  if @move_from(found) is some(ticket) { return :blocked(ticket) }
+  hash = hash_of(key, @secret)
+  if @move_from(hash, key) is some(ticket) { return :blocked(ticket) }
+  found = @buckets.find(hash, key)
   :done(Lookup {
-    value: found.map(slot => copy @chains.value(slot)),
-    needs_help: @chains.needs_help(@policy, @load()),
+    value: found.map(place => copy @buckets.value(place)),
+    needs_help: @buckets.needs_help(@policy, @load()),
   })
 }
 
-internal fn Stripe.help_grow(edit self, _route: Int) { @chains.help_grow(@policy, @load()) }
+internal fn Stripe.help_grow(edit self, _route: Int) { @buckets.help_grow(@policy, @load()) }
 
 // Returns the value that the key had. The new one stays in `parcel` until it's stored, so that a
 // caller who is blocked can try again without having kept a copy.
 internal fn Stripe.insert(edit self, route: Int, key: K, edit parcel: V?) -> Attempt<V?> {
   hash = hash_of(key, @secret)
-  found = @chains.find(hash, key)
-  if @move_from(found) is some(ticket) { return :blocked(ticket) }
+  if @move_from(hash, key) is some(ticket) { return :blocked(ticket) }
+  found = @buckets.find(hash, key)
 
   previous: V? = match found {
-    some(slot) => replace(edit @chains.value(slot), unpack(edit parcel))
+    some(place) => replace(edit @buckets.value(place), unpack(edit parcel))
     none => {
-      @chains.add(hash, key, unpack(edit parcel))
+      @buckets.add(hash, key, unpack(edit parcel))
       none
     }
   }
@@ -93,43 +97,41 @@ internal fn Stripe.insert(edit self, route: Int, key: K, edit parcel: V?) -> Att
 // Returns whether the key was new.
 internal fn Stripe.insert_new(edit self, route: Int, key: K, edit parcel: V?) -> Attempt<Bool> {
   hash = hash_of(key, @secret)
-  found = @chains.find(hash, key)
-  if @move_from(found) is some(ticket) { return :blocked(ticket) }
-  if found is none { @chains.add(hash, key, unpack(edit parcel)) }
+  if @move_from(hash, key) is some(ticket) { return :blocked(ticket) }
+  found = @buckets.find(hash, key)
+  if found is none { @buckets.add(hash, key, unpack(edit parcel)) }
   @help_grow(route)
   :done(found is none)
 }
 
 internal fn Stripe.remove(edit self, route: Int, key: K) -> Attempt<V?> {
-  found = @chains.find(hash_of(key, @secret), key)
-  if @move_from(found) is some(ticket) { return :blocked(ticket) }
-  removed = found.map(slot => @chains.remove(slot))
+  hash = hash_of(key, @secret)
+  if @move_from(hash, key) is some(ticket) { return :blocked(ticket) }
+  found = @buckets.find(hash, key)
+  removed = found.map(place => @buckets.remove(place))
   @help_grow(route)
   :done(removed)
 }
 
 // Returns whether the key was there.
 internal fn Stripe.update(edit self, route: Int, key: K, change: Change<V>) -> Attempt<Bool> {
-  found = @chains.find(hash_of(key, @secret), key)
-  if @move_from(found) is some(ticket) { return :blocked(ticket) }
-  if found is some(slot) { change.apply(edit @chains.value(slot)) }
+  hash = hash_of(key, @secret)
+  if @move_from(hash, key) is some(ticket) { return :blocked(ticket) }
+  found = @buckets.find(hash, key)
+  if found is some(place) { change.apply(edit @buckets.value(place)) }
   @help_grow(route)
   :done(found is not none)
 }
 
-internal fn Stripe.count_slots(self, _route: Int) -> Size { @chains.slot_count() }
+internal fn Stripe.batch_at(self, _route: Int, cursor: Cursor) -> Attempt<Batch<K, V>> {
+  if @leaving is some(leaving) and @buckets.is_in_block(cursor, leaving.hash) {
+    return :blocked(leaving.ticket)
+  }
 
-internal fn Stripe.entries_in(
-  self,
-  _route: Int,
-  start: Size,
-  end: Size,
-) -> Attempt<List<Entry<K, V>>> {
-  if @leaving is some(leaving) and start <= leaving.slot < end { return :blocked(leaving.ticket) }
-  :done(@chains.entries_in(start, end))
+  :done(Batch { entries: @buckets.entries_at(cursor), next: @buckets.next_cursor(cursor) })
 }
 
 // Returns the entries that count toward growth. One that's leaving may already be gone.
-fn Stripe.load(self) -> Size { @chains.size - Int(@leaving is not none) }
+fn Stripe.load(self) -> Size { @buckets.size - Int(@leaving is not none) }
 
 fn unpack<V: Owned>(edit parcel: V?) -> V { parcel.take() else panic("a value is stored once") }

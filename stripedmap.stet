@@ -13,11 +13,8 @@ pub module
 
 part stripe, moves
 
-import ./chains { Chains, Entry, Policy, Slot }
+import ./buckets { Buckets, Cursor, Entry, Policy, end_cursor }
 import ./hashing { Secret, hash_of, route_of }
-
-// The most slots that iteration reads while it holds a lock.
-const batch_size = 64
 
 // Int, u64 and Text are keys already. For a type of your own, add each part that `==` compares:
 //
@@ -32,7 +29,7 @@ pub type Hasher = hashing.Hasher
 
 // The runtime has at most 128 different locks for one port, so more stripes would gain nothing.
 pub type StripeCount = Int where 1 <= it <= 128
-pub type Positive = chains.Positive
+pub type Positive = buckets.Positive
 
 // - `max_load_percent`: a stripe starts to grow once it has more entries than this for each 100 of
 // its buckets.
@@ -50,7 +47,7 @@ pub fn new<K: Hashable, V: Copy + Owned>(options: Options = Options {}) -> List<
     index,
     secret,
     policy,
-    chains: Chains.new(),
+    buckets: Buckets.new(policy),
     receipts: List.filled(options.stripes, Receipt {}),
   })
 }
@@ -136,15 +133,12 @@ pub fn move<K: Hashable, V: Copy + Owned>(map: port Stripe<K, V>, from: K, to: K
 // one that's removed and added again may be visited again.
 pub fn for_each<K: Hashable, V: Copy + Owned, E>(map: port Stripe<K, V>, visit: fn(K, V) fails E)
     fails E {
-  // This goes by slots and not by buckets, because growth never changes an entry's slot. Slots that
-  // are added later are left out, so it ends however fast the map grows.
   for stripe in 0..map.count_stripes(0) {
-    slot_count = map.count_slots(stripe)
-    for start in 0..slot_count by batch_size {
-      end = min(start + batch_size, slot_count)
-      for entry in until_done(map, () => map.entries_in(stripe, start, end)) {
-        visit(entry.key, entry.value)
-      }
+    var cursor: Cursor = 0
+    while cursor < end_cursor {
+      batch = until_done(map, () => map.batch_at(stripe, cursor))
+      for entry in batch.entries { visit(entry.key, entry.value) }
+      cursor = batch.next
     }
   }
 }

@@ -33,6 +33,31 @@ test "it agrees with a Map, and grows by the rules" (
   }
 }
 
+// The rule of growth, written plainly. Returns a stripe's buckets after a call that helps it.
+fn plain_growth(buckets: Int, entries: Int, options: Options) -> Int {
+  is_due = not buckets.is_power_of_two() or entries * 100 > options.max_load_percent * buckets
+  if is_due { min(buckets + options.quota, 1 << buckets.bit_width()) } else { buckets }
+}
+
+test "a stripe has just the buckets that the plain rule gives it" (
+  quota: Few,
+  load: Load,
+  seed: u64,
+) {
+  options = Options { stripes: 1, quota: quota * quota, max_load_percent: load }
+  var rng = random.new(seed), model = Map<Int, Int>(), buckets = 4
+  with Numbers = stripedmap.new<Int, Int>(options) {
+    for step in 0..400 {
+      request = choose_request(4 + step, n => rng.below(n))
+      expect call_map(request) == call_model(edit model, request)
+      buckets = plain_growth(buckets, model.size, options)
+      expect stripedmap.stats(Numbers)[0].buckets == buckets
+    }
+
+    expect visited() == entries_of(model)
+  }
+}
+
 test "every kind of call helps a growth along, even one that finds nothing" {
   with Numbers = stripedmap.new<Int, Int>(Options { stripes: 1, quota: 2, max_load_percent: 100 }) {
     for key in 0..9 { stripedmap.insert(Numbers, key, 0) }
@@ -69,7 +94,7 @@ test "iteration visits what stays exactly once, while its visitor grows and chur
 ) {
   var rng = random.new(seed), visits = Map<Int, Int>()
   with Numbers = stripedmap.new<Int, Int>(Options { stripes, quota }) {
-    // The negative keys stay. Vacant slots are left among them, for new keys to take.
+    // The negative keys stay. Gaps are left among them, for new keys to take.
     for n in 0..150 {
       stripedmap.insert(Numbers, -1 - n, 0)
       stripedmap.insert(Numbers, n, 0)
@@ -93,8 +118,8 @@ test "iteration visits what stays exactly once, while its visitor grows and chur
   }
 }
 
-test "iteration covers maps that end around the edge of a batch" {
-  count = each(0, 1, 63, 64, 65, 128, 129)
+test "iteration covers maps of about one batch, or two, even while they're growing" {
+  count = each(0, 1, 63, 64, 65, 96, 97, 100, 111, 112, 128, 129, 193, 210)
   with Numbers = stripedmap.new<Int, Int>(Options { stripes: 1 }) {
     for key in 0..count { stripedmap.insert(Numbers, key, -key) }
     expect visited() == List.filled_by(count, key => (key, -key))
