@@ -7,7 +7,9 @@
 // The table doubles in place, a run of buckets at a time. With n buckets, bucket i is migrated by
 // moving the keys whose next bit of hash is set to a new bucket i + n, and leaving a forwarding
 // mark in i's group. So there's never a large table to clear or an old one to free.
+import ./hashing { Hashable }
 import ./segmented { Segmented }
+import ./slots { Slot }
 
 // How many entries a group holds itself.
 const lane_count = 5
@@ -40,8 +42,6 @@ pub type Positive = Int where it >= 1
 // the most buckets that one call migrates.
 pub data Policy { max_load_percent: Positive, quota: Positive }
 
-pub data Entry<K, V> { key: K, value: V }
-
 // The forwarding mark. The group's first `migrated` buckets go by `depth + 1` low bits of hash, and
 // the rest by `depth`.
 type Mark { depth: Depth, migrated: u8 = 0 }
@@ -49,24 +49,24 @@ type Mark { depth: Depth, migrated: u8 = 0 }
 // The first `used` lanes have entries, and there's a chain only if they all do. `filter` has the
 // `filter_bit` of every hash in the chain, and may have stale ones. It lets most searches for an
 // absent key end without a cache miss on a node.
-type Group<K: Owned, V: Owned> {
+type Group<K: Hashable, V: Copy + Owned> {
   hashes: [u32; lane_count] = [0; lane_count],
   chain: Link = no_link,
   filter: u32 = 0,
   used: LaneCount = 0,
   mark: Mark,
-  lanes: [Entry<K, V>?; lane_count],
+  lanes: [Slot<K, V>; lane_count],
 }
 
-// A node with no entry is vacant, and its `next` is then the next vacant one.
-type Node<K: Owned, V: Owned> { hash: u32, next: Link, entry: Entry<K, V>? }
+// A vacant node's `next` is the next vacant one.
+type Node<K: Hashable, V: Copy + Owned> { hash: u32, next: Link, entry: Slot<K, V> }
 
 // Where `find` found an entry. That's good until the table next gains or loses one, or grows. `at`
 // is a lane of the group, or else `lane_count` plus the index of a node.
 pub type Place { group: Size, at: Size }
 
 // `bucket_count` is 2^depth, and one more for each bucket that the current growth has migrated.
-pub type Buckets<K: Owned + Equal + Copy, V: Owned + Copy> {
+pub type Buckets<K: Hashable, V: Copy + Owned> {
   groups: Segmented<Group<K, V>>,
   group_bits: GroupBits,
   depth: Depth = first_depth,
@@ -97,15 +97,13 @@ fn group_bits_for(policy: Policy) -> GroupBits {
 pub inline fn Buckets.find(self, hash: u32, key: K) -> Place? {
   index = @group_of(hash)
   @groups.prefetch(index)
+  packed_key = key.to_packed_key()
   group = @groups.at(index)
 
   var candidates = group.lanes_with(hash)
   while candidates != 0 {
     lane = candidates.trailing_zeros()
-    if group.lanes[lane] is some(entry) and entry.key == key {
-      return Place { group: index, at: lane }
-    }
-
+    if group.lanes[lane].has_key(key, packed_key) { return Place { group: index, at: lane } }
     candidates &= candidates - 1
   }
 
@@ -113,7 +111,7 @@ pub inline fn Buckets.find(self, hash: u32, key: K) -> Place? {
   var link = group.chain
   while link != no_link {
     node = @nodes.at(link)
-    if node.hash == hash and node.entry is some(entry) and entry.key == key {
+    if node.hash == hash and node.entry.has_key(key, packed_key) {
       return Place { group: index, at: lane_count + Int(link) }
     }
 
@@ -130,13 +128,12 @@ pub fn Buckets.value(self, place: Place) -> edit V {
     @nodes.at(place.at - lane_count).entry
   }
 
-  edit entry = slot else panic("the place is in use")
-  entry.value
+  slot.value()
 }
 
 // Adds a key that `find` didn't find.
-pub fn Buckets.add(edit self, hash: u32, take key: K, take value: V) {
-  @put(@group_of(hash), hash, Entry { key, value })
+pub fn Buckets.add(edit self, hash: u32, key: K, take value: V) {
+  @put(@group_of(hash), hash, Slot.new(key, value))
   @size += 1
 }
 
@@ -149,12 +146,11 @@ pub fn Buckets.remove(edit self, place: Place) -> V {
   }
 
   @size -= 1
-  entry = take removed else panic("the place is in use")
-  entry.value
+  removed.into_value()
 }
 
 // Stores an entry in a group's next lane, or else in its chain.
-inline fn Buckets.put(edit self, index: Size, hash: u32, take entry: Entry<K, V>?) {
+inline fn Buckets.put(edit self, index: Size, hash: u32, take entry: Slot<K, V>) {
   edit group = @groups.at(index)
   if group.used < lane_count {
     group.push(hash, entry)
@@ -175,7 +171,7 @@ inline fn Buckets.put(edit self, index: Size, hash: u32, take entry: Entry<K, V>
 }
 
 // Empties a lane, and closes the gap with an entry from the chain or the last lane.
-fn Buckets.take_lane(edit self, index: Size, lane: Size) -> Entry<K, V>? {
+fn Buckets.take_lane(edit self, index: Size, lane: Size) -> Slot<K, V> {
   taken = @groups.at(index).swap_remove(lane)
   first = @groups.at(index).chain
   if first != no_link {
@@ -187,7 +183,7 @@ fn Buckets.take_lane(edit self, index: Size, lane: Size) -> Entry<K, V>? {
   taken
 }
 
-fn Buckets.take_node(edit self, index: Size, link: Link) -> Entry<K, V>? {
+fn Buckets.take_node(edit self, index: Size, link: Link) -> Slot<K, V> {
   Node { next, entry, .. } = @vacate(link)
   edit group = @groups.at(index)
   if group.chain == link {
@@ -204,7 +200,7 @@ fn Buckets.take_node(edit self, index: Size, link: Link) -> Entry<K, V>? {
 
 // Frees a node for reuse, and returns what it held.
 inline fn Buckets.vacate(edit self, link: Link) -> Node<K, V> {
-  vacant = Node<K, V> { hash: 0, next: @first_vacant, entry: none }
+  vacant = Node<K, V> { hash: 0, next: @first_vacant, entry: :vacant }
   @first_vacant = link
   replace(edit @nodes.at(link), vacant)
 }
@@ -228,8 +224,8 @@ pub fn Buckets.is_in_block(self, cursor: Cursor, hash: u32) -> Bool {
 }
 
 // Returns copies of the entries in the block at `cursor`.
-pub fn Buckets.entries_at(self, cursor: Cursor) -> List<Entry<K, V>> {
-  var entries = List<Entry<K, V>>(), links = List<Link>()
+pub fn Buckets.entries_at(self, cursor: Cursor) -> List<Slot<K, V>> {
+  var entries = List<Slot<K, V>>(), links = List<Link>()
   entries.reserve(8 << block_bits)
   links.reserve(8 << block_bits)
 
@@ -241,9 +237,7 @@ pub fn Buckets.entries_at(self, cursor: Cursor) -> List<Entry<K, V>> {
     for index in start..end {
       group = @groups.at(index)
       @queue_node(edit links, group.chain)
-      for lane in group.lanes[..group.used] {
-        if lane is some(entry) { entries.push(entry) }
-      }
+      entries.extend(group.lanes[..group.used])
     }
   }
 
@@ -252,7 +246,7 @@ pub fn Buckets.entries_at(self, cursor: Cursor) -> List<Entry<K, V>> {
   while done < links.size {
     node = @nodes.at(links[done])
     @queue_node(edit links, node.next)
-    if node.entry is some(entry) { entries.push(entry) }
+    entries.push(node.entry)
     done += 1
   }
 
@@ -358,9 +352,7 @@ inline fn low_bits(hash: u32, count: Depth) -> Size { Int(hash) & ((1 << count) 
 // This uses a hash's top bits, since the keys of one group share their low ones.
 inline fn filter_bit(hash: u32) -> u32 { u32(1) << Int(hash >> 27) }
 
-fn Group.new<K: Owned + Copy, V: Owned + Copy>(mark: Mark) -> Group<K, V> {
-  Group { mark, lanes: [none; lane_count] }
-}
+fn Group.new(mark: Mark) -> Group<K, V> { Group { mark, lanes: [Slot<K, V>.vacant; lane_count] } }
 
 // Returns a bit for each lane in use that has this hash, without a branch.
 inline fn Group.lanes_with(self, hash: u32) -> Int {
@@ -369,16 +361,16 @@ inline fn Group.lanes_with(self, hash: u32) -> Int {
   matches & ((1 << @used) - 1)
 }
 
-inline fn Group.push(edit self, hash: u32, take entry: Entry<K, V>?) {
+inline fn Group.push(edit self, hash: u32, take entry: Slot<K, V>) {
   @hashes[@used] = hash
   @lanes[@used] = entry
   @used += 1
 }
 
 // Takes the entry out of a lane, and moves the last lane's into the gap.
-inline fn Group.swap_remove(edit self, lane: Size) -> Entry<K, V>? {
+inline fn Group.swap_remove(edit self, lane: Size) -> Slot<K, V> {
   @used -= 1
   @hashes[lane] = @hashes[@used]
   @lanes[..].swap(lane, @used)
-  @lanes[@used].take()
+  replace(edit @lanes[@used], :vacant)
 }

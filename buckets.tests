@@ -143,7 +143,11 @@ test "a cursor meets each entry once, however the table grows between its blocks
       }
     }
 
-    keys = buckets.entries_at(cursor).map(entry => entry.key).sorted()
+    keys = buckets.entries_at(cursor).map(entry => {
+      :whole(key, _) = entry else panic("an Int isn't packed")
+      key
+    })
+
     expect keys.all(key => buckets.is_in_block(cursor, Spread.scattered.hash(key)))
     met.extend(keys)
     cursor = buckets.next_cursor(cursor)

@@ -6,7 +6,26 @@ import splitmix
 import xxh
 
 // A type that can be a key. `hash_into` has to add the same parts for keys that are equal.
-pub trait Hashable: Equal + Copy + Owned { hash_into(self, edit hasher: Hasher) uses nothing }
+pub trait Hashable: Equal + Copy + Owned reads {
+  hash_into(self, edit hasher: Hasher) uses nothing
+
+  // A key that owns memory may have a form that doesn't, which slots.stet stores in its place. Two
+  // keys are packed alike just if they're equal.
+  type Packed: Plain + Equal = NeverPacked
+  internal to_packed_key(self) -> Self.Packed? uses nothing { none }
+  internal from_packed_key(_packed: Self.Packed, edit _key: Self?) uses nothing {
+    panic("only a type that packs its keys has any to unpack")
+  }
+}
+
+pub data NeverPacked {}
+
+// A refined type, such as Size, doesn't inherit a trait that can make values, so it needs this.
+every wrapper of Hashable is Hashable {
+  fn hash_into(self, edit hasher: Hasher) {
+    for part in Self { hasher.add(self[part]) }
+  }
+}
 
 Int is Hashable {
   fn hash_into(self, edit hasher: Hasher) { hasher.add_number(u64.wrap(self)) }
@@ -16,8 +35,32 @@ u64 is Hashable {
   fn hash_into(self, edit hasher: Hasher) { hasher.add_number(self) }
 }
 
+const max_packed_size = 32
+
+// This follows a packed text that's shorter than that. UTF-8 never has this byte.
+const filler: u8 = 0xff
+
+pub type PackedText = [u8; max_packed_size]
+
 Text is Hashable {
   fn hash_into(self, edit hasher: Hasher) { hasher.add_bytes(self) }
+
+  inline fn to_packed_key(self) -> PackedText? {
+    if @size > max_packed_size { return none }
+    var packed = [filler; max_packed_size]
+    packed[..@size].copy_from(@bytes)
+    packed
+  }
+
+  inline fn from_packed_key(packed: PackedText, edit key: Text?) {
+    text = packed[..packed[..].find_or_end(filler)].utf8() else panic("it was packed from text")
+    if edit key is some(reused) {
+      reused.clear()
+      reused.add(text)
+    } else {
+      key = copy text
+    }
+  }
 }
 
 pub type Secret = [u8; 16]

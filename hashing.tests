@@ -34,3 +34,14 @@ test "a key's bucket depends on the secret, and on each of its parts" {
   expect hash_of(seat, secret) != hash_of(Seat { ..seat, row: 2 }, secret)
   expect hash_of(seat, secret) != hash_of(Seat { ..seat, name: "b" }, secret)
 }
+
+test "a text is packed if it fits, and unpacks as it was" (text: Text, earlier: Text?) {
+  packed = text.to_packed_key()
+  expect (packed is none) == (text.size > 32)
+
+  var key = earlier
+  if packed is some(bytes) {
+    Text.from_packed_key(bytes, edit key)
+    expect key == text
+  }
+}

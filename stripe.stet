@@ -47,7 +47,7 @@ internal data Change<V> { apply: fn(edit V) }
 internal data Lookup<V> { value: V?, needs_help: Bool }
 
 // The entries that iteration reads while it holds a lock, and where it goes on from.
-internal data Batch<K, V> { entries: List<Entry<K, V>>, next: Cursor }
+internal data Batch<K: Hashable, V: Copy + Owned> { entries: List<Slot<K, V>>, next: Cursor }
 
 // How full one stripe is. `buckets` goes up by one for each bucket that's migrated.
 pub data Stats { entries: Size, buckets: Size, is_growing: Bool }

@@ -13,8 +13,9 @@ pub module
 
 part stripe, moves
 
-import ./buckets { Buckets, Cursor, Entry, Policy, end_cursor }
+import ./buckets { Buckets, Cursor, Policy, end_cursor }
 import ./hashing { Secret, hash_of, route_of }
+import ./slots { Slot }
 
 // Int, u64 and Text are keys already. For a type of your own, add each part that `==` compares:
 //
@@ -133,11 +134,12 @@ pub fn move<K: Hashable, V: Copy + Owned>(map: port Stripe<K, V>, from: K, to: K
 // one that's removed and added again may be visited again.
 pub fn for_each<K: Hashable, V: Copy + Owned, E>(map: port Stripe<K, V>, visit: fn(K, V) fails E)
     fails E {
+  var scratch: K? = none
   for stripe in 0..map.count_stripes(0) {
     var cursor: Cursor = 0
     while cursor < end_cursor {
       batch = until_done(map, () => map.batch_at(stripe, cursor))
-      for entry in batch.entries { visit(entry.key, entry.value) }
+      for entry in batch.entries { entry.visit(edit scratch, visit) }
       cursor = batch.next
     }
   }

@@ -1,0 +1,52 @@
+// Room for one entry. A key that can be packed is kept that way, so it needs no memory of its own,
+// and comparing it takes no further cache miss.
+import ./hashing { Hashable }
+
+// This is one variant, and not an optional entry whose key is a variant, as each tag takes 8 bytes.
+pub type Slot<K: Hashable, V: Copy + Owned> = vacant | whole(K, V) | packed(K.Packed, V)
+
+pub inline fn Slot.new(key: K, take value: V) -> Slot<K, V> {
+  if key.to_packed_key() is some(packed) { :packed(packed, value) } else { :whole(key, value) }
+}
+
+// `packed_key` is `key.to_packed_key()`, which a search works out just once.
+pub inline fn Slot.has_key(self, key: K, packed_key: K.Packed?) -> Bool {
+  match self {
+    :packed(own, _) => packed_key == own
+    :whole(own, _) => key == own
+    :vacant => false
+  }
+}
+
+pub fn Slot.value(self) -> edit V {
+  match edit self {
+    :whole(_, value) => value
+    :packed(_, value) => value
+    :vacant => panic("the slot is in use")
+  }
+}
+
+pub inline fn Slot.into_value(take self) -> V {
+  match take self {
+    :whole(_, value) => value
+    :packed(_, value) => value
+    :vacant => panic("the slot is in use")
+  }
+}
+
+// Calls `visit` with the entry. A packed key is unpacked in `scratch`, whose memory is reused.
+pub inline fn Slot.visit<K: Hashable, V: Copy + Owned, E>(
+  self,
+  edit scratch: K?,
+  visit: fn(K, V) fails E,
+) fails E {
+  match self {
+    :whole(key, value) => visit(key, value)
+    :packed(packed, value) => {
+      K.from_packed_key(packed, edit scratch)
+      key = scratch else panic("it was just unpacked")
+      visit(key, value)
+    }
+    :vacant => {}
+  }
+}
