@@ -3,7 +3,6 @@
 // chain. Keys that are chosen to share a stripe only share a lock, as calls on one key already do.
 import siphash
 import splitmix
-import xxh
 
 // A type that can be a key. `hash_into` has to add the same parts for keys that are equal.
 pub trait Hashable: Equal + Copy + Owned reads {
@@ -28,11 +27,11 @@ every wrapper of Hashable is Hashable {
 }
 
 Int is Hashable {
-  fn hash_into(self, edit hasher: Hasher) { hasher.add_number(u64.wrap(self)) }
+  inline fn hash_into(self, edit hasher: Hasher) { hasher.add_number(u64.wrap(self)) }
 }
 
 u64 is Hashable {
-  fn hash_into(self, edit hasher: Hasher) { hasher.add_number(self) }
+  inline fn hash_into(self, edit hasher: Hasher) { hasher.add_number(self) }
 }
 
 const max_packed_size = 32
@@ -43,7 +42,7 @@ const filler: u8 = 0xff
 pub type PackedText = [u8; max_packed_size]
 
 Text is Hashable {
-  fn hash_into(self, edit hasher: Hasher) { hasher.add_bytes(self) }
+  inline fn hash_into(self, edit hasher: Hasher) { hasher.add_bytes(self) }
 
   inline fn to_packed_key(self) -> PackedText? {
     if @size > max_packed_size { return none }
@@ -79,22 +78,43 @@ pub inline fn Hasher.add_number(edit self, number: u64) {
 pub inline fn Hasher.add_bytes(edit self, bytes: [u8]) {
   @state = match @secret {
     some(secret) => siphash.siphash13(secret, @state, bytes)
-    none => xxh.xxh64(bytes, @state)
+    none => quick_hash(@state, bytes)
   }
+}
+
+// The public hash of some bytes. It takes one multiplication for each 16, and then mixes the
+// result.
+inline fn quick_hash(seed: u64, bytes: [u8]) -> u64 {
+  var state = seed ^ (u64(bytes.size + 1) *% splitmix.increment), rest = bytes
+  while rest.size >= 16 {
+    state = absorb(state, rest.load_le64(0), rest.load_le64(8))
+    rest = rest[16..]
+  }
+
+  if not rest.is_empty() {
+    state = absorb(state, rest.load_le64_padded(), rest[min(8, rest.size)..].load_le64_padded())
+  }
+
+  splitmix.mix(state)
+}
+
+inline fn absorb(state: u64, first: u64, second: u64) -> u64 {
+  (a, b) = (first ^ 0xa076_1d64_78bd_642f, second ^ state)
+  (a *% b) ^ a.mul_high(b)
 }
 
 // Adds a part that could be a key by itself, such as an Int or a Text.
 pub inline fn Hasher.add<K: Hashable>(edit self, part: K) { part.hash_into(edit self) }
 
 // Returns the number that picks a key's stripe. A port takes it modulo the number of stripes.
-pub fn route_of<K: Hashable>(key: K) -> Int {
+pub inline fn route_of<K: Hashable>(key: K) -> Int {
   var hasher = Hasher { secret: none }
   hasher.add(key)
-  Int(hasher.state >> 1)
+  Int(hasher.state >> 33)  // A short number is quicker to divide.
 }
 
 // Returns the hash that picks a key's bucket within its stripe.
-pub fn hash_of<K: Hashable>(key: K, secret: Secret) -> u32 {
+pub inline fn hash_of<K: Hashable>(key: K, secret: Secret) -> u32 {
   var hasher = Hasher { secret }
   hasher.add(key)
   u32.wrap(hasher.state)

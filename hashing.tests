@@ -23,6 +23,14 @@ test "keys that follow a pattern spread over the stripes" {
   expect is_even(n => route_of(Seat { row: n / 80, name: "{n % 80}" }))
 }
 
+test "a text's stripe depends on each of its bytes" {
+  size = each(2, 7, 8, 9, 16, 17, 31, 32, 33, 48)
+  for at in 0..size - 1 {
+    (before, after) = ("x".repeat(at), "x".repeat(size - at - 2))
+    expect is_even(n => route_of(Text("{before}{Char(u8(n / 80))}{Char(u8(n % 80))}{after}")))
+  }
+}
+
 test "the keys of one stripe spread over its buckets" {
   keys = List.filled_by(30_000, n => n).filter(n => route_of(n) % 4 == 0)
   expect is_even(n => hash_of(keys[n], secret))
