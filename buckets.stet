@@ -36,6 +36,11 @@ type Link = u32
 // Ends a chain, and the list of vacant nodes.
 const no_link: Link = 0xffff_ffff
 
+// Keeps the fields on either side of it in different cache lines.
+pub type CacheLine = [u8; 64]
+
+pub const cache_line: CacheLine = [0; 64]
+
 pub type Positive = Int where it >= 1
 
 // `max_load_percent` is the most entries for each 100 buckets before growth starts, and `quota` is
@@ -72,6 +77,9 @@ pub type Buckets<K: Hashable, V: Copy + Owned> {
   depth: Depth = first_depth,
   pub readonly bucket_count: Size = 1 << first_depth,
   nodes: Segmented<Node<K, V>>,
+
+  // Any insert or removal writes these, and a search shouldn't have to wait for their cache line.
+  gap: CacheLine = cache_line,
   first_vacant: Link = no_link,
   pub readonly size: Size = 0,
 }
@@ -110,6 +118,7 @@ pub inline fn Buckets.find(self, hash: u32, key: K) -> Place? {
   if group.filter & filter_bit(hash) == 0 { return none }
   var link = group.chain
   while link != no_link {
+    @nodes.prefetch(link)  // A node may lie across two cache lines.
     node = @nodes.at(link)
     if node.hash == hash and node.entry.has_key(key, packed_key) {
       return Place { group: index, at: lane_count + Int(link) }

@@ -1,9 +1,8 @@
 // A list that grows without ever moving its items. A plain List copies everything when it runs out
 // of room, and that one push would be as slow as the rehash that this package exists to avoid.
 
-// The first segment has 2^first_bits items, and each later one has twice as many as the one before.
-const first_bits = 4
-
+// The first segment has one item, and each later one doubles the room. So a table that has just
+// doubled fills its segments exactly.
 pub type Segmented<T: Owned> { segments: List<List<T>> = [], pub readonly size: Size = 0 }
 
 pub fn Segmented.new() -> Segmented<T> { Segmented {} }
@@ -24,7 +23,7 @@ pub fn Segmented.push(edit self, take item: T) {
   if offset == 0 {
     // Reserving doesn't touch the memory, so it's quick at any size.
     var items = List<T>()
-    items.reserve_exact(1 << (segment + first_bits))
+    items.reserve_exact(max(1, @size))
     @segments.push(items)
   }
 
@@ -34,7 +33,6 @@ pub fn Segmented.push(edit self, take item: T) {
 
 // Returns an index's segment, and its offset in that segment.
 inline fn locate(index: Size) -> (Int, Int) {
-  shifted = index + (1 << first_bits)
-  top_bit = shifted.bit_width() - 1
-  (top_bit - first_bits, shifted - (1 << top_bit))
+  segment = index.bit_width()
+  (segment, index - ((1 << segment) >> 1))
 }

@@ -1,10 +1,10 @@
 test locate {
   0           => (0, 0)
-  15          => (0, 15)
-  16          => (1, 0)
-  47          => (1, 31)
-  48          => (2, 0)
-  0xffff_ffff => (28, 15)
+  1           => (1, 0)
+  2           => (2, 0)
+  3           => (2, 1)
+  4           => (3, 0)
+  0xffff_ffff => (32, 0x7fff_ffff)
 }
 
 test "items keep their indexes as segments are added" {
@@ -18,5 +18,5 @@ test "items keep their indexes as segments are added" {
 test "a segment never outgrows the room that was reserved for it" {
   var list = Segmented<Int>.new()
   for n in 0..1000 { list.push(n) }
-  expect list.segments.map(items => items.size) == [16, 32, 64, 128, 256, 504]
+  expect list.segments.map(items => items.size) == [1, 1, 2, 4, 8, 16, 32, 64, 128, 256, 488]
 }

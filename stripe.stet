@@ -14,6 +14,9 @@ pub port type Stripe<K: Hashable, V: Copy + Owned> {
   leaving: Leaving<K>? = none,
   moves_begun: Size = 0,
   receipts: List<Receipt>,
+
+  // The next stripe's first fields are read by every call on it.
+  gap: CacheLine = cache_line,
 }
   claim every method { @policy == old @policy }
 

@@ -13,7 +13,7 @@ pub module
 
 part stripe, moves
 
-import ./buckets { Buckets, Cursor, Policy, end_cursor }
+import ./buckets { Buckets, CacheLine, Cursor, Policy, cache_line, end_cursor }
 import ./hashing { Secret, hash_of, route_of }
 import ./slots { Slot }
 
