@@ -24,7 +24,10 @@ const max_depth = 32
 const max_group_bits = 7
 
 // Iteration reads 2^block_bits neighboring groups at a time.
-const block_bits = 4
+const block_bits = 6
+
+// It prefetches this many groups ahead.
+const prefetch_distance = 4
 
 type Depth = u8 where it <= max_depth
 type GroupBits = u8 where it <= max_group_bits
@@ -235,18 +238,21 @@ pub fn Buckets.is_in_block(self, cursor: Cursor, hash: u32) -> Bool {
 // Returns copies of the entries in the block at `cursor`.
 pub fn Buckets.entries_at(self, cursor: Cursor) -> List<Slot<K, V>> {
   var entries = List<Slot<K, V>>(), links = List<Link>()
-  entries.reserve(8 << block_bits)
-  links.reserve(8 << block_bits)
+  entries.reserve(min(@size, 6 << block_bits))
+  links.reserve(min(@nodes.size, 2 << block_bits))
 
   // This goes round a second time if the current growth has started on the block's other half.
   first = Int(u32(cursor).reverse_bits()) << block_bits
   for start in first..@groups.size by 1 << (@block_depth() + block_bits) {
     end = min(start + (1 << block_bits), @groups.size)
-    for index in start..end { @groups.prefetch(index) }
+    for index in start..min(start + prefetch_distance, end) { @groups.prefetch(index) }
     for index in start..end {
+      if index + prefetch_distance < end { @groups.prefetch(index + prefetch_distance) }
       group = @groups.at(index)
       @queue_node(edit links, group.chain)
-      entries.extend(group.lanes[..group.used])
+
+      // `extend` would allocate, if an entry can own memory.
+      for entry in group.lanes[..group.used] { entries.push(entry) }
     }
   }
 

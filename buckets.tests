@@ -138,8 +138,8 @@ test "a cursor meets each entry once, however the table grows between its blocks
   while cursor < end_cursor {
     // These runs end anywhere in a group, and add up to several doublings.
     if runs.get(step) is some(run) {
-      for _ in 0..if step == 0 { 8 } else { 1 } {
-        buckets.help_grow(Policy { max_load_percent: 1, quota: Int(run) + 1 }, 1000)
+      for _ in 0..if step == 0 { 24 } else { 1 } {
+        buckets.help_grow(Policy { max_load_percent: 1, quota: Int(run) + 1 }, 10_000)
       }
     }
 

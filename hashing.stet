@@ -52,7 +52,7 @@ Text is Hashable {
   }
 
   inline fn from_packed_key(packed: PackedText, edit key: Text?) {
-    text = packed[..packed[..].find_or_end(filler)].utf8() else panic("it was packed from text")
+    text = text_in(packed)
     if edit key is some(reused) {
       reused.clear()
       reused.add(text)
@@ -60,6 +60,13 @@ Text is Hashable {
       key = copy text
     }
   }
+}
+
+// The general calls take several times as long as these tests for the usual cases.
+inline fn text_in(packed: [u8]) -> Str {
+  bytes = if packed.last() == filler { packed[..packed.find_or_end(filler)] } else { packed }
+  if bytes.ascii() is some(ascii) { return ascii.as_str() }
+  bytes.utf8() else panic("it was packed from text")
 }
 
 pub type Secret = [u8; 16]

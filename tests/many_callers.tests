@@ -96,7 +96,10 @@ test "iteration visits what stays exactly once, while others change the map" (
 ) {
   var rng = random.new(seed)
   plans = List.filled_by(2, _ => List.filled_by(8, _ => choose_request(4, n => rng.below(n))))
-  staying = List.filled_by(70, n => (n - 70, n))
+
+  // The single stripe goes from one batch to two, when its growth ends during the test.
+  count = if stripes == 1 { 1010 } else { 70 }
+  staying = List.filled_by(count, n => (n - count, n))
   with Numbers = growing_map(stripes) {
     for key in 0..2 { stripedmap.insert(Numbers, key, key) }
     for (key, value) in staying { stripedmap.insert(Numbers, key, value) }

@@ -92,21 +92,23 @@ test "iteration visits what stays exactly once, while its visitor grows and chur
   quota: Few,
   seed: u64,
 ) {
+  // The single stripe takes several batches.
+  count = if stripes == 1 { 800 } else { 150 }
   var rng = random.new(seed), visits = Map<Int, Int>()
   with Numbers = stripedmap.new<Int, Int>(Options { stripes, quota }) {
     // The negative keys stay. Gaps are left among them, for new keys to take.
-    for n in 0..150 {
+    for n in 0..count {
       stripedmap.insert(Numbers, -1 - n, 0)
       stripedmap.insert(Numbers, n, 0)
     }
 
-    for n in 0..150 by 2 { stripedmap.remove(Numbers, n) }
+    for n in 0..count by 2 { stripedmap.remove(Numbers, n) }
     before = stripedmap.stats(Numbers).sum(each => each.buckets)
-    var next_key = 200
+    var next_key = count + 50
     stripedmap.for_each(Numbers, (key, _) => {
       visits.increment(key)
-      _ = call_map(choose_request(200, n => rng.below(n)))
-      stripedmap.insert(Numbers, -1 - rng.below(150), 1)
+      _ = call_map(choose_request(count + 50, n => rng.below(n)))
+      stripedmap.insert(Numbers, -1 - rng.below(count), 1)
       for _ in 0..2 {
         stripedmap.insert(Numbers, next_key, 0)
         next_key += 1
@@ -114,12 +116,12 @@ test "iteration visits what stays exactly once, while its visitor grows and chur
     })
 
     expect stripedmap.stats(Numbers).sum(each => each.buckets) > before
-    for key in -150..0 { expect visits.get(key) == 1 }
+    for key in -count..0 { expect visits.get(key) == 1 }
   }
 }
 
 test "iteration covers maps of about one batch, or two, even while they're growing" {
-  count = each(0, 1, 63, 64, 65, 96, 97, 100, 111, 112, 128, 129, 193, 210)
+  count = each(0, 1, 63, 64, 65, 128, 129, 384, 385, 400, 447, 448, 769, 830)
   with Numbers = stripedmap.new<Int, Int>(Options { stripes: 1 }) {
     for key in 0..count { stripedmap.insert(Numbers, key, -key) }
     expect visited() == List.filled_by(count, key => (key, -key))
