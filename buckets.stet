@@ -106,6 +106,7 @@ fn group_bits_for(policy: Policy) -> GroupBits {
 }
 
 pub inline fn Buckets.find(self, hash: u32, key: K) -> Place? {
+  if @is_growing() { @prefetch_for_growth(hash) }
   index = @group_of(hash)
   @groups.prefetch(index)
   packed_key = key.to_packed_key()
@@ -315,6 +316,17 @@ fn Buckets.migrate_run(edit self, quota: Positive) {
 
   @bucket_count = old_count + end
   if end == old_count { @depth += 1 }
+}
+
+// Starts loading where a forwarding mark would lead, and the run that the caller will go on to
+// migrate, so that those cache misses overlap with the search's own.
+inline fn Buckets.prefetch_for_growth(self, hash: u32) {
+  next_run = (@bucket_count - (1 << @depth)) >> @group_bits
+  @groups.prefetch(low_bits(hash, @depth) >> @group_bits)
+  @groups.prefetch(low_bits(hash, @depth + 1) >> @group_bits)
+  @groups.prefetch(next_run)
+  @groups.prefetch(@bucket_count >> @group_bits)
+  @nodes.prefetch(@groups.at(next_run).chain)
 }
 
 // Migrates the buckets from `start` up to `end`, which are in one group.

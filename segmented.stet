@@ -12,10 +12,10 @@ pub inline fn Segmented.at(self, index: Size) -> edit T {
   @segments[segment][offset]
 }
 
-// Starts loading an item into the cache.
+// Starts loading an item into the cache. The index may be past the end.
 pub inline fn Segmented.prefetch(self, index: Size) {
   (segment, offset) = locate(index)
-  @segments[segment].prefetch(offset)
+  if @segments.get(segment) is some(items) { items.prefetch(offset) }
 }
 
 pub fn Segmented.push(edit self, take item: T) {
