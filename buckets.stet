@@ -86,7 +86,7 @@ pub type Buckets<K: Hashable, V: Copy + Owned> {
   first_vacant: Link = no_link,
   pub readonly size: Size = 0,
 }
-  tested claim 1 << @depth <= @bucket_count < 2 << @depth
+  claim 1 << @depth <= @bucket_count < 2 << @depth
 
 pub fn Buckets.new(policy: Policy) -> Buckets<K, V> {
   group_bits = group_bits_for(policy)
@@ -280,7 +280,7 @@ fn Buckets.block_depth(self) -> Int { max(0, Int(@depth) - @group_bits - block_b
 
 pub inline fn Buckets.is_growing(self) -> Bool {
   // A doubling has started and not finished.
-  tested claim result == not @bucket_count.is_power_of_two()
+  claim result == not @bucket_count.is_power_of_two()
 
   @bucket_count > 1 << @depth
 }
@@ -296,10 +296,10 @@ pub inline fn Buckets.help_grow(edit self, policy: Policy, entries: Size) {
   spec before = old @bucket_count
   spec is_due = (old self).is_growing() or entries * 100 > policy.max_load_percent * before
 
-  tested claim before <= @bucket_count <= before + policy.quota
-  tested claim if not is_due { identical(self, old self) }
-  tested claim if is_due and before < 1 << max_depth { @bucket_count > before }
-  tested claim @size == old @size
+  claim before <= @bucket_count <= before + policy.quota
+  claim if not is_due { identical(self, old self) }
+  claim if is_due and before < 1 << max_depth { @bucket_count > before }
+  claim @size == old @size
 
   if @needs_help(policy, entries) { @migrate_run(policy.quota) }
 }

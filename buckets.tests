@@ -156,3 +156,24 @@ test "a cursor meets each entry once, however the table grows between its blocks
 
   expect met.sorted() == List.filled_by(200, key => key)
 }
+
+// The proofs about the quota and the load go by `bucket_count`, and this ties that to the entries.
+test "the entries that have moved are just those in the buckets that were counted" (
+  bits: GroupBits,
+  quotas: List<SmallQuota>,
+) {
+  var buckets = with_group_bits(bits)
+  for key in 0..40 { buckets.add(Spread.scattered.hash(key), key, key) }
+  for quota in quotas {
+    buckets.help_grow(Policy { max_load_percent: 1, quota: quota * quota }, 1000)
+    expect buckets.groups.size == buckets.bucket_count.ceil_div(1 << bits)
+
+    doubled = 1 << buckets.bucket_count.bit_width()
+    for key in 0..40 {
+      hash = Spread.scattered.hash(key)
+      wanted = Int(hash) % doubled
+      bucket = if wanted < buckets.bucket_count { wanted } else { wanted - doubled / 2 }
+      expect buckets.find(hash, key)?.group == bucket >> bits
+    }
+  }
+}

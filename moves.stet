@@ -57,8 +57,8 @@ internal fn Stripe.arrive(
 ) -> Attempt<Arrival> {
   spec was_decided = (old @receipts)[ticket.source].serial >= ticket.serial
 
-  tested claim (result is :done(:called_off)) == was_decided
-  tested claim if result is :done(:landed | :occupied) {
+  claim (result is :done(:called_off)) == was_decided
+  claim if result is :done(:landed | :occupied) {
     @receipts[ticket.source] == Receipt { serial: ticket.serial, landed: result is :done(:landed) }
   } else {
     identical(self, old self) and identical(parcel, old parcel)
@@ -79,12 +79,12 @@ internal fn Stripe.arrive(
 internal fn Stripe.decide_move(edit self, _route: Int, ticket: Ticket) -> Bool {
   spec before = (old @receipts)[ticket.source]
 
-  tested claim @receipts[ticket.source].serial >= ticket.serial
-  tested claim if before.serial <= ticket.serial {
+  claim @receipts[ticket.source].serial >= ticket.serial
+  claim if before.serial <= ticket.serial {
     result == (before.serial == ticket.serial and before.landed)
   }
 
-  tested claim result == @receipts[ticket.source].landed
+  claim result == @receipts[ticket.source].landed
 
   edit receipt = @receipts[ticket.source]
   if receipt.serial < ticket.serial { receipt = Receipt { serial: ticket.serial, landed: false } }
@@ -93,7 +93,7 @@ internal fn Stripe.decide_move(edit self, _route: Int, ticket: Ticket) -> Bool {
 
 // Several callers may try to end one move, and only the first has any effect.
 internal fn Stripe.end_move(edit self, _route: Int, ticket: Ticket, landed: Bool) {
-  tested claim if old @leaving is some(was) and was.ticket == ticket {
+  claim if old @leaving is some(was) and was.ticket == ticket {
     @leaving is none and @buckets.size == old @buckets.size - Int(landed)
   } else {
     identical(self, old self)
