@@ -23,14 +23,15 @@ const max_depth = 32
 // A group has at most 2^max_group_bits buckets.
 const max_group_bits = 7
 
-// Iteration reads 2^block_bits neighboring groups at a time.
-const block_bits = 6
+// Iteration reads a block of at most 2^max_block_bits neighboring groups at a time.
+const max_block_bits = 6
 
 // It prefetches this many groups ahead.
 const prefetch_distance = 4
 
 type Depth = u8 where it <= max_depth
 type GroupBits = u8 where it <= max_group_bits
+type BlockBits = u8 where it <= max_block_bits
 type LaneCount = u8 where it <= lane_count
 
 // The index of a node.
@@ -77,6 +78,7 @@ pub type Place { group: Size, at: Size }
 pub type Buckets<K: Hashable, V: Copy + Owned> {
   groups: Segmented<Group<K, V>>,
   group_bits: GroupBits,
+  block_bits: BlockBits,
   depth: Depth = first_depth,
   pub readonly bucket_count: Size = 1 << first_depth,
   nodes: Segmented<Node<K, V>>,
@@ -95,7 +97,7 @@ pub fn Buckets.new(policy: Policy) -> Buckets<K, V> {
     groups.push(Group.new(Mark { depth: first_depth }))
   }
 
-  Buckets { groups, group_bits, nodes: Segmented.new() }
+  Buckets { groups, group_bits, block_bits: block_bits_for(policy), nodes: Segmented.new() }
 }
 
 // Gives a group as many buckets as leave it at most 8 entries, on average, when growth starts. The
@@ -103,6 +105,12 @@ pub fn Buckets.new(policy: Policy) -> Buckets<K, V> {
 fn group_bits_for(policy: Policy) -> GroupBits {
   load_percent = max(policy.max_load_percent, 100 / policy.quota)
   GroupBits((800 / load_percent / 2).bit_width().clamp(0, max_group_bits))
+}
+
+// At a load of over 8 entries a bucket, groups get longer, so a block has fewer of them. That keeps
+// iteration from holding a lock for long.
+fn block_bits_for(policy: Policy) -> BlockBits {
+  BlockBits(max(0, max_block_bits - ((policy.max_load_percent - 1) / 800).bit_width()))
 }
 
 pub inline fn Buckets.find(self, hash: u32, key: K) -> Place? {
@@ -233,19 +241,19 @@ pub fn Buckets.next_cursor(self, cursor: Cursor) -> Cursor {
 
 // Whether an entry with this hash is in the block at `cursor`.
 pub fn Buckets.is_in_block(self, cursor: Cursor, hash: u32) -> Bool {
-  cursor <= Int((hash >> (@group_bits + block_bits)).reverse_bits()) < @next_cursor(cursor)
+  cursor <= Int((hash >> (@group_bits + @block_bits)).reverse_bits()) < @next_cursor(cursor)
 }
 
 // Returns copies of the entries in the block at `cursor`.
 pub fn Buckets.entries_at(self, cursor: Cursor) -> List<Slot<K, V>> {
   var entries = List<Slot<K, V>>(), links = List<Link>()
-  entries.reserve(min(@size, 6 << block_bits))
-  links.reserve(min(@nodes.size, 2 << block_bits))
+  entries.reserve(min(@size, 6 << @block_bits))
+  links.reserve(min(@nodes.size, 2 << @block_bits))
 
   // This goes round a second time if the current growth has started on the block's other half.
-  first = Int(u32(cursor).reverse_bits()) << block_bits
-  for start in first..@groups.size by 1 << (@block_depth() + block_bits) {
-    end = min(start + (1 << block_bits), @groups.size)
+  first = Int(u32(cursor).reverse_bits()) << @block_bits
+  for start in first..@groups.size by 1 << (@block_depth() + @block_bits) {
+    end = min(start + (1 << @block_bits), @groups.size)
     for index in start..min(start + prefetch_distance, end) { @groups.prefetch(index) }
     for index in start..end {
       if index + prefetch_distance < end { @groups.prefetch(index + prefetch_distance) }
@@ -276,7 +284,7 @@ inline fn Buckets.queue_node(self, edit links: List<Link>, link: Link) {
 }
 
 // There are 2^block_depth blocks, not counting those that the current growth has added.
-fn Buckets.block_depth(self) -> Int { max(0, Int(@depth) - @group_bits - block_bits) }
+fn Buckets.block_depth(self) -> Int { max(0, Int(@depth) - @group_bits - @block_bits) }
 
 pub inline fn Buckets.is_growing(self) -> Bool {
   // A doubling has started and not finished.

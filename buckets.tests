@@ -129,11 +129,18 @@ test "groups are sized for the load that the table will really reach" {
   expect group_bits_for(Policy { max_load_percent: Int.max_value(), quota: 1 }) == 0
 }
 
+test "a block has at most about 512 entries, or one bucket, at any load" {
+  (max_load_percent, bits) = each((1, 6), (800, 6), (801, 5), (3200, 4), (Int.max_value(), 0))
+  expect block_bits_for(Policy { max_load_percent, quota: 8 }) == bits
+}
+
 test "a cursor meets each entry once, however the table grows between its blocks" (
   bits: GroupBits,
+  block_bits: BlockBits,
   runs: List<u8>,
 ) {
   var buckets = with_group_bits(bits), met = List<Int>(), cursor: Cursor = 0, step = 0
+  buckets.block_bits = block_bits
   for key in 0..200 { buckets.add(Spread.scattered.hash(key), key, -key) }
   while cursor < end_cursor {
     // These runs end anywhere in a group, and add up to several doublings.
