@@ -62,3 +62,33 @@ test "a mover that wakes up late can't land an old value, or end a later move" {
     expect get(Numbers, 1) == 72 and size(Numbers) == 1
   }
 }
+
+test "iteration ends a stopped move, whichever of its batches that's in" {
+  with Numbers = new<Int, Int>(Options { stripes: 1 }) {
+    for key in 0..1000 { insert(Numbers, key, key) }
+    for key in 0..8 {
+      (ticket, value) = begin(key, 1000 + key)
+      expect arrive(ticket, 1000 + key, value) == :done(:landed)
+      expect visited().map(((_, each)) => each).sorted() == List.filled_by(1000, n => n)
+    }
+  }
+}
+
+// All of these have the same hash.
+data Twin { number: Int }
+
+Twin is Hashable {
+  fn hash_into(self, edit _hasher: Hasher) {}
+}
+
+locked port Twins = Stripe<Twin, Int>
+
+test "a value can move between two keys that have the same hash" {
+  with Twins = new<Twin, Int>() {
+    for number in 0..9 { insert(Twins, Twin { number }, number) }
+    from = Twin { number: each(0, 8) }
+    expect move(Twins, from, Twin { number: 9 }) == :moved
+    expect get(Twins, from) is none and get(Twins, Twin { number: 9 }) == from.number
+    expect size(Twins) == 9
+  }
+}
