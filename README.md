@@ -43,14 +43,14 @@ A key is an Int, a u64, a Text or a type of yours that's `Hashable`, as stripedm
 
 ## How it works
 - **Growth** (buckets.stet). A stripe doubles in place, by splitting its buckets in order. Its lists grow by segments (segmented.stet), so nothing large is ever copied, cleared or freed.
-- **A search** usually waits for one cache miss. Neighboring buckets share a group, which holds their first five entries itself, and only the rest are in a chain.
+- **A search** usually waits for one cache miss. Neighboring buckets share a group, which holds their first five entries itself, and only the rest are in a chain. A Text key of up to 32 bytes is stored there too (slots.stet), unless its type is a refined one.
 - **Iteration** goes through the hashes in an order that growth doesn't change.
 - **A move** (moves.stet) marks the old entry, stores a copy under the new key, and drops the old entry. Whoever meets the mark finishes the move or calls it off, and never waits for the mover. So a thread that's stopped halfway loses nothing and blocks nobody. A move that's called off starts again.
 
 ## What's proved
 These are about one locked step on one stripe, and are checked for maps from Int to Int.
 - Growth starts only when the stripe holds more entries than the chosen load allows. That an entry on its way out is left out of the count is only tested.
-- No step migrates more than the quota.
+- No step migrates more than the quota. This and the rule above go by the stripe's count of its buckets. That only the entries in the counted buckets move is only tested.
 - A try at a move is decided once: after it has landed, been refused or been called off, it can't land. Ending a move that has already ended changes nothing.
 
 ## What's only tested
@@ -63,13 +63,26 @@ The rest is tested against a plain Map, with overlapping callers in simulation (
 Indexes are checked at run time. The time that a call takes is only measured, and there's no fixed limit on how often a call tries again when threads fight over moves.
 
 ## Speed
-`stet build bench/main.stet -o tmp/bench && tmp/bench` times it beside a `Map` behind one lock. This is with 4 million Int keys in random order, on four cores where a cache miss costs 150 ns. The rates are in millions of calls a second.
+These times are from four cores where a cache miss costs 150 ns.
+
+`stet build bench/sessions.stet -o tmp/sessions && tmp/sessions text` times a busy server's table of sessions, and `int` does so with ids as keys. Four threads grow it to two million sessions, and then make twenty million mixed calls, with four full iterations.
+
+| Keys | Time | Peak memory | Slowest call |
+|-|-:|-:|-:|
+| Ints | 2.6 s | 138 MB | 2 ms |
+| Texts of 32 bytes | 3.2 s | 210 MB | 2 ms |
+
+The same calls on a map that stores nothing take 1.0 s with Ints, and their slowest takes 1.7 ms, so that's mostly the machine pausing a thread. A program that calls `cores.use_huge_pages()` saves another tenth of the time, for a fifth more memory and more calls that take over 0.1 ms.
+
+bench/main.stet times each kind of call beside a `Map` behind one lock, with 4 million Int keys in random order. The rates are in millions of calls a second.
 
 | | insert | get | update | move | remove | slowest insert |
 |-|-:|-:|-:|-:|-:|-:|
-| This map, 4 threads | 6.1 | 8.1 | 7.4 | 3.0 | 5.9 | |
-| One lock, 4 threads | 5.0 | 13.0 | 4.3 | 2.5 | 3.6 | |
-| This map, 1 thread | 2.9 | 2.5 | 2.5 | 1.9 | 2.5 | 0.3 ms |
-| One lock, 1 thread | 13.4 | 15.1 | 9.8 | 3.3 | 6.8 | 25 ms |
+| This map, 4 threads | 7.1 | 14.0 | 11.0 | 3.6 | 10.5 | |
+| One lock, 4 threads | 6.2 | 12.0 | 4.2 | 2.4 | 3.5 | |
+| This map, 1 thread | 3.1 | 4.7 | 4.4 | 2.6 | 4.5 | 0.3 ms |
+| One lock, 1 thread | 13.9 | 14.1 | 9.2 | 3.4 | 6.0 | 29 ms |
 
-So use it where several threads write, or where a pause for a rehash would hurt. With one thread, or with almost only reads, a plain `Map` is faster.
+So use it where several threads share a table, or where a pause for a rehash would hurt. With one thread, a plain `Map` is faster. Values are moved as the map grows, and a group has room for five even when it's empty, so keep a very large one in a `Frozen`.
+
+package.counts is a profile of the package's branches, which saves 2 to 6%. After changing the busiest code, take it again with `stet build bench/sessions.stet --profile --for-package -- sh -c 'tmp/sessions int; tmp/sessions text'`.
