@@ -53,3 +53,10 @@ test "a text is packed if it fits, and unpacks as it was" (text: Text, earlier: 
     expect key == text
   }
 }
+
+test "a key's bucket depends on every byte of the secret" {
+  var other = secret
+  other[each(0..16)] ^= 1
+  expect hash_of(5, other) != hash_of(5, secret)
+  expect hash_of(Text("ann"), other) != hash_of(Text("ann"), secret)
+}

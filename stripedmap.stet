@@ -41,6 +41,18 @@ pub data Options { stripes: StripeCount = 64, max_load_percent: Positive = 75, q
 // Returns the stripes of an empty map. Give the whole list to a `with`, as it is.
 pub fn new<K: Hashable, V: Copy + Owned>(options: Options = Options {}) -> List<Stripe<K, V>>
     uses Random {
+  // Every byte of the secret is random, so nobody can work out which keys share a bucket.
+  claim any Random.bytes(_) returned drawn {
+    drawn.size == 16 and every stripe in result { stripe.secret[..] == drawn }
+  }
+
+  // The limits that each step is proved to keep are the ones that were chosen.
+  claim result.size == options.stripes
+  claim every stripe in result {
+    stripe.policy.quota == options.quota
+      and stripe.policy.max_load_percent == options.max_load_percent
+  }
+
   var secret = [u8(0); 16]
   secret[..].copy_from(Random.bytes(16))
   policy = Policy { max_load_percent: options.max_load_percent, quota: options.quota }
