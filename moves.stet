@@ -33,6 +33,8 @@ internal fn Stripe.begin_move(
   key: K,
   destination: Int,
 ) -> Attempt<(Ticket, V)?> {
+  claim if result is not :done(none) { identical(@buckets, old @buckets) }
+
   hash = hash_of(key, @secret)
   place = @buckets.find(hash, key) else {
     @help_grow(route)
@@ -85,6 +87,7 @@ internal fn Stripe.decide_move(edit self, _route: Int, ticket: Ticket) -> Bool {
   }
 
   claim result == @receipts[ticket.source].landed
+  claim identical(@buckets, old @buckets)
 
   edit receipt = @receipts[ticket.source]
   if receipt.serial < ticket.serial { receipt = Receipt { serial: ticket.serial, landed: false } }
@@ -98,6 +101,8 @@ internal fn Stripe.end_move(edit self, _route: Int, ticket: Ticket, landed: Bool
   } else {
     identical(self, old self)
   }
+
+  claim @buckets.bucket_count == old @buckets.bucket_count
 
   leaving = @leaving else return
   if leaving.ticket != ticket { return }

@@ -81,6 +81,8 @@ internal fn Stripe.help_grow(edit self, _route: Int) { @buckets.help_grow(@polic
 // Returns the value that the key had. The new one stays in `parcel` until it's stored, so that a
 // caller who is blocked can try again without having kept a copy.
 internal fn Stripe.insert(edit self, route: Int, key: K, edit parcel: V?) -> Attempt<V?> {
+  claim if result is :blocked(_) { identical(self, old self) and identical(parcel, old parcel) }
+
   hash = hash_of(key, @secret)
   if @move_from(hash, key) is some(ticket) { return :blocked(ticket) }
   found = @buckets.find(hash, key)
@@ -99,6 +101,8 @@ internal fn Stripe.insert(edit self, route: Int, key: K, edit parcel: V?) -> Att
 
 // Returns whether the key was new.
 internal fn Stripe.insert_new(edit self, route: Int, key: K, edit parcel: V?) -> Attempt<Bool> {
+  claim if result is :blocked(_) { identical(self, old self) and identical(parcel, old parcel) }
+
   hash = hash_of(key, @secret)
   if @move_from(hash, key) is some(ticket) { return :blocked(ticket) }
   found = @buckets.find(hash, key)
@@ -108,6 +112,8 @@ internal fn Stripe.insert_new(edit self, route: Int, key: K, edit parcel: V?) ->
 }
 
 internal fn Stripe.remove(edit self, route: Int, key: K) -> Attempt<V?> {
+  claim if result is :blocked(_) { identical(self, old self) }
+
   hash = hash_of(key, @secret)
   if @move_from(hash, key) is some(ticket) { return :blocked(ticket) }
   found = @buckets.find(hash, key)
@@ -118,6 +124,8 @@ internal fn Stripe.remove(edit self, route: Int, key: K) -> Attempt<V?> {
 
 // Returns whether the key was there.
 internal fn Stripe.update(edit self, route: Int, key: K, change: Change<V>) -> Attempt<Bool> {
+  claim if result is :blocked(_) { identical(self, old self) }
+
   hash = hash_of(key, @secret)
   if @move_from(hash, key) is some(ticket) { return :blocked(ticket) }
   found = @buckets.find(hash, key)

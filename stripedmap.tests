@@ -1,5 +1,7 @@
 // These play a mover by hand, so that it can stop between any two steps.
-import ./tests/model { Numbers, Request, call_map, call_model, entries_of, visited }
+import ./tests/model {
+  Numbers, Request, call_map, call_model, entries_of, fill_until_growing, total_buckets, visited,
+}
 
 fn begin(from: Int, to: Int) -> (Ticket, Int) {
   :done(some(begun)) =
@@ -90,5 +92,47 @@ test "a value can move between two keys that have the same hash" {
     expect move(Twins, from, Twin { number: 9 }) == :moved
     expect get(Twins, from) is none and get(Twins, Twin { number: 9 }) == from.number
     expect size(Twins) == 9
+  }
+}
+
+test "a call that meets other callers' moves migrates no more for that" {
+  with Numbers = new<Int, Int>(Options { stripes: each(1, 3), quota: 1, max_load_percent: 1 }) {
+    for key in [1, 3] { insert(Numbers, key, 0) }
+    fill_until_growing(8)
+    before = total_buckets()
+    (ticket, value) = begin(1, 2)
+    has_landed = each(false, true)
+    if has_landed { expect arrive(ticket, 2, value) == :done(:landed) }
+
+    request: Request? = each(
+      none,
+      some(:get(1)),
+      some(:insert(1, 5)),
+      some(:insert_new(1, 5)),
+      some(:remove(1)),
+      some(:update(1, 5)),
+      some(:move(1, 1)),
+      some(:move(1, 4)),
+      some(:move(3, 1)),
+      some(:move(3, 4)),
+    )
+    match request {
+      some(on_key) => _ = call_map(on_key)
+      none => if each(false, true) { _ = visited() } else { _ = size(Numbers) }
+    }
+
+    expect total_buckets() == before + Int(has_landed) + Int(request is not none)
+  }
+}
+
+test "a try at a move that's called off migrates nothing" {
+  with Numbers = new<Int, Int>(Options { stripes: each(1, 3), quota: 1, max_load_percent: 1 }) {
+    insert(Numbers, 1, 0)
+    fill_until_growing(8)
+    before = total_buckets()
+    (ticket, value) = begin(1, 2)
+    _ = size(Numbers)
+    expect arrive(ticket, 2, value) == :done(:called_off)
+    expect total_buckets() == before
   }
 }

@@ -3,7 +3,10 @@ import concurrency_check { Timing }
 import cores
 import random
 import stripedmap { Options }
-import ./model { Numbers, Request, call_map, call_model, choose_request, visited }
+import ./model {
+  Numbers, Request, call_map, call_model, choose_request, fill_until_growing, total_buckets,
+  visited,
+}
 
 type Few = Int where 1 <= it <= 3
 
@@ -39,6 +42,21 @@ test "calls that overlap take effect one at a time" (stripes: Few, seed: u64) {
       calls,
       (edit model, call) => call.result == call_model(edit model, call.request),
     ) is none
+  }
+}
+
+test "calls that overlap migrate one quota each, however often they try again" (
+  stripes: Few,
+  seed: u64,
+) {
+  var rng = random.new(seed)
+  plans = List.filled_by(3, _ => List.filled_by(5, _ => choose_request(3, n => rng.below(n))))
+  with Numbers = growing_map(stripes) {
+    for key in 0..2 { stripedmap.insert(Numbers, key, key) }
+    fill_until_growing(20)
+    before = total_buckets()
+    _ = simulate(only: [], () => cores.map(plans, plan => plan.map(call_map)))
+    expect total_buckets() == before + 15
   }
 }
 

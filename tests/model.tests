@@ -79,3 +79,15 @@ pub fn choose_request(key_count: Int, below: fn(Int) -> Int) -> Request {
     else => :move(key, below(key_count))
   }
 }
+
+pub fn total_buckets() -> Int { stripedmap.stats(Numbers).sum(each => each.buckets) }
+
+// Leaves every stripe with at least `left` buckets still to migrate.
+pub fn fill_until_growing(left: Int) {
+  var key = 100
+  while not stripedmap.stats(Numbers)
+      .all(each => each.is_growing and each.buckets + left <= 1 << each.buckets.bit_width()) {
+    stripedmap.insert(Numbers, key, 0)
+    key += 1
+  }
+}

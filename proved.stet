@@ -1,0 +1,70 @@
+// Proofs about whole calls, which take several locked steps. A claim has to name its port, so these
+// make the real calls on one of their own. Nothing provides it, so they hold whatever each step
+// answers, and so whatever other threads do between the steps. Users can't import this file.
+import ./stripedmap { Stripe }
+
+pub locked port Steps = Stripe<Int, Int>
+
+pub type Call = get | insert(Int) | insert_new(Int) | remove | update(Int) | move(Int)
+
+// Whether a step may have migrated. Each step claims that with any other answer it hasn't.
+spec fn has_helped() -> Bool {
+  Steps.help_grow called
+    or Steps.insert returned :done(_)
+    or Steps.insert_new returned :done(_)
+    or Steps.remove returned :done(_)
+    or Steps.update returned :done(_)
+    or Steps.begin_move returned :done(none)
+    or Steps.arrive returned :done(:landed | :occupied)
+}
+
+// A call migrates in one of its steps at most, however many moves it meets.
+pub fn call_on_key(call: Call, key: Int) {
+  claim before Steps.help_grow { not has_helped() }
+  claim before Steps.insert { not has_helped() }
+  claim before Steps.insert_new { not has_helped() }
+  claim before Steps.remove { not has_helped() }
+  claim before Steps.update { not has_helped() }
+  claim before Steps.begin_move { not has_helped() }
+  claim before Steps.arrive { not has_helped() }
+
+  // A new kind of step has to be listed here, and above too if it can migrate.
+  claim never uses Steps except [
+    Steps.help_grow,
+    Steps.insert,
+    Steps.insert_new,
+    Steps.remove,
+    Steps.update,
+    Steps.begin_move,
+    Steps.arrive,
+    Steps.get,
+    Steps.decide_move,
+    Steps.end_move,
+  ]
+
+  match call {
+    :get => _ = stripedmap.get(Steps, key)
+    :insert(value) => _ = stripedmap.insert(Steps, key, value)
+    :insert_new(value) => _ = stripedmap.insert_new(Steps, key, value)
+    :remove => _ = stripedmap.remove(Steps, key)
+    :update(value) => _ = stripedmap.update(Steps, key, set(_, value))
+    :move(to) => _ = stripedmap.move(Steps, key, to)
+  }
+}
+
+fn set(edit value: Int, to: Int) { value = to }
+
+// Counting and iterating take no step that can migrate.
+pub fn look_at_all() {
+  claim never uses Steps except [
+    Steps.count_stripes,
+    Steps.stats,
+    Steps.batch_at,
+    Steps.decide_move,
+    Steps.end_move,
+  ]
+
+  _ = stripedmap.size(Steps)
+  _ = stripedmap.stats(Steps)
+  stripedmap.for_each(Steps, (_, _) => {})
+}
