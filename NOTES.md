@@ -16,6 +16,7 @@
 - Every call on a key helps its stripe grow, even a `get` or a call that finds nothing. A move helps the stripe of its new key, or of its old key if that's missing. `for_each`, `size` and `stats` migrate nothing.
 - A stripe that no call reaches stays half grown, and works as usual.
 - If both keys of a move are wrong, the result is `:missing` and not `:occupied`.
-- Iteration may visit keys that are added meanwhile, even by its own visitor. It may see a value that's moved meanwhile under both keys or neither, since it looks at them at different times.
+- Iteration may visit keys that are added meanwhile, but it doesn't follow them without end. If the map had n entries at the start, it makes at most n visits before it has read every block. Should it find more entries than that, it copies the rest, a block at a time, and only then visits them. So a visitor that adds k keys at each visit gets at most n + kn visits. Those copies are at most one block, and one entry for each key that was added meanwhile.
+- Iteration may see a value that's moved meanwhile under both keys or neither, since it looks at them at different times.
 - A map never shrinks. A removed entry's room is reused, and memory is freed when the map's `with` ends.
 - A map has 1 to 128 stripes, as the runtime has no more locks for one port. A stripe holds at least 2^32 - 1 entries, and one that has no more room ends the process, as running out of memory does.

@@ -91,6 +91,12 @@ pub type Buckets<K: Hashable, V: Copy + Owned> {
   claim 1 << @depth <= @bucket_count < 2 << @depth
 
 pub fn Buckets.new(policy: Policy) -> Buckets<K, V> {
+  // When the table reaches the chosen load, a block has at most 512 entries on average, unless it's
+  // a single bucket.
+  spec block_size = 1 << (result.group_bits + result.block_bits)
+
+  claim block_size == 1 or block_size * policy.max_load_percent <= 512 * 100
+
   group_bits = group_bits_for(policy)
   var groups = Segmented<Group<K, V>>.new()
   for _ in 0..(1 << first_depth).ceil_div(1 << group_bits) {

@@ -58,6 +58,7 @@ fn set(edit value: Int, to: Int) { value = to }
 pub fn look_at_all() {
   claim never uses Steps except [
     Steps.count_stripes,
+    Steps.count_entries,
     Steps.stats,
     Steps.batch_at,
     Steps.decide_move,

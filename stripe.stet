@@ -57,6 +57,9 @@ pub data Stats { entries: Size, buckets: Size, is_growing: Bool }
 
 internal fn Stripe.count_stripes(self, _route: Int) -> Size { @receipts.size }
 
+// Unlike `stats`, this counts an entry that's leaving, so it needn't call the move off.
+internal fn Stripe.count_entries(self, _route: Int) -> Size { @buckets.size }
+
 internal fn Stripe.stats(self, _route: Int) -> Attempt<Stats> {
   if @leaving is some(leaving) { return :blocked(leaving.ticket) }
   :done(Stats {

@@ -144,16 +144,32 @@ pub fn move<K: Hashable, V: Copy + Owned>(map: port Stripe<K, V>, from: K, to: K
 // An entry that's present throughout is visited exactly once, with a value that it had during this
 // call. This isn't a snapshot: a key that's added, removed or moved meanwhile may be missed, and
 // one that's removed and added again may be visited again.
+//
+// It ends however many keys `visit` adds. If it finds more entries than the map had at the start,
+// it copies all the rest, still a block at a time, before it visits any of them.
 pub fn for_each<K: Hashable, V: Copy + Owned, E>(map: port Stripe<K, V>, visit: fn(K, V) fails E)
     fails E {
-  var scratch: K? = none
-  for stripe in 0..map.count_stripes(0) {
+  stripe_count = map.count_stripes(0)
+  var expected = 0
+  for stripe in 0..stripe_count { expected += map.count_entries(stripe) }
+
+  var scratch: K? = none, postponed = List<List<Slot<K, V>>>()
+  for stripe in 0..stripe_count {
     var cursor: Cursor = 0
     while cursor < end_cursor {
-      batch = until_done(map, () => map.batch_at(stripe, cursor))
-      for entry in batch.entries { entry.visit(edit scratch, visit) }
-      cursor = batch.next
+      Batch { entries, next } = until_done(map, () => map.batch_at(stripe, cursor))
+      cursor = next
+      expected -= entries.size
+      if expected < 0 {
+        postponed.push(entries)
+      } else {
+        for entry in entries { entry.visit(edit scratch, visit) }
+      }
     }
+  }
+
+  for entries in take postponed {
+    for entry in entries { entry.visit(edit scratch, visit) }
   }
 }
 

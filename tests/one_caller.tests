@@ -120,6 +120,43 @@ test "iteration visits what stays exactly once, while its visitor grows and chur
   }
 }
 
+test "iteration ends however many keys its visitor adds" {
+  set_time_limit(120s)
+  (stripes, count, added) = each((1, 10_000, 5), (1, 2000, 40), (64, 500, 40), (64, 1, 500))
+  with Numbers = stripedmap.new<Int, Int>(Options { stripes }) {
+    for key in 0..count { stripedmap.insert(Numbers, key, 0) }
+
+    // These are the first keys, and those that are added in the first `count` visits.
+    var visits = List.filled(count + count * added, 0), next_key = count
+    stripedmap.for_each(Numbers, (key, _) => {
+      expect key < visits.size
+      visits[key] += 1
+      if next_key > 2 * visits.size { return }  // That's enough to tell, and keeps the test quick.
+      for _ in 0..added {
+        stripedmap.insert(Numbers, next_key, 0)
+        next_key += 1
+      }
+    })
+
+    expect visits[..count].all(n => n == 1) and visits.all(n => n <= 1)
+  }
+}
+
+test "iteration doesn't copy ahead in a map that isn't gaining keys" {
+  with Numbers = stripedmap.new<Int, Int>(Options { stripes: each(1, 64) }) {
+    for key in 0..3000 { stripedmap.insert(Numbers, key, 0) }
+    var visits = 0
+    stripedmap.for_each(Numbers, (_, _) => {
+      visits += 1
+      if visits == 2000 {
+        for key in 0..3000 { stripedmap.remove(Numbers, key) }
+      }
+    })
+
+    expect visits < 2000 + 512
+  }
+}
+
 test "iteration covers maps of about one batch, or two, even while they're growing" {
   count = each(0, 1, 63, 64, 65, 128, 129, 384, 385, 400, 447, 448, 769, 830)
   with Numbers = stripedmap.new<Int, Int>(Options { stripes: 1 }) {
