@@ -1,3 +1,5 @@
+import ./groups { lane_count }
+
 type SmallKey = Int where 0 <= it < 24
 type SmallQuota = Int where 1 <= it <= 5
 type Step = put(SmallKey, u8) | remove(SmallKey) | grow(SmallQuota)
@@ -34,7 +36,7 @@ test "it agrees with a Map, however the hashes fall" (
     match step {
       :put(key, value) => {
         match buckets.find(spread.hash(key), key) {
-          some(place) => buckets.value(place) = value
+          some(place) => buckets.edit_value(place, (edit stored) => stored = value)
           none => buckets.add(spread.hash(key), key, value)
         }
 
@@ -74,7 +76,7 @@ test "a steady turnover of keys needs no more memory" {
     }
   }
 
-  expect buckets.nodes.size == 6
+  expect buckets.groups.chains.nodes.size == 6
 }
 
 test "growth starts with the first entry past the load" {
@@ -91,7 +93,7 @@ test "each call marks the next run of buckets, and a growth finishes even if the
   policy = Policy { max_load_percent: 75, quota: 3 }
   var buckets = with_group_bits(1)
   buckets.help_grow(policy, 4)
-  expect List.filled_by(2, i => buckets.groups.at(i).mark)
+  expect List.filled_by(2, i => buckets.groups.mark(i))
     == [Mark { depth: 3 }, Mark { depth: 2, migrated: 1 }]
   expect List.filled_by(8, hash => buckets.group_of(u32(hash))) == [0, 0, 1, 1, 2, 2, 3, 1]
   buckets.help_grow(policy, 0)
@@ -151,7 +153,7 @@ test "a cursor meets each entry once, however the table grows between its blocks
     }
 
     keys = buckets.entries_at(cursor).map(entry => {
-      :whole(key, _) = entry else panic("an Int isn't packed")
+      :whole(key, _) = entry.slot else panic("an Int isn't packed")
       key
     })
 
@@ -173,7 +175,7 @@ test "the entries that have moved are just those in the buckets that were counte
   for key in 0..40 { buckets.add(Spread.scattered.hash(key), key, key) }
   for quota in quotas {
     buckets.help_grow(Policy { max_load_percent: 1, quota: quota * quota }, 1000)
-    expect buckets.groups.size == buckets.bucket_count.ceil_div(1 << bits)
+    expect buckets.groups.count() == buckets.bucket_count.ceil_div(1 << bits)
 
     doubled = 1 << buckets.bucket_count.bit_width()
     for key in 0..40 {

@@ -45,7 +45,7 @@ internal fn Stripe.begin_move(
   @moves_begun += 1
   ticket = Ticket { source: @index, serial: @moves_begun, destination }
   @leaving = Leaving { hash, key, ticket }
-  :done((ticket, copy @buckets.value(place)))
+  :done((ticket, @buckets.value(place)))
 }
 
 // Only the mover calls this. It migrates only if it decides the move, so once at most for each call

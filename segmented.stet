@@ -7,9 +7,34 @@ pub type Segmented<T: Owned> { segments: List<List<T>> = [], pub readonly size: 
 
 pub fn Segmented.new() -> Segmented<T> { Segmented {} }
 
-pub inline fn Segmented.at(self, index: Size) -> edit T {
+pub inline fn Segmented.at(self, index: Size) -> read T {
   (segment, offset) = locate(index)
   @segments[segment][offset]
+}
+
+// Changes an item in place, and returns what `change` does.
+pub inline fn Segmented.edit_at<T: Owned, R: Owned>(
+  edit self,
+  index: Size,
+  change: fn(edit T) -> R,
+) -> R {
+  @give_to(index, (), (edit item, take _) => change(edit item))
+}
+
+// The same, for a `change` that takes a value. It would have to copy one that it captured.
+pub inline fn Segmented.give_to<T: Owned, G: Owned, R: Owned>(
+  edit self,
+  index: Size,
+  take gift: G,
+  change: fn(edit T, take G) -> R,
+) -> R {
+  (segment, offset) = locate(index)
+  change(edit @segments[segment][offset], gift)
+}
+
+// Stores an item, and returns the one that was there.
+pub inline fn Segmented.exchange(edit self, index: Size, take item: T) -> T {
+  @give_to(index, item, (edit stored, take given) => replace(edit stored, given))
 }
 
 // Starts loading an item into the cache. The index may be past the end.

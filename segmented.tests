@@ -13,7 +13,7 @@ test locate {
 test "items keep their indexes as segments are added" {
   var list = Segmented<Int>.new()
   for n in 0..1000 { list.push(n) }
-  for n in 0..1000 { list.at(n) *= 3 }
+  for n in 0..1000 { list.edit_at(n, (edit item) => item *= 3) }
   expect list.size == 1000
   for n in 0..1000 { expect list.at(n) == 3 * n }
 }

@@ -5,6 +5,8 @@ import ./hashing { Hashable }
 // This is one variant, and not an optional entry whose key is a variant, as each tag takes 8 bytes.
 pub type Slot<K: Hashable, V: Copy + Owned> = vacant | whole(K, V) | packed(K.Packed, V)
 
+pub data Entry<K: Hashable, V: Copy + Owned> { hash: u32, slot: Slot<K, V> }
+
 pub inline fn Slot.new(key: K, take value: V) -> Slot<K, V> {
   if key.to_packed_key() is some(packed) { :packed(packed, value) } else { :whole(key, value) }
 }

@@ -50,7 +50,7 @@ internal data Change<V> { apply: fn(edit V) }
 internal data Lookup<V> { value: V?, needs_help: Bool }
 
 // The entries that iteration reads while it holds a lock, and where it goes on from.
-internal data Batch<K: Hashable, V: Copy + Owned> { entries: List<Slot<K, V>>, next: Cursor }
+internal data Batch<K: Hashable, V: Copy + Owned> { entries: List<Entry<K, V>>, next: Cursor }
 
 // How full one stripe is. `buckets` goes up by one for each bucket that's migrated.
 pub data Stats { entries: Size, buckets: Size, is_growing: Bool }
@@ -74,7 +74,7 @@ internal fn Stripe.get(self, _route: Int, key: K) -> Attempt<Lookup<V>> {
   if @move_from(hash, key) is some(ticket) { return :blocked(ticket) }
   found = @buckets.find(hash, key)
   :done(Lookup {
-    value: found.map(place => copy @buckets.value(place)),
+    value: found.map(place => @buckets.value(place)),
     needs_help: @buckets.needs_help(@policy, @load()),
   })
 }
@@ -88,18 +88,16 @@ internal fn Stripe.insert(edit self, route: Int, key: K, edit parcel: V?) -> Att
 
   hash = hash_of(key, @secret)
   if @move_from(hash, key) is some(ticket) { return :blocked(ticket) }
-  found = @buckets.find(hash, key)
-
-  previous: V? = match found {
-    some(place) => replace(edit @buckets.value(place), unpack(edit parcel))
-    none => {
-      @buckets.add(hash, key, unpack(edit parcel))
-      none
+  match @buckets.find(hash, key) {
+    some(place) => {
+      edit given = parcel else panic("a value is stored once")
+      @buckets.edit_value(place, (edit value) => swap(edit value, edit given))
     }
+    none => @buckets.add(hash, key, unpack(edit parcel))
   }
 
   @help_grow(route)
-  :done(previous)
+  :done(parcel.take())
 }
 
 // Returns whether the key was new.
@@ -132,7 +130,10 @@ internal fn Stripe.update(edit self, route: Int, key: K, change: Change<V>) -> A
   hash = hash_of(key, @secret)
   if @move_from(hash, key) is some(ticket) { return :blocked(ticket) }
   found = @buckets.find(hash, key)
-  if found is some(place) { change.apply(edit @buckets.value(place)) }
+  if found is some(place) {
+    @buckets.edit_value(place, (edit value) => change.apply(edit value))
+  }
+
   @help_grow(route)
   :done(found is not none)
 }

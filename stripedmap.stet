@@ -13,9 +13,10 @@ pub module
 
 part stripe, moves
 
-import ./buckets { Buckets, CacheLine, Cursor, Policy, cache_line, end_cursor }
+import ./buckets { Buckets, Cursor, Policy, end_cursor }
+import ./chains { CacheLine, cache_line }
 import ./hashing { Secret, hash_of, route_of }
-import ./slots { Slot }
+import ./slots { Entry }
 
 // Int, u64 and Text are keys already. For a type of your own, add each part that `==` compares:
 //
@@ -153,7 +154,7 @@ pub fn for_each<K: Hashable, V: Copy + Owned, E>(map: port Stripe<K, V>, visit: 
   var expected = 0
   for stripe in 0..stripe_count { expected += map.count_entries(stripe) }
 
-  var scratch: K? = none, postponed = List<List<Slot<K, V>>>()
+  var scratch: K? = none, postponed = List<List<Entry<K, V>>>()
   for stripe in 0..stripe_count {
     var cursor: Cursor = 0
     while cursor < end_cursor {
@@ -163,13 +164,13 @@ pub fn for_each<K: Hashable, V: Copy + Owned, E>(map: port Stripe<K, V>, visit: 
       if expected < 0 {
         postponed.push(entries)
       } else {
-        for entry in entries { entry.visit(edit scratch, visit) }
+        for entry in entries { entry.slot.visit(edit scratch, visit) }
       }
     }
   }
 
   for entries in take postponed {
-    for entry in entries { entry.visit(edit scratch, visit) }
+    for entry in entries { entry.slot.visit(edit scratch, visit) }
   }
 }
 
