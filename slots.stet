@@ -52,3 +52,24 @@ pub inline fn Slot.visit<K: Hashable, V: Copy + Owned, E>(
     :vacant => {}
   }
 }
+
+// Whether this is the entry for a key.
+pub spec fn Entry.is_for(self, hash: u32, key: K) -> Bool {
+  @hash == hash and @slot.has_key(key, key.to_packed_key())
+}
+
+pub spec fn Entry.value(self) -> V? {
+  match @slot {
+    :whole(_, value) | :packed(_, value) => value
+    :vacant => none
+  }
+}
+
+// Whether two entries differ in nothing but their values.
+pub spec fn Entry.has_key_of(self, other: Entry<K, V>) -> Bool {
+  @hash == other.hash and match (@slot, other.slot) {
+    (:whole(a, _), :whole(b, _)) => identical(a, b)
+    (:packed(a, _), :packed(b, _)) => identical(a, b)
+    else => false
+  }
+}
