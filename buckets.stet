@@ -5,6 +5,9 @@
 // The table doubles in place, a run of buckets at a time. With n buckets, bucket i is migrated by
 // moving the keys whose next bit of hash is set to a new bucket i + n, and leaving a forwarding
 // mark in i's group. So there's never a large table to clear or an old one to free.
+
+part proofs/buckets
+
 import ./groups { Depth, Groups, Mark, Place, max_depth }
 import ./hashing { Hashable }
 import ./slots { Entry, Slot }
@@ -38,7 +41,22 @@ pub type Buckets<K: Hashable, V: Copy + Owned> {
   // Any insert or removal writes this, so it follows the gap at the end of `groups`.
   pub readonly size: Size = 0,
 }
-  claim 1 << @depth <= @bucket_count < 2 << @depth
+  claim 1 << @depth <= @bucket_count < 2 << @depth and @bucket_count <= 1 << max_depth
+
+  // There are groups for just that many buckets, and just the migrated ones are marked.
+  claim @groups.marks.size == groups_for(@bucket_count, @group_bits)
+  claim every index, mark in @groups.marks {
+    mark == mark_for(index, @depth, @bucket_count, @group_bits)
+  }
+
+// The bucket that a hash belongs in. That's the one that it would have once the table had doubled,
+// if that bucket exists yet.
+pub spec fn bucket_of(hash: u32, bucket_count: Size) -> Int {
+  opaque
+  doubled = 1 << bucket_count.bit_width()
+  wanted = Int(hash) & (doubled - 1)
+  if wanted < bucket_count { wanted } else { wanted - (doubled >> 1) }
+}
 
 pub fn Buckets.new(policy: Policy) -> Buckets<K, V> {
   // When the table reaches the chosen load, a block has at most 512 entries on average, unless it's
@@ -49,10 +67,14 @@ pub fn Buckets.new(policy: Policy) -> Buckets<K, V> {
 
   group_bits = group_bits_for(policy)
   var groups = Groups<K, V>.new()
-  for _ in 0..(1 << first_depth).ceil_div(1 << group_bits) {
+  for added in 0..(1 << first_depth).ceil_div(1 << group_bits) {
+    invariant groups.marks.size == added
+      and every mark in groups.marks { mark == Mark { depth: first_depth } }
+
     groups.add_group(Mark { depth: first_depth })
   }
 
+  proof starts_unmarked(group_bits)
   Buckets { groups, group_bits, block_bits: block_bits_for(policy) }
 }
 
@@ -70,14 +92,24 @@ fn block_bits_for(policy: Policy) -> BlockBits {
 }
 
 pub inline fn Buckets.find(self, hash: u32, key: K) -> Place? {
+  claim if result is some(place) { @has_place(place) }
+
   if @is_growing() { @prefetch_for_growth(hash) }
   @groups.find(@group_of(hash), hash, key)
 }
 
+pub spec fn Buckets.has_place(self, place: Place) -> Bool { @groups.has_place(place) }
+
 // Returns a copy of an entry's value.
-pub inline fn Buckets.value(self, place: Place) -> V { @groups.value(place) }
+pub inline fn Buckets.value(self, place: Place) -> V {
+  proved require @has_place(place)
+
+  @groups.value(place)
+}
 
 pub inline fn Buckets.edit_value(edit self, place: Place, change: fn(edit V)) {
+  proved require @has_place(place)
+
   @groups.edit_value(place, change)
 }
 
@@ -89,6 +121,8 @@ pub fn Buckets.add(edit self, hash: u32, key: K, take value: V) {
 
 // Removes an entry, and returns its value.
 pub fn Buckets.remove(edit self, place: Place) -> V {
+  proved require @has_place(place)
+
   removed = @groups.remove(place)
   @size -= 1
   removed.slot.into_value()
@@ -160,17 +194,17 @@ pub inline fn Buckets.help_grow(edit self, policy: Policy, entries: Size) {
 }
 
 fn Buckets.migrate_run(edit self, quota: Positive) {
-  old_count = 1 << @depth
-  var start = @bucket_count - old_count
-  end = start + min(quota, old_count - start)
-  while start < end {
-    group_end = min(end, ((start >> @group_bits) + 1) << @group_bits)
-    @migrate(start, group_end)
-    start = group_end
-  }
+  proved require @depth < max_depth
+  claim @bucket_count == min(old @bucket_count + quota, 2 << old @depth)
+  claim @size == old @size
 
-  @bucket_count = old_count + end
-  if end == old_count { @depth += 1 }
+  goal = @bucket_count + min(quota, (2 << @depth) - @bucket_count)
+  while @bucket_count < goal {
+    invariant @size == old @size and @bucket_count <= goal
+    invariant @bucket_count == goal or @depth == old @depth
+
+    @migrate(goal)
+  }
 }
 
 // Starts loading where a forwarding mark would lead, and the run that the caller will go on to
@@ -184,39 +218,55 @@ inline fn Buckets.prefetch_for_growth(self, hash: u32) {
   @groups.prefetch_chain(next_run)
 }
 
-// Migrates the buckets from `start` up to `end`, which are in one group.
-fn Buckets.migrate(edit self, start: Size, end: Size) {
-  old_count = 1 << @depth
-  low = start >> @group_bits
-  high = (start + old_count) >> @group_bits
-  migrated = end - (low << @group_bits)
-  is_last = migrated == min(old_count, 1 << @group_bits)
-  mark = if is_last {
-    Mark { depth: @depth + 1 }
-  } else {
-    Mark { depth: @depth, migrated: u8(migrated) }
-  }
+// Migrates the next buckets, until their group ends or the table has `goal` buckets.
+fn Buckets.migrate(edit self, goal: Size) {
+  proved require @depth < max_depth, @bucket_count < goal <= 2 << @depth
+  claim old @bucket_count < @bucket_count <= goal
+  claim @size == old @size
 
-  @groups.set_mark(low, mark)
+  (depth, bits) = (@depth, @group_bits)
+  old_count = 1 << depth
+  low = (@bucket_count - old_count) >> bits
+  high = @bucket_count >> bits
+  limit = min(goal, old_count + ((low + 1) << bits))
+  proof marks_a_run(depth, @bucket_count, limit, bits)
+  @groups.set_mark(low, mark_after(depth, limit - old_count - (low << bits), bits))
 
   // A table that's smaller than a group has both halves of a bucket in the same one.
-  if high == low { return }
-  if high == @groups.count() { @groups.add_group(Mark { depth: @depth + 1 }) }
+  if high != low {
+    if high == @groups.count() { @groups.add_group(Mark { depth: depth + 1 }) }
 
-  // The keys that leave are those in the new buckets, which are the ones below this.
-  limit = old_count + end
-  new_depth = @depth + 1
-  @groups.split(low, high, hash => old_count <= low_bits(hash, new_depth) < limit)
+    // The keys that leave are those in the new buckets.
+    @groups.split(low, high, hash => old_count <= low_bits(hash, depth + 1) < limit)
+  }
+
+  @bucket_count = limit
+  if limit == 2 * old_count { @depth += 1 }
+}
+
+// The mark of a group whose first buckets have been migrated.
+inline fn mark_after(depth: Depth, migrated: Int, bits: GroupBits) -> Mark {
+  if migrated == 1 << min(depth, bits) {
+    Mark { depth: depth + 1 }
+  } else {
+    Mark { depth, migrated: u8(migrated) }
+  }
 }
 
 // Returns the group for a hash, following a forwarding mark if there is one.
 inline fn Buckets.group_of(self, hash: u32) -> Size {
+  claim result == bucket_of(hash, @bucket_count) >> @group_bits and result < @groups.marks.size
+
+  proof mark_leads_to_bucket(hash, @depth, @bucket_count, @group_bits)
   home = low_bits(hash, @depth)
   if not @is_growing() { return home >> @group_bits }
+  follow(@groups.mark(home >> @group_bits), hash, home, @group_bits) >> @group_bits
+}
 
-  mark = @groups.mark(home >> @group_bits)
-  is_migrated = home & ((1 << @group_bits) - 1) < mark.migrated
-  low_bits(hash, mark.depth + u8(is_migrated)) >> @group_bits
+// Returns a hash's bucket, given the one that it had before this growth and the mark there.
+inline fn follow(mark: Mark, hash: u32, home: Size, bits: GroupBits) -> Size {
+  is_migrated = home & ((1 << bits) - 1) < mark.migrated
+  low_bits(hash, mark.depth + u8(is_migrated))
 }
 
 inline fn low_bits(hash: u32, count: Depth) -> Size { Int(hash) & ((1 << count) - 1) }

@@ -284,11 +284,10 @@ pub inline fn Groups.split(edit self, low: Size, high: Size, leaves: pure fn(u32
     spec left -= 1
     (hash, next) = @chains.step(link)
     proof split_goes_on(before, @contents, low, high, left, leaves)
-    if leaves(hash) {
-      @transfer(Place { group: low, at: lane_count + Int(link) }, high)
-    } else {
-      filter = with_hash(filter, hash)
-    }
+    place = Place { group: low, at: lane_count + Int(link) }
+    prove @seat(place) == Seat { list: low, position: left }
+    prove hash == @contents[low][left].hash
+    if leaves(hash) { @transfer(place, high) } else { filter = with_hash(filter, hash) }
 
     link = next
   }
@@ -299,10 +298,19 @@ pub inline fn Groups.split(edit self, low: Size, high: Size, leaves: pure fn(u32
     invariant @contents.size == before.size and lane <= @contents[low].size
 
     proof split_goes_on(before, @contents, low, high, lane, leaves)
-    if leaves(@groups.at(low).hashes[lane]) { @transfer(Place { group: low, at: lane }, high) }
+    place = Place { group: low, at: lane }
+    prove @seat(place) == Seat { list: low, position: lane }
+    if leaves(@lane_hash(low, lane)) { @transfer(place, high) }
   }
 
   proof split_ends(before, @contents, low, high, leaves)
+}
+
+inline fn Groups.lane_hash(self, index: Size, lane: Size) -> u32 {
+  proved require index < @contents.size, lane < min(@contents[index].size, lane_count)
+  claim result == @contents[index][lane].hash
+
+  @groups.at(index).hashes[lane]
 }
 
 inline fn Groups.transfer(edit self, place: Place, to: Size) {
