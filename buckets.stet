@@ -8,7 +8,8 @@
 
 part proofs/buckets
 
-import ./groups { Depth, Groups, Mark, Place, max_depth }
+import ./chains { Seat, has_seat, item_at, with_item }
+import ./groups { Depth, Groups, Mark, Place, is_split, max_depth, swap_removed }
 import ./hashing { Hashable }
 import ./slots { Entry, Slot }
 
@@ -31,6 +32,7 @@ pub type Positive = Int where it >= 1
 pub data Policy { max_load_percent: Positive, quota: Positive }
 
 // `bucket_count` is 2^depth, and one more for each bucket that the current growth has migrated.
+// `entries` is all that the table holds, in no particular order.
 pub type Buckets<K: Hashable, V: Copy + Owned> {
   group_bits: GroupBits,
   block_bits: BlockBits,
@@ -40,6 +42,7 @@ pub type Buckets<K: Hashable, V: Copy + Owned> {
 
   // Any insert or removal writes this, so it follows the gap at the end of `groups`.
   pub readonly size: Size = 0,
+  pub readonly entries: ProofOnly<List<Entry<K, V>>> = proof_only([]),
 }
   claim 1 << @depth <= @bucket_count < 2 << @depth and @bucket_count <= 1 << max_depth
 
@@ -48,6 +51,50 @@ pub type Buckets<K: Hashable, V: Copy + Owned> {
   claim every index, mark in @groups.marks {
     mark == mark_for(index, @depth, @bucket_count, @group_bits)
   }
+
+  // Each entry is stored just once, in the group of the bucket that the count gives it.
+  claim is_laid_out(@entries, @groups.contents, @bucket_count, @group_bits)
+  claim @entries.size == @size and has_each_key_once(@entries)
+
+spec fn is_laid_out<K: Hashable, V: Copy + Owned>(
+  entries: [Entry<K, V>],
+  groups: [[Entry<K, V>]],
+  bucket_count: Size,
+  bits: GroupBits,
+) -> Bool {
+  opaque
+  every index, held in groups {
+    every entry: Entry<K, V> {
+      held.count_of(entry)
+        == if group_for(entry.hash, bucket_count, bits) == index {
+          entries.count_of(entry)
+        } else {
+          0
+        }
+    }
+  }
+}
+
+spec fn group_for(hash: u32, bucket_count: Size, bits: GroupBits) -> Int {
+  opaque
+  bucket_of(hash, bucket_count) >> bits
+}
+
+pub spec fn has_each_key_once<K: Hashable, V: Copy + Owned>(entries: [Entry<K, V>]) -> Bool {
+  opaque
+  every i, one in entries {
+    every j, other in entries { i == j or not one.has_key_of(other) }
+  }
+}
+
+// What a search of the whole table would find.
+pub spec fn Buckets.value_of(self, hash: u32, key: K) -> V? { value_in(@entries, hash, key) }
+
+spec fn value_in<K: Hashable, V: Copy + Owned>(entries: [Entry<K, V>], hash: u32, key: K) -> V? {
+  opaque
+  at = entries.find_where(entry => entry.is_for(hash, key)) else return none
+  entries[at].value()
+}
 
 // The bucket that a hash belongs in. That's the one that it would have once the table had doubled,
 // if that bucket exists yet.
@@ -64,12 +111,18 @@ pub fn Buckets.new(policy: Policy) -> Buckets<K, V> {
   spec block_size = 1 << (result.group_bits + result.block_bits)
 
   claim block_size == 1 or block_size * policy.max_load_percent <= 512 * 100
+  claim result.entries.size == 0
+  claim every hash: u32 {
+    every key: K { result.value_of(hash, key) is none }
+  }
 
   group_bits = group_bits_for(policy)
   var groups = Groups<K, V>.new()
   for added in 0..(1 << first_depth).ceil_div(1 << group_bits) {
     invariant groups.marks.size == added
       and every mark in groups.marks { mark == Mark { depth: first_depth } }
+
+    invariant every held in groups.contents { held.size == 0 }
 
     groups.add_group(Mark { depth: first_depth })
   }
@@ -92,37 +145,102 @@ fn block_bits_for(policy: Policy) -> BlockBits {
 }
 
 pub inline fn Buckets.find(self, hash: u32, key: K) -> Place? {
-  claim if result is some(place) { @has_place(place) }
+  claim if result is some(place) {
+    @has_place(place)
+      and @entry(place).is_for(hash, key)
+      and identical(@entry(place).value(), @value_of(hash, key))
+  } else {
+    @value_of(hash, key) is none
+  }
 
   if @is_growing() { @prefetch_for_growth(hash) }
-  @groups.find(@group_of(hash), hash, key)
+  index = @group_of(hash)
+  proof one_group_answers(@entries, @groups.contents, @bucket_count, @group_bits, hash, key)
+  @groups.find(index, hash, key)
 }
 
 pub spec fn Buckets.has_place(self, place: Place) -> Bool { @groups.has_place(place) }
 
+pub spec fn Buckets.entry(self, place: Place) -> Entry<K, V> {
+  require @has_place(place)
+
+  @groups.entry(place)
+}
+
 // Returns a copy of an entry's value.
 pub inline fn Buckets.value(self, place: Place) -> V {
   proved require @has_place(place)
+  claim identical(some(result), @entry(place).value())
 
   @groups.value(place)
 }
 
 pub inline fn Buckets.edit_value(edit self, place: Place, change: fn(edit V)) {
   proved require @has_place(place)
+  spec was = (old self).entry(place)
+  claim @has_place(place) and @entry(place).has_key_of(was)
+  claim @bucket_count == old @bucket_count and @size == old @size
+  claim every hash: u32 {
+    every key: K {
+      identical(
+        @value_of(hash, key),
+        if was.is_for(hash, key) { @entry(place).value() } else { (old self).value_of(hash, key) },
+      )
+    }
+  }
 
+  spec (before, seat) = (@groups.contents, @groups.seat(place))
   @groups.edit_value(place, change)
+  spec now = @groups.entry(place)
+  proof replaces_entry(@entries, before, @bucket_count, @group_bits, seat, now)
+  @entries = proof_only(without(@entries, was) + [now])
 }
 
 // Adds a key that `find` didn't find.
 pub fn Buckets.add(edit self, hash: u32, key: K, take value: V) {
-  @groups.put(@group_of(hash), Entry { hash, slot: Slot.new(key, value) })
+  proved require @value_of(hash, key) is none
+  claim @bucket_count == old @bucket_count and @size == old @size + 1
+  claim every any_hash: u32 {
+    every any_key: K {
+      identical(
+        @value_of(any_hash, any_key),
+        if any_hash == hash and any_key == key {
+          some(value)
+        } else {
+          (old self).value_of(any_hash, any_key)
+        },
+      )
+    }
+  }
+
+  index = @group_of(hash)
+  entry = Entry { hash, slot: Slot.new(key, value) }
+  proof stores_entry(@entries, @groups.contents, @bucket_count, @group_bits, entry)
+  proof lacks_key(@entries, entry, key)
+  proof adds_entry(@entries, entry)
+  @entries = proof_only(@entries + [entry])
+  @groups.put(index, entry)
   @size += 1
 }
 
 // Removes an entry, and returns its value.
 pub fn Buckets.remove(edit self, place: Place) -> V {
   proved require @has_place(place)
+  spec was = (old self).entry(place)
+  claim identical(some(result), was.value())
+  claim @bucket_count == old @bucket_count and @size == old @size - 1
+  claim every hash: u32 {
+    every key: K {
+      identical(
+        @value_of(hash, key),
+        if was.is_for(hash, key) { none } else { (old self).value_of(hash, key) },
+      )
+    }
+  }
 
+  proof takes_entry(@entries, @groups.contents, @bucket_count, @group_bits, @groups.seat(place))
+  proof drops_entry(@entries, was)
+  @entries = proof_only(without(@entries, was))
   removed = @groups.remove(place)
   @size -= 1
   removed.slot.into_value()
@@ -188,7 +306,7 @@ pub inline fn Buckets.help_grow(edit self, policy: Policy, entries: Size) {
   claim before <= @bucket_count <= before + policy.quota
   claim if not is_due { identical(self, old self) }
   claim if is_due and before < 1 << max_depth { @bucket_count > before }
-  claim @size == old @size
+  claim identical(@entries, old @entries)
 
   if @needs_help(policy, entries) { @migrate_run(policy.quota) }
 }
@@ -196,11 +314,11 @@ pub inline fn Buckets.help_grow(edit self, policy: Policy, entries: Size) {
 fn Buckets.migrate_run(edit self, quota: Positive) {
   proved require @depth < max_depth
   claim @bucket_count == min(old @bucket_count + quota, 2 << old @depth)
-  claim @size == old @size
+  claim identical(@entries, old @entries)
 
   goal = @bucket_count + min(quota, (2 << @depth) - @bucket_count)
   while @bucket_count < goal {
-    invariant @size == old @size and @bucket_count <= goal
+    invariant identical(@entries, old @entries) and @bucket_count <= goal
     invariant @bucket_count == goal or @depth == old @depth
 
     @migrate(goal)
@@ -222,7 +340,7 @@ inline fn Buckets.prefetch_for_growth(self, hash: u32) {
 fn Buckets.migrate(edit self, goal: Size) {
   proved require @depth < max_depth, @bucket_count < goal <= 2 << @depth
   claim old @bucket_count < @bucket_count <= goal
-  claim @size == old @size
+  claim identical(@entries, old @entries)
 
   (depth, bits) = (@depth, @group_bits)
   old_count = 1 << depth
@@ -230,18 +348,23 @@ fn Buckets.migrate(edit self, goal: Size) {
   high = @bucket_count >> bits
   limit = min(goal, old_count + ((low + 1) << bits))
   proof marks_a_run(depth, @bucket_count, limit, bits)
+  spec before = @groups.contents
   @groups.set_mark(low, mark_after(depth, limit - old_count - (low << bits), bits))
 
   // A table that's smaller than a group has both halves of a bucket in the same one.
   if high != low {
     if high == @groups.count() { @groups.add_group(Mark { depth: depth + 1 }) }
-
-    // The keys that leave are those in the new buckets.
-    @groups.split(low, high, hash => old_count <= low_bits(hash, depth + 1) < limit)
+    @groups.split(low, high, hash => is_in_new_bucket(hash, depth, limit))
   }
 
+  proof splits_a_run(@entries, before, @groups.contents, depth, @bucket_count, limit, bits)
   @bucket_count = limit
   if limit == 2 * old_count { @depth += 1 }
+}
+
+// Whether a hash is in a bucket that this growth has added, once the table has `limit` of them.
+inline fn is_in_new_bucket(hash: u32, depth: Depth, limit: Size) -> Bool {
+  1 << depth <= low_bits(hash, depth + 1) < limit
 }
 
 // The mark of a group whose first buckets have been migrated.
@@ -255,7 +378,7 @@ inline fn mark_after(depth: Depth, migrated: Int, bits: GroupBits) -> Mark {
 
 // Returns the group for a hash, following a forwarding mark if there is one.
 inline fn Buckets.group_of(self, hash: u32) -> Size {
-  claim result == bucket_of(hash, @bucket_count) >> @group_bits and result < @groups.marks.size
+  claim result == group_for(hash, @bucket_count, @group_bits) and result < @groups.marks.size
 
   proof mark_leads_to_bucket(hash, @depth, @bucket_count, @group_bits)
   home = low_bits(hash, @depth)

@@ -45,6 +45,16 @@ Text is Hashable {
   inline fn hash_into(self, edit hasher: Hasher) { hasher.add_bytes(self) }
 
   inline fn to_packed_key(self) -> PackedText? {
+    claim (result is none) == (@size > max_packed_size)
+
+    // The text is what comes before the first filler, so no other is packed alike.
+    claim if result is some(packed) {
+      every at, byte in packed {
+        if at < @size { byte == @bytes[at] and byte != filler } else { byte == filler }
+      }
+    }
+
+    proof lacks_filler(@bytes)
     if @size > max_packed_size { return none }
     var packed = [filler; max_packed_size]
     packed[..@size].copy_from(@bytes)
@@ -59,6 +69,13 @@ Text is Hashable {
     } else {
       key = copy text
     }
+  }
+}
+
+proof fn lacks_filler(bytes: [u8]) {
+  require is_utf8(bytes)
+  claim every at in 0..bytes.size { bytes[at] != filler } by {
+    prove is_continuation_byte(bytes, at) or utf8_whole(bytes, at)
   }
 }
 

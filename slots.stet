@@ -8,6 +8,12 @@ pub type Slot<K: Hashable, V: Copy + Owned> = vacant | whole(K, V) | packed(K.Pa
 pub data Entry<K: Hashable, V: Copy + Owned> { hash: u32, slot: Slot<K, V> }
 
 pub inline fn Slot.new(key: K, take value: V) -> Slot<K, V> {
+  claim every other: K {
+    result.has_key(other, other.to_packed_key()) == (other == key)
+  }
+
+  claim identical(result.held(), some(value))
+
   if key.to_packed_key() is some(packed) { :packed(packed, value) } else { :whole(key, value) }
 }
 
@@ -15,7 +21,7 @@ pub inline fn Slot.new(key: K, take value: V) -> Slot<K, V> {
 pub inline fn Slot.has_key(self, key: K, packed_key: K.Packed?) -> Bool {
   match self {
     :packed(own, _) => packed_key == own
-    :whole(own, _) => key == own
+    :whole(own, _) => packed_key is none and key == own
     :vacant => false
   }
 }
@@ -58,8 +64,10 @@ pub spec fn Entry.is_for(self, hash: u32, key: K) -> Bool {
   @hash == hash and @slot.has_key(key, key.to_packed_key())
 }
 
-pub spec fn Entry.value(self) -> V? {
-  match @slot {
+pub spec fn Entry.value(self) -> V? { @slot.held() }
+
+pub spec fn Slot.held(self) -> V? {
+  match self {
     :whole(_, value) | :packed(_, value) => value
     :vacant => none
   }
@@ -68,8 +76,8 @@ pub spec fn Entry.value(self) -> V? {
 // Whether two entries differ in nothing but their values.
 pub spec fn Entry.has_key_of(self, other: Entry<K, V>) -> Bool {
   @hash == other.hash and match (@slot, other.slot) {
-    (:whole(a, _), :whole(b, _)) => identical(a, b)
-    (:packed(a, _), :packed(b, _)) => identical(a, b)
+    (:whole(a, _), :whole(b, _)) => a == b
+    (:packed(a, _), :packed(b, _)) => a == b
     else => false
   }
 }

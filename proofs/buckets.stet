@@ -93,3 +93,311 @@ proof fn marks_a_run(depth: Depth, count: Size, limit: Size, bits: GroupBits) {
 
   cases bits
 }
+
+// The list of entries, as a map.
+
+spec fn without<T: Exact>(items: [T], item: T) -> [T] {
+  opaque
+  at = position_of(items, item)
+  if at < 0 { items } else { items.without(at) }
+}
+
+spec fn position_of<T: Exact>(items: [T], item: T) -> Int {
+  items.find_where(each => identical(each, item)) else -1
+}
+
+proof fn without_drops_one<T>(items: [T], item: T) {
+  require items.count_of(item) > 0
+
+  spec at = position_of(items, item)
+  claim 0 <= at < items.size
+    and identical(items[at], item)
+    and identical(without(items, item), items.without(at))
+  claim every other: T {
+    without(items, item).count_of(other) == items.count_of(other) - Int(identical(other, item))
+  }
+
+  count_of_identical(items, item)
+}
+
+proof fn value_is_of_its_entry<K: Hashable, V: Copy + Owned>(
+  entries: [Entry<K, V>],
+  hash: u32,
+  key: K,
+) {
+  require has_each_key_once(entries)
+  claim every entry in entries {
+    if entry.is_for(hash, key) { identical(value_in(entries, hash, key), entry.value()) }
+  }
+
+  claim value_in(entries, hash, key) is none or any entry in entries { entry.is_for(hash, key) }
+
+  unfold has_each_key_once(entries)
+  unfold value_in(entries, hash, key)
+}
+
+proof fn lacks_key<K: Hashable, V: Copy + Owned>(
+  entries: [Entry<K, V>],
+  added: Entry<K, V>,
+  key: K,
+) {
+  require has_each_key_once(entries),
+    added.is_for(added.hash, key),
+    value_in(entries, added.hash, key) is none
+  claim every entry in entries { not entry.has_key_of(added) }
+
+  value_is_of_its_entry(entries, added.hash, key)
+}
+
+proof fn adds_entry<K: Hashable, V: Copy + Owned>(entries: [Entry<K, V>], added: Entry<K, V>) {
+  require has_each_key_once(entries), every entry in entries { not entry.has_key_of(added) }
+
+  spec after = entries + [added]
+  claim has_each_key_once(after)
+  claim every hash: u32 {
+    every key: K {
+      identical(
+        value_in(after, hash, key),
+        if added.is_for(hash, key) { added.value() } else { value_in(entries, hash, key) },
+      )
+    }
+  } by {
+    value_is_of_its_entry(entries, hash, key)
+    value_is_of_its_entry(after, hash, key)
+    prove identical(after[entries.size], added)
+    prove every at, entry in entries { identical(after[at], entry) }
+  }
+
+  prove has_each_key_once(after) by {
+    unfold has_each_key_once(entries)
+    unfold has_each_key_once(after)
+  }
+}
+
+proof fn drops_entry<K: Hashable, V: Copy + Owned>(entries: [Entry<K, V>], dropped: Entry<K, V>) {
+  require has_each_key_once(entries), entries.count_of(dropped) > 0
+
+  spec after = without(entries, dropped)
+  claim has_each_key_once(after) and after.size == entries.size - 1
+  claim every entry in after { not entry.has_key_of(dropped) }
+  claim every hash: u32 {
+    every key: K {
+      identical(
+        value_in(after, hash, key),
+        if dropped.is_for(hash, key) { none } else { value_in(entries, hash, key) },
+      )
+    }
+  } by {
+    value_is_of_its_entry(entries, hash, key)
+    value_is_of_its_entry(after, hash, key)
+  }
+
+  without_drops_one(entries, dropped)
+  gap = position_of(entries, dropped)
+  prove every at, entry in after { identical(entry, entries[at + Int(at >= gap)]) }
+  prove every at, entry in entries { at == gap or identical(entry, after[at - Int(at > gap)]) }
+  unfold has_each_key_once(entries)
+  prove has_each_key_once(after) by { unfold has_each_key_once(after) }
+}
+
+// The list of entries, and the groups that store them.
+
+proof fn is_stored<K: Hashable, V: Copy + Owned>(
+  entries: [Entry<K, V>],
+  groups: [[Entry<K, V>]],
+  count: Size,
+  bits: GroupBits,
+  seat: Seat,
+) {
+  require is_laid_out(entries, groups, count, bits), has_seat(groups, seat)
+
+  spec entry = item_at(groups, seat)
+  claim entries.count_of(entry) > 0 and group_for(entry.hash, count, bits) == seat.list
+
+  unfold is_laid_out(entries, groups, count, bits)
+  count_of_identical(groups[seat.list], entry)
+}
+
+proof fn one_group_answers<K: Hashable, V: Copy + Owned>(
+  entries: [Entry<K, V>],
+  groups: [[Entry<K, V>]],
+  count: Size,
+  bits: GroupBits,
+  hash: u32,
+  key: K,
+) {
+  spec index = group_for(hash, count, bits)
+
+  require is_laid_out(entries, groups, count, bits),
+    has_each_key_once(entries),
+    0 <= index < groups.size
+
+  claim every entry in groups[index] {
+    if entry.is_for(hash, key) { identical(value_in(entries, hash, key), entry.value()) }
+  }
+
+  claim value_in(entries, hash, key) is none
+    or any entry in groups[index] { entry.is_for(hash, key) }
+
+  unfold is_laid_out(entries, groups, count, bits)
+  value_is_of_its_entry(entries, hash, key)
+  prove every entry in groups[index] {
+    any other in entries { identical(entry, other) }
+  } by {
+    count_of_identical(groups[index], entry)
+    count_of_identical(entries, entry)
+  }
+
+  prove every entry in entries {
+    if entry.hash == hash {
+      any other in groups[index] { identical(entry, other) }
+    }
+  } by {
+    count_of_identical(groups[index], entry)
+    count_of_identical(entries, entry)
+  }
+}
+
+proof fn stores_entry<K: Hashable, V: Copy + Owned>(
+  entries: [Entry<K, V>],
+  groups: [[Entry<K, V>]],
+  count: Size,
+  bits: GroupBits,
+  added: Entry<K, V>,
+) {
+  spec index = group_for(added.hash, count, bits)
+
+  require is_laid_out(entries, groups, count, bits), 0 <= index < groups.size
+
+  claim is_laid_out(
+    entries + [added],
+    groups.with_item_at(index, groups[index] + [added]),
+    count,
+    bits,
+  )
+
+  unfold is_laid_out(entries, groups, count, bits)
+}
+
+proof fn takes_entry<K: Hashable, V: Copy + Owned>(
+  entries: [Entry<K, V>],
+  groups: [[Entry<K, V>]],
+  count: Size,
+  bits: GroupBits,
+  seat: Seat,
+) {
+  require is_laid_out(entries, groups, count, bits), has_seat(groups, seat)
+
+  spec entry = item_at(groups, seat)
+  claim entries.count_of(entry) > 0
+  claim is_laid_out(
+    without(entries, entry),
+    groups.with_item_at(seat.list, swap_removed(groups[seat.list], seat.position)),
+    count,
+    bits,
+  )
+
+  is_stored(entries, groups, count, bits, seat)
+  without_drops_one(entries, entry)
+  unfold is_laid_out(entries, groups, count, bits)
+}
+
+proof fn replaces_entry<K: Hashable, V: Copy + Owned>(
+  entries: [Entry<K, V>],
+  groups: [[Entry<K, V>]],
+  count: Size,
+  bits: GroupBits,
+  seat: Seat,
+  now: Entry<K, V>,
+) {
+  require is_laid_out(entries, groups, count, bits),
+    has_each_key_once(entries),
+    has_seat(groups, seat)
+
+  spec was = item_at(groups, seat)
+
+  require now.has_key_of(was)
+
+  spec after = without(entries, was) + [now]
+  claim is_laid_out(after, with_item(groups, seat, now), count, bits)
+  claim has_each_key_once(after) and after.size == entries.size
+  claim every hash: u32 {
+    every key: K {
+      identical(
+        value_in(after, hash, key),
+        if was.is_for(hash, key) { now.value() } else { value_in(entries, hash, key) },
+      )
+    }
+  }
+
+  is_stored(entries, groups, count, bits, seat)
+  without_drops_one(entries, was)
+  drops_entry(entries, was)
+  adds_entry(without(entries, was), now)
+  unfold is_laid_out(entries, groups, count, bits)
+}
+
+// Migration.
+
+// A run is the buckets that take a table from `count` to `limit`. This says that it's in one group.
+spec fn is_run(depth: Depth, count: Size, limit: Size, bits: GroupBits) -> Bool {
+  depth < max_depth
+    and is_shape(depth, count)
+    and count
+      < limit
+      <= min(2 << depth, (1 << depth) + ((((count - (1 << depth)) >> bits) + 1) << bits))
+}
+
+proof fn run_changes_group(hash: u32, depth: Depth, count: Size, limit: Size, bits: GroupBits) {
+  require is_run(depth, count, limit, bits)
+
+  spec was = group_for(hash, count, bits)
+  claim 0 <= was < groups_for(count, bits)
+  claim group_for(hash, limit, bits)
+    == if was == (count - (1 << depth)) >> bits and is_in_new_bucket(hash, depth, limit) {
+      count >> bits
+    } else {
+      was
+    }
+
+  bucket_goes_by_home(hash, depth, count)
+  bucket_goes_by_home(hash, depth + u8(limit == 2 << depth), limit)
+  prove low_bits(hash, depth + 1) == low_bits(hash, depth)
+    or low_bits(hash, depth + 1) == low_bits(hash, depth) + (1 << depth) by bits
+  prove depth < bits or (1 << depth) & ((1 << bits) - 1) == 0 by bits
+  cases bits
+}
+
+proof fn splits_a_run<K: Hashable, V: Copy + Owned>(
+  entries: [Entry<K, V>],
+  before: [[Entry<K, V>]],
+  now: [[Entry<K, V>]],
+  depth: Depth,
+  count: Size,
+  limit: Size,
+  bits: GroupBits,
+) {
+  spec low = (count - (1 << depth)) >> bits
+  spec high = count >> bits
+  spec grown = if high == before.size { before + [[]] } else { before }
+
+  require is_run(depth, count, limit, bits), before.size == groups_for(count, bits)
+  require is_laid_out(entries, before, count, bits)
+  require if low == high {
+    identical(now, before)
+  } else {
+    is_split(grown, now, low, high, hash => is_in_new_bucket(hash, depth, limit))
+  }
+
+  claim is_laid_out(entries, now, limit, bits)
+
+  unfold is_laid_out(entries, before, count, bits)
+  prove every index, held in now {
+    every entry: Entry<K, V> {
+      held.count_of(entry)
+        == if group_for(entry.hash, limit, bits) == index { entries.count_of(entry) } else { 0 }
+    }
+  } by {
+    run_changes_group(entry.hash, depth, count, limit, bits)
+  }
+}
