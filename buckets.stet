@@ -11,7 +11,7 @@ part proofs/buckets
 import ./chains { Seat, has_seat, item_at, with_item }
 import ./groups { Depth, Groups, Mark, Place, is_split, max_depth, swap_removed }
 import ./hashing { Hashable }
-import ./slots { Entry, Slot }
+import ./slots { Change, Entry, Name, Slot, name_of }
 
 // A new table has 2^first_depth buckets.
 const first_depth = 2
@@ -83,17 +83,27 @@ spec fn group_for(hash: u32, bucket_count: Size, bits: GroupBits) -> Int {
 pub spec fn has_each_key_once<K: Hashable, V: Copy + Owned>(entries: [Entry<K, V>]) -> Bool {
   opaque
   every i, one in entries {
-    every j, other in entries { i == j or not one.has_key_of(other) }
+    every j, other in entries { i == j or one.name() != other.name() }
   }
 }
 
-// What a search of the whole table would find.
-pub spec fn Buckets.value_of(self, hash: u32, key: K) -> V? { value_in(@entries, hash, key) }
-
-spec fn value_in<K: Hashable, V: Copy + Owned>(entries: [Entry<K, V>], hash: u32, key: K) -> V? {
+// What a look at every entry would find.
+pub spec fn value_in<K: Hashable, V: Copy + Owned>(entries: [Entry<K, V>], name: Name<K>) -> V? {
   opaque
-  at = entries.find_where(entry => entry.is_for(hash, key)) else return none
+  at = entries.find_where(entry => entry.name() == name) else return none
   entries[at].value()
+}
+
+// Whether a name has been given a value, or none, and every other name has kept its own.
+pub spec fn has_changed<K: Hashable, V: Copy + Owned>(
+  before: [Entry<K, V>],
+  after: [Entry<K, V>],
+  name: Name<K>,
+  value: V?,
+) -> Bool {
+  every other: Name<K> {
+    identical(value_in(after, other), if other == name { value } else { value_in(before, other) })
+  }
 }
 
 // The bucket that a hash belongs in. That's the one that it would have once the table had doubled,
@@ -112,9 +122,6 @@ pub fn Buckets.new(policy: Policy) -> Buckets<K, V> {
 
   claim block_size == 1 or block_size * policy.max_load_percent <= 512 * 100
   claim result.entries.size == 0
-  claim every hash: u32 {
-    every key: K { result.value_of(hash, key) is none }
-  }
 
   group_bits = group_bits_for(policy)
   var groups = Groups<K, V>.new()
@@ -148,14 +155,20 @@ pub inline fn Buckets.find(self, hash: u32, key: K) -> Place? {
   claim if result is some(place) {
     @has_place(place)
       and @entry(place).is_for(hash, key)
-      and identical(@entry(place).value(), @value_of(hash, key))
+      and identical(@entry(place).value(), value_in(@entries, name_of(hash, key)))
   } else {
-    @value_of(hash, key) is none
+    value_in(@entries, name_of(hash, key)) is none
   }
 
   if @is_growing() { @prefetch_for_growth(hash) }
   index = @group_of(hash)
-  proof one_group_answers(@entries, @groups.contents, @bucket_count, @group_bits, hash, key)
+  proof one_group_answers(
+    @entries,
+    @groups.contents,
+    @bucket_count,
+    @group_bits,
+    name_of(hash, key),
+  )
   @groups.find(index, hash, key)
 }
 
@@ -175,22 +188,36 @@ pub inline fn Buckets.value(self, place: Place) -> V {
   @groups.value(place)
 }
 
-pub inline fn Buckets.edit_value(edit self, place: Place, change: fn(edit V)) {
+// Stores a value in an entry, and returns the one that was there.
+pub inline fn Buckets.replace_value(edit self, place: Place, take value: V) -> V {
   proved require @has_place(place)
   spec was = (old self).entry(place)
-  claim @has_place(place) and @entry(place).has_key_of(was)
+  claim identical(some(result), was.value())
   claim @bucket_count == old @bucket_count and @size == old @size
-  claim every hash: u32 {
-    every key: K {
-      identical(
-        @value_of(hash, key),
-        if was.is_for(hash, key) { @entry(place).value() } else { (old self).value_of(hash, key) },
-      )
-    }
-  }
+  claim has_changed(old @entries, @entries, was.name(), value)
+
+  spec now = was.with_value(value)
+  proof replaces_entry(
+    @entries,
+    @groups.contents,
+    @bucket_count,
+    @group_bits,
+    @groups.seat(place),
+    now,
+  )
+  @entries = proof_only(without(@entries, was) + [now])
+  @groups.replace_value(place, value)
+}
+
+pub inline fn Buckets.update(edit self, place: Place, change: Change<V>) {
+  proved require @has_place(place)
+  spec was = (old self).entry(place)
+  claim @has_place(place) and @entry(place).is_updated(was, change)
+  claim @bucket_count == old @bucket_count and @size == old @size
+  claim has_changed(old @entries, @entries, was.name(), @entry(place).value())
 
   spec (before, seat) = (@groups.contents, @groups.seat(place))
-  @groups.edit_value(place, change)
+  @groups.update(place, change)
   spec now = @groups.entry(place)
   proof replaces_entry(@entries, before, @bucket_count, @group_bits, seat, now)
   @entries = proof_only(without(@entries, was) + [now])
@@ -198,25 +225,15 @@ pub inline fn Buckets.edit_value(edit self, place: Place, change: fn(edit V)) {
 
 // Adds a key that `find` didn't find.
 pub fn Buckets.add(edit self, hash: u32, key: K, take value: V) {
-  proved require @value_of(hash, key) is none
+  proved require value_in(@entries, name_of(hash, key)) is none
   claim @bucket_count == old @bucket_count and @size == old @size + 1
-  claim every any_hash: u32 {
-    every any_key: K {
-      identical(
-        @value_of(any_hash, any_key),
-        if any_hash == hash and any_key == key {
-          some(value)
-        } else {
-          (old self).value_of(any_hash, any_key)
-        },
-      )
-    }
-  }
+  claim has_changed(old @entries, @entries, name_of(hash, key), value)
 
   index = @group_of(hash)
   entry = Entry { hash, slot: Slot.new(key, value) }
   proof stores_entry(@entries, @groups.contents, @bucket_count, @group_bits, entry)
-  proof lacks_key(@entries, entry, key)
+  prove identical(entry.name(), name_of(hash, key))
+  proof lacks_key(@entries, entry.name())
   proof adds_entry(@entries, entry)
   @entries = proof_only(@entries + [entry])
   @groups.put(index, entry)
@@ -229,14 +246,7 @@ pub fn Buckets.remove(edit self, place: Place) -> V {
   spec was = (old self).entry(place)
   claim identical(some(result), was.value())
   claim @bucket_count == old @bucket_count and @size == old @size - 1
-  claim every hash: u32 {
-    every key: K {
-      identical(
-        @value_of(hash, key),
-        if was.is_for(hash, key) { none } else { (old self).value_of(hash, key) },
-      )
-    }
-  }
+  claim has_changed(old @entries, @entries, was.name(), none)
 
   proof takes_entry(@entries, @groups.contents, @bucket_count, @group_bits, @groups.seat(place))
   proof drops_entry(@entries, was)

@@ -36,7 +36,7 @@ test "it agrees with a Map, however the hashes fall" (
     match step {
       :put(key, value) => {
         match buckets.find(spread.hash(key), key) {
-          some(place) => buckets.edit_value(place, (edit stored) => stored = value)
+          some(place) => expect buckets.replace_value(place, value) == model.get(key)
           none => buckets.add(spread.hash(key), key, value)
         }
 

@@ -2,7 +2,7 @@
 // link. Only proofs need a chain's number.
 import ./hashing { Hashable }
 import ./segmented { Segmented }
-import ./slots { Entry, Slot }
+import ./slots { Change, Entry, Slot }
 
 // The index of a node.
 pub type Link = u32
@@ -147,13 +147,24 @@ pub inline fn Chains.step(self, link: Link) -> (u32, Link) {
   (node.hash, node.next)
 }
 
-pub inline fn Chains.edit_value(edit self, link: Link, change: fn(edit V)) {
+pub inline fn Chains.replace_value(edit self, link: Link, take value: V) -> V {
+  proved require @is_in_use(link)
+  spec was = (old self).entry(link)
+  claim identical(some(result), was.value()) and @links == old @links
+  claim identical(@entries, with_item(old @entries, (old @seats)[link], was.with_value(value)))
+
+  @entries = proof_only(with_item(@entries, @seats[link], was.with_value(value)))
+  @nodes.give_to(link, value, (edit node, take given) => replace(edit node.slot.value(), given))
+}
+
+pub inline fn Chains.update(edit self, link: Link, change: Change<V>) {
   proved require @is_in_use(link)
   claim @links == old @links and @seats == old @seats
   claim identical(@entries, with_item(old @entries, @seats[link], @entry(link)))
-  claim @entry(link).has_key_of((old self).entry(link))
+  claim identical(@entry(link).name(), (old self).entry(link).name())
+  claim @entry(link).is_updated((old self).entry(link), change)
 
-  @nodes.edit_at(link, (edit node) => change(edit node.slot.value()))
+  @nodes.edit_at(link, (edit node) => change.apply(edit node.slot.value()))
   @entries = proof_only(with_item(@entries, @seats[link], @nodes.items[link].entry()))
 }
 

@@ -8,7 +8,7 @@ part proofs/groups
 import ./chains { Chains, Link, Seat, has_seat, item_at, link_below, no_link, with_item }
 import ./hashing { Hashable }
 import ./segmented { Segmented }
-import ./slots { Entry, Slot }
+import ./slots { Change, Entry, Slot }
 
 // How many entries a group holds itself.
 pub const lane_count = 5
@@ -188,19 +188,36 @@ pub inline fn Groups.value(self, place: Place) -> V {
   }
 }
 
-pub inline fn Groups.edit_value(edit self, place: Place, change: fn(edit V)) {
+pub inline fn Groups.replace_value(edit self, place: Place, take value: V) -> V {
+  proved require @has_place(place)
+  spec was = (old self).entry(place)
+  spec after = with_item(old @contents, (old self).seat(place), was.with_value(old value))
+  claim identical(some(result), was.value())
+  claim identical(@contents, after) and @marks == old @marks
+
+  @contents = proof_only(after)
+  if place.at >= lane_count { return @chains.replace_value(place.link(), value) }
+  @groups.give_to(
+    place.group,
+    value,
+    (edit group, take given) => replace(edit group.lanes[place.at].value(), given),
+  )
+}
+
+pub inline fn Groups.update(edit self, place: Place, change: Change<V>) {
   proved require @has_place(place)
   spec seat = (old self).seat(place)
   claim @has_place(place) and @seat(place) == seat
-  claim @entry(place).has_key_of((old self).entry(place))
+  claim identical(@entry(place).name(), (old self).entry(place).name())
+  claim @entry(place).is_updated((old self).entry(place), change)
   claim identical(@contents, with_item(old @contents, seat, @entry(place)))
   claim @marks == old @marks
 
   if place.at < lane_count {
-    @groups.edit_at(place.group, (edit group) => change(edit group.lanes[place.at].value()))
+    @groups.edit_at(place.group, (edit group) => change.apply(edit group.lanes[place.at].value()))
     @contents = proof_only(with_item(@contents, seat, @groups.items[place.group].entry(place.at)))
   } else {
-    @chains.edit_value(place.link(), change)
+    @chains.update(place.link(), change)
     @contents = proof_only(with_item(@contents, seat, @chains.entry(place.at - lane_count)))
   }
 }

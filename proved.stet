@@ -69,3 +69,32 @@ pub fn look_at_all() {
   _ = stripedmap.stats(Steps)
   stripedmap.for_each(Steps, (_, _) => {})
 }
+
+// An importer's proofs take in this package's at its own types. These show that they carry over to
+// a key with several parts or a refined one, and to values whose `==` isn't `identical`.
+pub data Seat { row: Int, name: Text }
+
+pub Seat is stripedmap.Hashable {
+  fn hash_into(self, edit hasher: stripedmap.Hasher) {
+    hasher.add(@row)
+    hasher.add(@name)
+  }
+}
+
+pub type Name = Text where it.size > 0
+
+pub locked port Prices = Stripe<Seat, Map<Text, F64>>
+pub locked port Scores = Stripe<Name, F64>
+
+fn raise(edit score: F64, by: F64) { score += by }
+
+pub fn use_other_types(seat: Seat, name: Name) -> Int {
+  claim result >= 0
+
+  with Prices = stripedmap.new<Seat, Map<Text, F64>>(), Scores = stripedmap.new<Name, F64>() {
+    stripedmap.insert(Prices, seat, Map<Text, F64>())
+    stripedmap.insert<Name, F64>(Scores, name, 1.0)
+    _ = stripedmap.update<Name, F64>(Scores, name, raise(_, 1.0))
+    stripedmap.size(Prices) + stripedmap.size(Scores)
+  }
+}

@@ -8,12 +8,6 @@ pub type Slot<K: Hashable, V: Copy + Owned> = vacant | whole(K, V) | packed(K.Pa
 pub data Entry<K: Hashable, V: Copy + Owned> { hash: u32, slot: Slot<K, V> }
 
 pub inline fn Slot.new(key: K, take value: V) -> Slot<K, V> {
-  claim every other: K {
-    result.has_key(other, other.to_packed_key()) == (other == key)
-  }
-
-  claim identical(result.held(), some(value))
-
   if key.to_packed_key() is some(packed) { :packed(packed, value) } else { :whole(key, value) }
 }
 
@@ -32,6 +26,16 @@ pub fn Slot.value(self) -> edit V {
     :packed(_, value) => value
     :vacant => panic("the slot is in use")
   }
+}
+
+// An operation of a port can't take a function, but it can take a record that stores one.
+pub data Change<V> { apply: fn(edit V) }
+
+// Only claims call this.
+pub fn Change.applied_to<V: Copy + Owned>(self, value: V) -> V {
+  var changed = copy value
+  @apply(edit changed)
+  changed
 }
 
 pub inline fn Slot.into_value(take self) -> V {
@@ -59,25 +63,45 @@ pub inline fn Slot.visit<K: Hashable, V: Copy + Owned, E>(
   }
 }
 
-// Whether this is the entry for a key.
-pub spec fn Entry.is_for(self, hash: u32, key: K) -> Bool {
-  @hash == hash and @slot.has_key(key, key.to_packed_key())
+// What tells one entry from another.
+pub data Name<K: Hashable> { hash: u32, whole: K?, packed: K.Packed? }
+
+pub spec fn name_of<K: Hashable>(hash: u32, key: K) -> Name<K> {
+  packed = key.to_packed_key()
+  Name { hash, whole: if packed is none { key } else { none }, packed }
 }
 
-pub spec fn Entry.value(self) -> V? { @slot.held() }
+pub spec fn Entry.name(self) -> Name<K> {
+  match @slot {
+    :whole(key, _) => Name { hash: @hash, whole: key, packed: none }
+    :packed(packed, _) => Name { hash: @hash, whole: none, packed }
+    :vacant => Name { hash: @hash, whole: none, packed: none }
+  }
+}
 
-pub spec fn Slot.held(self) -> V? {
-  match self {
+pub spec fn Entry.is_for(self, hash: u32, key: K) -> Bool { @name() == name_of(hash, key) }
+
+pub spec fn Entry.value(self) -> V? {
+  match @slot {
     :whole(_, value) | :packed(_, value) => value
     :vacant => none
   }
 }
 
-// Whether two entries differ in nothing but their values.
-pub spec fn Entry.has_key_of(self, other: Entry<K, V>) -> Bool {
-  @hash == other.hash and match (@slot, other.slot) {
-    (:whole(a, _), :whole(b, _)) => a == b
-    (:packed(a, _), :packed(b, _)) => a == b
-    else => false
+// Whether this is an entry after a change to its value.
+pub spec fn Entry.is_updated(self, was: Entry<K, V>, change: Change<V>) -> Bool {
+  identical(@name(), was.name())
+    and was.value() is some(value)
+    and identical(@value(), some(change.applied_to(value)))
+}
+
+pub spec fn Entry.with_value(self, value: V) -> Entry<K, V> {
+  claim identical(result.name(), @name())
+  claim @value() is none or identical(result.value(), some(value))
+
+  match @slot {
+    :whole(key, _) => Entry { hash: @hash, slot: :whole(key, value) }
+    :packed(packed, _) => Entry { hash: @hash, slot: :packed(packed, value) }
+    :vacant => self
   }
 }

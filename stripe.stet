@@ -43,9 +43,6 @@ pub port type Stripe<K: Hashable, V: Copy + Owned> {
 // A step that meets an entry on its way to another key does nothing, and says which move it met.
 internal type Attempt<T> = done(T) | blocked(Ticket)
 
-// An operation can't take a function, but it can take a record that stores one.
-internal data Change<V> { apply: fn(edit V) }
-
 // Readers share the lock and so can't migrate. They're told when to come back and help.
 internal data Lookup<V> { value: V?, needs_help: Bool }
 
@@ -88,16 +85,16 @@ internal fn Stripe.insert(edit self, route: Int, key: K, edit parcel: V?) -> Att
 
   hash = hash_of(key, @secret)
   if @move_from(hash, key) is some(ticket) { return :blocked(ticket) }
-  match @buckets.find(hash, key) {
-    some(place) => {
-      edit given = parcel else panic("a value is stored once")
-      @buckets.edit_value(place, (edit value) => swap(edit value, edit given))
+  previous: V? = match @buckets.find(hash, key) {
+    some(place) => @buckets.replace_value(place, unpack(edit parcel))
+    none => {
+      @buckets.add(hash, key, unpack(edit parcel))
+      none
     }
-    none => @buckets.add(hash, key, unpack(edit parcel))
   }
 
   @help_grow(route)
-  :done(parcel.take())
+  :done(previous)
 }
 
 // Returns whether the key was new.
@@ -130,10 +127,7 @@ internal fn Stripe.update(edit self, route: Int, key: K, change: Change<V>) -> A
   hash = hash_of(key, @secret)
   if @move_from(hash, key) is some(ticket) { return :blocked(ticket) }
   found = @buckets.find(hash, key)
-  if found is some(place) {
-    @buckets.edit_value(place, (edit value) => change.apply(edit value))
-  }
-
+  if found is some(place) { @buckets.update(place, change) }
   @help_grow(route)
   :done(found is not none)
 }

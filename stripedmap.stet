@@ -16,7 +16,7 @@ part stripe, moves
 import ./buckets { Buckets, Cursor, Policy, end_cursor }
 import ./chains { CacheLine, cache_line }
 import ./hashing { Secret, hash_of, route_of }
-import ./slots { Entry }
+import ./slots { Change, Entry }
 
 // Int, u64 and Text are keys already. For a type of your own, add each part that `==` compares:
 //

@@ -122,55 +122,48 @@ proof fn without_drops_one<T>(items: [T], item: T) {
 
 proof fn value_is_of_its_entry<K: Hashable, V: Copy + Owned>(
   entries: [Entry<K, V>],
-  hash: u32,
-  key: K,
+  name: Name<K>,
 ) {
   require has_each_key_once(entries)
   claim every entry in entries {
-    if entry.is_for(hash, key) { identical(value_in(entries, hash, key), entry.value()) }
+    if entry.name() == name { identical(value_in(entries, name), entry.value()) }
   }
 
-  claim value_in(entries, hash, key) is none or any entry in entries { entry.is_for(hash, key) }
+  claim value_in(entries, name) is none or any entry in entries { entry.name() == name }
 
   unfold has_each_key_once(entries)
-  unfold value_in(entries, hash, key)
+  unfold value_in(entries, name)
 }
 
-proof fn lacks_key<K: Hashable, V: Copy + Owned>(
-  entries: [Entry<K, V>],
-  added: Entry<K, V>,
-  key: K,
-) {
-  require has_each_key_once(entries),
-    added.is_for(added.hash, key),
-    value_in(entries, added.hash, key) is none
-  claim every entry in entries { not entry.has_key_of(added) }
+proof fn lacks_key<K: Hashable, V: Copy + Owned>(entries: [Entry<K, V>], name: Name<K>) {
+  require has_each_key_once(entries), value_in(entries, name) is none
+  require name.whole is not none or name.packed is not none
+  claim every entry in entries { entry.name() != name }
 
-  value_is_of_its_entry(entries, added.hash, key)
+  value_is_of_its_entry(entries, name)
 }
 
 proof fn adds_entry<K: Hashable, V: Copy + Owned>(entries: [Entry<K, V>], added: Entry<K, V>) {
-  require has_each_key_once(entries), every entry in entries { not entry.has_key_of(added) }
+  require has_each_key_once(entries), every entry in entries { entry.name() != added.name() }
 
   spec after = entries + [added]
-  claim has_each_key_once(after)
-  claim every hash: u32 {
-    every key: K {
-      identical(
-        value_in(after, hash, key),
-        if added.is_for(hash, key) { added.value() } else { value_in(entries, hash, key) },
-      )
-    }
-  } by {
-    value_is_of_its_entry(entries, hash, key)
-    value_is_of_its_entry(after, hash, key)
-    prove identical(after[entries.size], added)
-    prove every at, entry in entries { identical(after[at], entry) }
-  }
+  claim has_each_key_once(after) and has_changed(entries, after, added.name(), added.value())
 
   prove has_each_key_once(after) by {
     unfold has_each_key_once(entries)
     unfold has_each_key_once(after)
+  }
+
+  prove identical(after[entries.size], added)
+  prove every at, entry in entries { identical(after[at], entry) }
+  prove every name: Name<K> {
+    identical(
+      value_in(after, name),
+      if name == added.name() { added.value() } else { value_in(entries, name) },
+    )
+  } by {
+    value_is_of_its_entry(entries, name)
+    value_is_of_its_entry(after, name)
   }
 }
 
@@ -179,18 +172,8 @@ proof fn drops_entry<K: Hashable, V: Copy + Owned>(entries: [Entry<K, V>], dropp
 
   spec after = without(entries, dropped)
   claim has_each_key_once(after) and after.size == entries.size - 1
-  claim every entry in after { not entry.has_key_of(dropped) }
-  claim every hash: u32 {
-    every key: K {
-      identical(
-        value_in(after, hash, key),
-        if dropped.is_for(hash, key) { none } else { value_in(entries, hash, key) },
-      )
-    }
-  } by {
-    value_is_of_its_entry(entries, hash, key)
-    value_is_of_its_entry(after, hash, key)
-  }
+  claim every entry in after { entry.name() != dropped.name() }
+  claim has_changed(entries, after, dropped.name(), none)
 
   without_drops_one(entries, dropped)
   gap = position_of(entries, dropped)
@@ -198,6 +181,15 @@ proof fn drops_entry<K: Hashable, V: Copy + Owned>(entries: [Entry<K, V>], dropp
   prove every at, entry in entries { at == gap or identical(entry, after[at - Int(at > gap)]) }
   unfold has_each_key_once(entries)
   prove has_each_key_once(after) by { unfold has_each_key_once(after) }
+  prove every name: Name<K> {
+    identical(
+      value_in(after, name),
+      if name == dropped.name() { none } else { value_in(entries, name) },
+    )
+  } by {
+    value_is_of_its_entry(entries, name)
+    value_is_of_its_entry(after, name)
+  }
 }
 
 // The list of entries, and the groups that store them.
@@ -223,24 +215,22 @@ proof fn one_group_answers<K: Hashable, V: Copy + Owned>(
   groups: [[Entry<K, V>]],
   count: Size,
   bits: GroupBits,
-  hash: u32,
-  key: K,
+  name: Name<K>,
 ) {
-  spec index = group_for(hash, count, bits)
+  spec index = group_for(name.hash, count, bits)
 
   require is_laid_out(entries, groups, count, bits),
     has_each_key_once(entries),
     0 <= index < groups.size
 
   claim every entry in groups[index] {
-    if entry.is_for(hash, key) { identical(value_in(entries, hash, key), entry.value()) }
+    if entry.name() == name { identical(value_in(entries, name), entry.value()) }
   }
 
-  claim value_in(entries, hash, key) is none
-    or any entry in groups[index] { entry.is_for(hash, key) }
+  claim value_in(entries, name) is none or any entry in groups[index] { entry.name() == name }
 
   unfold is_laid_out(entries, groups, count, bits)
-  value_is_of_its_entry(entries, hash, key)
+  value_is_of_its_entry(entries, name)
   prove every entry in groups[index] {
     any other in entries { identical(entry, other) }
   } by {
@@ -249,7 +239,7 @@ proof fn one_group_answers<K: Hashable, V: Copy + Owned>(
   }
 
   prove every entry in entries {
-    if entry.hash == hash {
+    if entry.hash == name.hash {
       any other in groups[index] { identical(entry, other) }
     }
   } by {
@@ -316,19 +306,12 @@ proof fn replaces_entry<K: Hashable, V: Copy + Owned>(
 
   spec was = item_at(groups, seat)
 
-  require now.has_key_of(was)
+  require identical(now.name(), was.name())
 
   spec after = without(entries, was) + [now]
   claim is_laid_out(after, with_item(groups, seat, now), count, bits)
   claim has_each_key_once(after) and after.size == entries.size
-  claim every hash: u32 {
-    every key: K {
-      identical(
-        value_in(after, hash, key),
-        if was.is_for(hash, key) { now.value() } else { value_in(entries, hash, key) },
-      )
-    }
-  }
+  claim has_changed(entries, after, was.name(), now.value())
 
   is_stored(entries, groups, count, bits, seat)
   without_drops_one(entries, was)
