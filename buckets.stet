@@ -318,18 +318,41 @@ pub inline fn Buckets.help_grow(edit self, policy: Policy, entries: Size) {
   claim if is_due and before < 1 << max_depth { @bucket_count > before }
   claim identical(@entries, old @entries)
 
+  // The count is of real work. An entry leaves its group only if its bucket was counted, and no
+  // more groups are gone through than that.
+  claim every index, held in old @groups.contents {
+    every entry in held {
+      @groups.contents[index].count_of(entry) > 0
+        or is_counted(bucket_of(entry.hash, before), before, @bucket_count)
+    }
+  }
+
+  claim Groups.split.calls.size <= @bucket_count - before
+
+  spec was = self
   if @needs_help(policy, entries) { @migrate_run(policy.quota) }
+  proof only_counted_buckets_move(
+    @entries, was.groups.contents, @groups.contents, was.depth, before, @bucket_count, @group_bits,
+  )
+}
+
+// Whether a bucket is one of those that are migrated as the count goes from `before` to `after`.
+spec fn is_counted(bucket: Int, before: Size, after: Size) -> Bool {
+  old_count = (1 << before.bit_width()) >> 1
+  before <= bucket + old_count < after
 }
 
 fn Buckets.migrate_run(edit self, quota: Positive) {
   proved require @depth < max_depth
   claim @bucket_count == min(old @bucket_count + quota, 2 << old @depth)
   claim identical(@entries, old @entries)
+  claim Groups.split.calls.size <= @bucket_count - old @bucket_count
 
   goal = @bucket_count + min(quota, (2 << @depth) - @bucket_count)
   while @bucket_count < goal {
     invariant identical(@entries, old @entries) and @bucket_count <= goal
     invariant @bucket_count == goal or @depth == old @depth
+    invariant Groups.split.calls.size <= @bucket_count - old @bucket_count
 
     @migrate(goal)
   }
@@ -350,6 +373,7 @@ inline fn Buckets.prefetch_for_growth(self, hash: u32) {
 fn Buckets.migrate(edit self, goal: Size) {
   proved require @depth < max_depth, @bucket_count < goal <= 2 << @depth
   claim old @bucket_count < @bucket_count <= goal
+  claim Groups.split.calls.size <= 1
   claim identical(@entries, old @entries)
 
   (depth, bits) = (@depth, @group_bits)

@@ -23,6 +23,7 @@ pub port type Stripe<K: Hashable, V: Copy + Owned> {
   // No step migrates more than the quota.
   claim every method {
     0 <= @buckets.bucket_count - (old self).buckets.bucket_count <= @policy.quota
+      and Groups.split.calls.size <= @policy.quota
   }
 
   // Growth starts only past the load.

@@ -15,6 +15,7 @@ part stripe, moves
 
 import ./buckets { Buckets, Cursor, Policy, end_cursor }
 import ./chains { CacheLine, cache_line }
+import ./groups { Groups }
 import ./hashing { Secret, hash_of, route_of }
 import ./slots { Change, Entry }
 

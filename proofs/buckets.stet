@@ -384,3 +384,41 @@ proof fn splits_a_run<K: Hashable, V: Copy + Owned>(
     run_changes_group(entry.hash, depth, count, limit, bits)
   }
 }
+
+proof fn bucket_changes_if_counted(hash: u32, depth: Depth, before: Size, after: Size) {
+  require is_shape(depth, before), before <= after <= min(2 << depth, 1 << max_depth)
+  claim bucket_of(hash, after) == bucket_of(hash, before)
+    or is_counted(bucket_of(hash, before), before, after)
+
+  bucket_goes_by_home(hash, depth, before)
+  bucket_goes_by_home(hash, depth + u8(after == 2 << depth), after)
+  prove (1 << before.bit_width()) >> 1 == 1 << depth by bits
+}
+
+proof fn only_counted_buckets_move<K: Hashable, V: Copy + Owned>(
+  entries: [Entry<K, V>],
+  was: [[Entry<K, V>]],
+  now: [[Entry<K, V>]],
+  depth: Depth,
+  before: Size,
+  after: Size,
+  bits: GroupBits,
+) {
+  require is_shape(depth, before), before <= after <= min(2 << depth, 1 << max_depth)
+  require is_laid_out(entries, was, before, bits), is_laid_out(entries, now, after, bits)
+  require was.size == groups_for(before, bits), now.size == groups_for(after, bits)
+  claim was.size <= now.size by { cases bits }
+  claim every index, held in was {
+    every entry in held {
+      now[index].count_of(entry) > 0 or is_counted(bucket_of(entry.hash, before), before, after)
+    }
+  } by {
+    count_of_identical(held, entry)
+    bucket_changes_if_counted(entry.hash, depth, before, after)
+    unfold group_for(entry.hash, before, bits)
+    unfold group_for(entry.hash, after, bits)
+  }
+
+  unfold is_laid_out(entries, was, before, bits)
+  unfold is_laid_out(entries, now, after, bits)
+}
