@@ -21,6 +21,8 @@ internal data Ticket { source: Size, serial: Size, destination: Int }
 
 type Leaving<K> { hash: u32, key: K, ticket: Ticket }
 
+spec fn Leaving.name<K: Hashable>(self) -> Name<K> { name_of(@hash, @key) }
+
 // How the latest move from one stripe was decided. Serials start at 1.
 type Receipt { serial: Size = 0, landed: Bool = false }
 
@@ -34,6 +36,17 @@ internal fn Stripe.begin_move(
   destination: Int,
 ) -> Attempt<(Ticket, V)?> {
   claim if result is not :done(none) { identical(@buckets, old @buckets) }
+  claim identical(@buckets.entries, old @buckets.entries)
+  claim (result is :done(none)) == (@value_of(key) is none)
+  claim if result is :done(some((ticket, value))) {
+    identical(some(value), @value_of(key))
+      and @is_leaving(key)
+      and @leaving?.ticket == ticket
+      and ticket == Ticket { source: @index, serial: old @moves_begun + 1, destination }
+      and @moves_begun == ticket.serial
+  } else {
+    identical(@leaving, old @leaving)
+  }
 
   hash = hash_of(key, @secret)
   place = @buckets.find(hash, key) else {
@@ -64,6 +77,15 @@ internal fn Stripe.arrive(
     @receipts[ticket.source] == Receipt { serial: ticket.serial, landed: result is :done(:landed) }
   } else {
     identical(self, old self) and identical(parcel, old parcel)
+  }
+
+  // The copy lands just if the key is free.
+  claim if result is :done(:landed) {
+    (old self).value_of(key) is none and @has_set(old self, key, old parcel)
+  }
+
+  claim if result is :done(:occupied) {
+    (old self).value_of(key) is some(value) and @has_set(old self, key, value)
   }
 
   if @receipts[ticket.source].serial >= ticket.serial { return :done(:called_off) }
@@ -97,7 +119,13 @@ internal fn Stripe.decide_move(edit self, _route: Int, ticket: Ticket) -> Bool {
 // Several callers may try to end one move, and only the first has any effect.
 internal fn Stripe.end_move(edit self, _route: Int, ticket: Ticket, landed: Bool) {
   claim if old @leaving is some(was) and was.ticket == ticket {
-    @leaving is none and @buckets.size == old @buckets.size - Int(landed)
+    @leaving is none
+      and @buckets.size == old @buckets.size - Int(landed)
+      and if landed {
+        has_changed(old @buckets.entries, @buckets.entries, was.name(), none)
+      } else {
+        identical(@buckets, old @buckets)
+      }
   } else {
     identical(self, old self)
   }
@@ -115,7 +143,11 @@ internal fn Stripe.end_move(edit self, _route: Int, ticket: Ticket, landed: Bool
 
 // Returns the move that's taking a key's entry away, if there is one.
 inline fn Stripe.move_from(self, hash: u32, key: K) -> Ticket? {
+  claim result
+    == if @leaving is some(own) and own.name() == name_of(hash, key) { own.ticket } else { none }
+
   leaving = try @leaving
+  proof names_tell_keys_apart(leaving.hash, leaving.key, hash, key)
   if leaving.hash == hash and leaving.key == key { leaving.ticket } else { none }
 }
 

@@ -71,6 +71,12 @@ pub spec fn name_of<K: Hashable>(hash: u32, key: K) -> Name<K> {
   Name { hash, whole: if packed is none { key } else { none }, packed }
 }
 
+// Packing loses nothing of a key.
+pub proof fn names_tell_keys_apart<K: Hashable>(hash: u32, key: K, other_hash: u32, other: K) {
+  about name_of(hash, key), name_of(other_hash, other)
+  claim (name_of(hash, key) == name_of(other_hash, other)) == (hash == other_hash and key == other)
+}
+
 pub spec fn Entry.name(self) -> Name<K> {
   match @slot {
     :whole(key, _) => Name { hash: @hash, whole: key, packed: none }

@@ -18,7 +18,9 @@ pub port type Stripe<K: Hashable, V: Copy + Owned> {
   // The next stripe's first fields are read by every call on it.
   gap: CacheLine = cache_line,
 }
-  claim every method { @policy == old @policy }
+  claim every method {
+    @policy == old @policy and @secret == old @secret and @index == old @index
+  }
 
   // No step migrates more than the quota.
   claim every method {
@@ -26,11 +28,12 @@ pub port type Stripe<K: Hashable, V: Copy + Owned> {
       and Groups.split.calls.size <= @policy.quota
   }
 
-  // Growth starts only past the load.
+  // Growth starts only past the load, not counting an entry that's on its way out.
   claim every method {
     if not (old self).buckets.is_growing()
         and @buckets.bucket_count != (old self).buckets.bucket_count {
-      @buckets.size * 100 > @policy.max_load_percent * (old self).buckets.bucket_count
+      (@buckets.size - Int(@leaving is not none)) * 100
+        > @policy.max_load_percent * (old self).buckets.bucket_count
     }
   }
 
@@ -40,6 +43,35 @@ pub port type Stripe<K: Hashable, V: Copy + Owned> {
       @receipts[source] == was or @receipts[source].serial > was.serial
     }
   }
+
+  // An entry that's leaving stays marked, and keeps its value, until its move ends.
+  claim every method except [end_move] {
+    if old @leaving is some(was) {
+      identical(@leaving, old @leaving)
+        and identical(
+          value_in(@buckets.entries, was.name()),
+          value_in(old @buckets.entries, was.name()),
+        )
+    }
+  }
+
+spec fn Stripe.name(self, key: K) -> Name<K> { name_of(hash_of(key, @secret), key) }
+
+// The value that's stored under a key.
+spec fn Stripe.value_of(self, key: K) -> V? { value_in(@buckets.entries, @name(key)) }
+
+// Whether a key now has this value, or none, and no other entry has changed.
+spec fn Stripe.has_set(self, before: Stripe<K, V>, key: K, value: V?) -> Bool {
+  has_changed(before.buckets.entries, @buckets.entries, @name(key), value)
+    and identical(@value_of(key), value)
+    and every other: K {
+      other == key or identical(@value_of(other), before.value_of(other))
+    }
+}
+
+spec fn Stripe.is_leaving(self, key: K) -> Bool {
+  @leaving is some(leaving) and leaving.name() == @name(key)
+}
 
 // A step that meets an entry on its way to another key does nothing, and says which move it met.
 internal type Attempt<T> = done(T) | blocked(Ticket)
@@ -68,6 +100,9 @@ internal fn Stripe.stats(self, _route: Int) -> Attempt<Stats> {
 }
 
 internal fn Stripe.get(self, _route: Int, key: K) -> Attempt<Lookup<V>> {
+  claim (result is :blocked(_)) == @is_leaving(key)
+  claim if result is :done(lookup) { identical(lookup.value, @value_of(key)) }
+
   hash = hash_of(key, @secret)
   if @move_from(hash, key) is some(ticket) { return :blocked(ticket) }
   found = @buckets.find(hash, key)
@@ -77,12 +112,20 @@ internal fn Stripe.get(self, _route: Int, key: K) -> Attempt<Lookup<V>> {
   })
 }
 
-internal fn Stripe.help_grow(edit self, _route: Int) { @buckets.help_grow(@policy, @load()) }
+internal fn Stripe.help_grow(edit self, _route: Int) {
+  claim identical(@buckets.entries, old @buckets.entries)
+
+  @buckets.help_grow(@policy, @load())
+}
 
 // Returns the value that the key had. The new one stays in `parcel` until it's stored, so that a
 // caller who is blocked can try again without having kept a copy.
 internal fn Stripe.insert(edit self, route: Int, key: K, edit parcel: V?) -> Attempt<V?> {
+  claim (result is :blocked(_)) == (old self).is_leaving(key)
   claim if result is :blocked(_) { identical(self, old self) and identical(parcel, old parcel) }
+  claim if result is :done(replaced) {
+    identical(replaced, (old self).value_of(key)) and @has_set(old self, key, old parcel)
+  }
 
   hash = hash_of(key, @secret)
   if @move_from(hash, key) is some(ticket) { return :blocked(ticket) }
@@ -100,7 +143,12 @@ internal fn Stripe.insert(edit self, route: Int, key: K, edit parcel: V?) -> Att
 
 // Returns whether the key was new.
 internal fn Stripe.insert_new(edit self, route: Int, key: K, edit parcel: V?) -> Attempt<Bool> {
+  claim (result is :blocked(_)) == (old self).is_leaving(key)
   claim if result is :blocked(_) { identical(self, old self) and identical(parcel, old parcel) }
+  claim if result is :done(is_new) {
+    was = (old self).value_of(key)
+    is_new == (was is none) and @has_set(old self, key, if is_new { old parcel } else { was })
+  }
 
   hash = hash_of(key, @secret)
   if @move_from(hash, key) is some(ticket) { return :blocked(ticket) }
@@ -111,7 +159,11 @@ internal fn Stripe.insert_new(edit self, route: Int, key: K, edit parcel: V?) ->
 }
 
 internal fn Stripe.remove(edit self, route: Int, key: K) -> Attempt<V?> {
+  claim (result is :blocked(_)) == (old self).is_leaving(key)
   claim if result is :blocked(_) { identical(self, old self) }
+  claim if result is :done(removed) {
+    identical(removed, (old self).value_of(key)) and @has_set(old self, key, none)
+  }
 
   hash = hash_of(key, @secret)
   if @move_from(hash, key) is some(ticket) { return :blocked(ticket) }
@@ -123,7 +175,13 @@ internal fn Stripe.remove(edit self, route: Int, key: K) -> Attempt<V?> {
 
 // Returns whether the key was there.
 internal fn Stripe.update(edit self, route: Int, key: K, change: Change<V>) -> Attempt<Bool> {
+  claim (result is :blocked(_)) == (old self).is_leaving(key)
   claim if result is :blocked(_) { identical(self, old self) }
+  claim if result is :done(was_there) {
+    was = (old self).value_of(key)
+    was_there == (was is not none)
+      and @has_set(old self, key, if was is some(value) { change.applied_to(value) } else { none })
+  }
 
   hash = hash_of(key, @secret)
   if @move_from(hash, key) is some(ticket) { return :blocked(ticket) }

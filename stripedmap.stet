@@ -13,11 +13,11 @@ pub module
 
 part stripe, moves
 
-import ./buckets { Buckets, Cursor, Policy, end_cursor }
+import ./buckets { Buckets, Cursor, Policy, end_cursor, has_changed, value_in }
 import ./chains { CacheLine, cache_line }
 import ./groups { Groups }
 import ./hashing { Secret, hash_of, route_of }
-import ./slots { Change, Entry }
+import ./slots { Change, Entry, Name, name_of, names_tell_keys_apart }
 
 // Int, u64 and Text are keys already. For a type of your own, add each part that `==` compares:
 //
