@@ -9,7 +9,7 @@
 part proofs/buckets
 
 import ./chains { Seat, has_seat, item_at, with_item }
-import ./groups { Depth, Groups, Mark, Place, is_split, max_depth, swap_removed }
+import ./groups { Depth, Groups, Mark, Place, count_in, is_split, max_depth, swap_removed }
 import ./hashing { Hashable }
 import ./slots { Change, Entry, Name, Slot, name_of }
 
@@ -55,6 +55,8 @@ pub type Buckets<K: Hashable, V: Copy + Owned> {
   // Each entry is stored just once, in the group of the bucket that the count gives it.
   claim is_laid_out(@entries, @groups.contents, @bucket_count, @group_bits)
   claim @entries.size == @size and has_each_key_once(@entries)
+
+  claim every method { @keeps_cursors_of(old self) }
 
 spec fn is_laid_out<K: Hashable, V: Copy + Owned>(
   entries: [Entry<K, V>],
@@ -264,18 +266,55 @@ pub type Cursor = Int where 0 <= it <= 1 << 32
 
 pub const end_cursor: Cursor = 1 << 32
 
+// Where iteration meets a hash.
+pub inline fn Buckets.position_of(self, hash: u32) -> Int {
+  claim 0 <= result < end_cursor
+
+  Int((hash >> (@group_bits + @block_bits)).reverse_bits())
+}
+
+// Whether a cursor is at the start of a block, or at the end of them all.
+pub spec fn Buckets.is_between_blocks(self, cursor: Cursor) -> Bool {
+  is_aligned(cursor, @block_depth())
+}
+
+// Whether every position is the same as in an earlier table, whose blocks have at most been split.
+pub spec fn Buckets.keeps_cursors_of(self, before: Buckets<K, V>) -> Bool {
+  @group_bits == before.group_bits and @block_bits == before.block_bits and @depth >= before.depth
+}
+
+pub proof fn cursors_stay_good<K: Hashable, V: Copy + Owned>(
+  before: Buckets<K, V>,
+  after: Buckets<K, V>,
+  cursor: Cursor,
+  hash: u32,
+) {
+  require after.keeps_cursors_of(before)
+  claim after.position_of(hash) == before.position_of(hash)
+  claim after.is_between_blocks(0)
+  claim if before.is_between_blocks(cursor) { after.is_between_blocks(cursor) }
+
+  stays_aligned(cursor, before.block_depth(), after.block_depth())
+}
+
 // Returns the cursor that follows the block at `cursor`.
 pub fn Buckets.next_cursor(self, cursor: Cursor) -> Cursor {
+  claim result > cursor and result == cursor + (end_cursor >> @block_depth())
+  claim if @is_between_blocks(cursor) { @is_between_blocks(result) }
+
   cursor + (end_cursor >> @block_depth())
 }
 
 // Whether an entry with this hash is in the block at `cursor`.
 pub fn Buckets.is_in_block(self, cursor: Cursor, hash: u32) -> Bool {
-  cursor <= Int((hash >> (@group_bits + @block_bits)).reverse_bits()) < @next_cursor(cursor)
+  cursor <= @position_of(hash) < @next_cursor(cursor)
 }
 
 // Returns copies of the entries in the block at `cursor`.
 pub fn Buckets.entries_at(self, cursor: Cursor) -> List<Entry<K, V>> {
+  spec end = cursor + (end_cursor >> @block_depth())
+  claim if @is_between_blocks(cursor) { @are_entries_from(cursor, end, result) }
+
   var entries = List<Entry<K, V>>()
   entries.reserve(min(@size, 6 << @block_bits))
 
@@ -283,10 +322,48 @@ pub fn Buckets.entries_at(self, cursor: Cursor) -> List<Entry<K, V>> {
   block = Int(u32(cursor).reverse_bits())
   @copy_block(block, edit entries)
   @copy_block(block + (1 << @block_depth()), edit entries)
+  prove every entry: Entry<K, V> {
+    if @is_between_blocks(cursor) {
+      entries.count_of(entry)
+        == if cursor <= @position_of(entry.hash) < end { @entries.count_of(entry) } else { 0 }
+    }
+  } by {
+    block_has_range(entry.hash, cursor, @depth, @bucket_count, @group_bits, @block_bits)
+  }
+
   entries
 }
 
+// Whether a list has just the table's entries whose positions are from `start` up to `end`.
+pub spec fn Buckets.are_entries_from(self, start: Int, end: Int, list: [Entry<K, V>]) -> Bool {
+  every entry: Entry<K, V> {
+    list.count_of(entry)
+      == if start <= @position_of(entry.hash) < end { @entries.count_of(entry) } else { 0 }
+  }
+}
+
 inline fn Buckets.copy_block(self, block: Size, edit out: List<Entry<K, V>>) {
+  claim every entry: Entry<K, V> {
+    is_in_it = group_for(entry.hash, @bucket_count, @group_bits) >> @block_bits == block
+    out.count_of(entry)
+      == (old out).count_of(entry) + if is_in_it { @entries.count_of(entry) } else { 0 }
+  } by {
+    mark_leads_to_bucket(entry.hash, @depth, @bucket_count, @group_bits)
+    unfold group_for(entry.hash, @bucket_count, @group_bits)
+    is_in_its_block(group_for(entry.hash, @bucket_count, @group_bits), block, @block_bits)
+    if block << @block_bits < @groups.contents.size {
+      range_has_its_entries(
+        @entries,
+        @groups.contents,
+        @bucket_count,
+        @group_bits,
+        block << @block_bits,
+        min((block << @block_bits) + (1 << @block_bits), @groups.contents.size),
+        entry,
+      )
+    }
+  }
+
   start = block << @block_bits
   end = min(start + (1 << @block_bits), @groups.count())
   if start < end { @groups.copy_entries(start, end, edit out) }

@@ -226,6 +226,8 @@ pub inline fn Chains.pop(edit self, first: Link, chain: Size) -> (Entry<K, V>, L
 
 // Adds a link to the queue for `copy_entries`, unless it's the end of a chain.
 pub inline fn Chains.enqueue(self, edit queue: List<Link>, link: Link) {
+  claim queue == if link == no_link { old queue } else { old queue + [link] }
+
   if link == no_link { return }
   @prefetch(link)
   queue.push(link)
@@ -234,13 +236,90 @@ pub inline fn Chains.enqueue(self, edit queue: List<Link>, link: Link) {
 // Copies the entries of several chains. They're followed side by side, so that their cache misses
 // overlap.
 pub inline fn Chains.copy_entries(self, take firsts: List<Link>, edit out: List<Entry<K, V>>) {
+  proved require every link in firsts { @is_in_use(link) }
+  claim every entry: Entry<K, V> {
+    out.count_of(entry) == (old out).count_of(entry) + @count_in(firsts, entry)
+  }
+
+  spec (links, before) = (firsts, out)
   var queue = firsts, done = 0
   while done < queue.size {
+    invariant 0 <= done <= queue.size and every link in queue { @is_in_use(link) }
+    invariant every entry: Entry<K, V> {
+      out.count_of(entry) + @count_in(queue[done..], entry)
+        == before.count_of(entry) + @count_in(links, entry)
+    }
+
+    proof follows_link(self, queue, done)
     node = @nodes.at(queue[done])
     @enqueue(edit queue, node.next)
     out.push(Entry { hash: node.hash, slot: node.slot })
     done += 1
   }
+}
+
+// How often an entry is found by following each of these links to the end of its chain.
+pub spec fn Chains.count_in(self, firsts: [Link], entry: Entry<K, V>) -> Int {
+  firsts.sum(link => @entries_from(link).count_of(entry))
+}
+
+pub spec fn Chains.entries_from(self, link: Link) -> [Entry<K, V>] {
+  opaque
+  if not @is_in_use(link) { return [] }
+  @entries[@seats[link].list][..@seats[link].position + 1]
+}
+
+proof fn follows_link<K: Hashable, V: Copy + Owned>(
+  chains: Chains<K, V>,
+  queue: [Link],
+  done: Int,
+) {
+  require 0 <= done < queue.size, chains.is_in_use(queue[done])
+
+  spec node = chains.nodes.items[queue[done]]
+  spec after = if node.next == no_link { queue } else { queue + [node.next] }
+  claim node.next == no_link or chains.is_in_use(node.next)
+  claim every entry: Entry<K, V> {
+    chains.count_in(queue[done..], entry)
+      == chains.count_in(after[done + 1..], entry) + Int(identical(entry, node.entry()))
+  }
+
+  prove identical(
+    chains.entries_from(queue[done]),
+    chains.entries_from(node.next) + [node.entry()],
+  ) by {
+    unfold chains.entries_from(queue[done])
+    unfold chains.entries_from(node.next)
+  }
+
+  prove chains.entries_from(no_link).size == 0
+  rest = queue[done + 1..]
+  prove queue[done..] == [queue[done]] + rest
+  prove after[done + 1..] == if node.next == no_link { rest } else { rest + [node.next] }
+  prove every entry: Entry<K, V> {
+    chains.count_in(queue[done..], entry)
+      == chains.entries_from(queue[done]).count_of(entry) + chains.count_in(rest, entry)
+  }
+
+  prove every entry: Entry<K, V> {
+    chains.count_in(after[done + 1..], entry)
+      == chains.entries_from(node.next).count_of(entry) + chains.count_in(rest, entry)
+  }
+}
+
+pub proof fn starts_whole_chain<K: Hashable, V: Copy + Owned>(
+  chains: Chains<K, V>,
+  first: Link,
+  chain: Size,
+) {
+  require chains.starts_at(first, chain)
+  claim if first == no_link {
+    chains.entries[chain].size == 0
+  } else {
+    chains.is_in_use(first) and identical(chains.entries_from(first), chains.entries[chain])
+  }
+
+  unfold chains.entries_from(first)
 }
 
 pub spec fn has_seat<T: Exact>(lists: [[T]], seat: Seat) -> Bool {

@@ -5,7 +5,9 @@
 
 part proofs/groups
 
-import ./chains { Chains, Link, Seat, has_seat, item_at, link_below, no_link, with_item }
+import ./chains {
+  Chains, Link, Seat, has_seat, item_at, link_below, no_link, starts_whole_chain, with_item,
+}
 import ./hashing { Hashable }
 import ./segmented { Segmented }
 import ./slots { Change, Entry, Slot }
@@ -372,10 +374,23 @@ pub spec fn is_split<K: Hashable, V: Copy + Owned>(
 
 // Copies the entries of the groups from `start` up to `end`.
 pub fn Groups.copy_entries(self, start: Size, end: Size, edit out: List<Entry<K, V>>) {
+  proved require start <= end <= @contents.size
+  claim every entry: Entry<K, V> {
+    out.count_of(entry) == (old out).count_of(entry) + count_in(@contents[start..end], entry)
+  }
+
+  spec before = out
   var firsts = List<Link>()
   for index in start..min(start + prefetch_distance, end) { @prefetch(index) }
   firsts.reserve(2 * (end - start))
   for index in start..end {
+    invariant every link in firsts { @chains.is_in_use(link) }
+    invariant every entry: Entry<K, V> {
+      out.count_of(entry) + @chains.count_in(firsts, entry)
+        == before.count_of(entry) + count_in(@contents[start..index], entry)
+    }
+
+    proof reads_group(self, firsts, start, index)
     if index + prefetch_distance < end { @prefetch(index + prefetch_distance) }
     group = @groups.at(index)
     @chains.enqueue(edit firsts, group.chain)
@@ -383,6 +398,10 @@ pub fn Groups.copy_entries(self, start: Size, end: Size, edit out: List<Entry<K,
   }
 
   @chains.copy_entries(firsts, edit out)
+}
+
+pub spec fn count_in<T: Exact>(lists: [[T]], item: T) -> Int {
+  lists.sum(list => list.count_of(item))
 }
 
 inline fn Place.link(self) -> Link { u32(@at - lane_count) }
@@ -412,7 +431,13 @@ inline fn Group.lanes_with(self, hash: u32) -> Int {
 }
 
 inline fn Group.copy_lanes(self, edit out: List<Entry<K, V>>) {
-  for lane in 0..Int(@used) { out.push(Entry { hash: @hashes[lane], slot: @lanes[lane] }) }
+  claim identical(out, old out + @lane_entries())
+
+  for lane in 0..Int(@used) {
+    invariant identical(out, old out + @lane_entries()[..lane])
+
+    out.push(Entry { hash: @hashes[lane], slot: @lanes[lane] })
+  }
 }
 
 inline fn Group.push(edit self, take entry: Entry<K, V>) {

@@ -422,3 +422,117 @@ proof fn only_counted_buckets_move<K: Hashable, V: Copy + Owned>(
   unfold is_laid_out(entries, was, before, bits)
   unfold is_laid_out(entries, now, after, bits)
 }
+
+// Iteration.
+
+spec fn is_aligned(cursor: Cursor, block_depth: Int) -> Bool {
+  0 <= block_depth <= 32 and cursor & ((end_cursor >> block_depth) - 1) == 0
+}
+
+proof fn stays_aligned(cursor: Cursor, before: Int, after: Int) {
+  require 0 <= before <= after <= 32
+  claim if is_aligned(cursor, before) { is_aligned(cursor, after) }
+}
+
+proof fn is_in_its_block(group: Int, block: Size, bits: BlockBits) {
+  claim (group >> bits == block) == (block << bits <= group < (block << bits) + (1 << bits))
+
+  cases bits
+}
+
+proof fn range_has_its_entries<K: Hashable, V: Copy + Owned>(
+  entries: [Entry<K, V>],
+  groups: [[Entry<K, V>]],
+  count: Size,
+  bits: GroupBits,
+  start: Int,
+  end: Int,
+  entry: Entry<K, V>,
+) {
+  require is_laid_out(entries, groups, count, bits), 0 <= start <= end <= groups.size
+  decreases end - start
+  claim count_in(groups[start..end], entry)
+    == if start <= group_for(entry.hash, count, bits) < end { entries.count_of(entry) } else { 0 }
+
+  unfold is_laid_out(entries, groups, count, bits)
+  if start < end {
+    range_has_its_entries(entries, groups, count, bits, start, end - 1, entry)
+  }
+}
+
+// The hashes in a block's range of positions are those whose groups are in one of its two halves.
+proof fn block_has_range(
+  hash: u32,
+  cursor: Cursor,
+  depth: Depth,
+  count: Size,
+  group_bits: GroupBits,
+  block_bits: BlockBits,
+) {
+  spec bits = group_bits + block_bits
+  spec block_depth = max(0, depth - bits)
+
+  require is_shape(depth, count), cursor < end_cursor, is_aligned(cursor, block_depth)
+
+  spec first = Int(u32(cursor).reverse_bits())
+  spec block = group_for(hash, count, group_bits) >> block_bits
+  claim (block == first or block == first + (1 << block_depth))
+    == (cursor <= Int((hash >> bits).reverse_bits()) < cursor + (end_cursor >> block_depth))
+
+  bucket_goes_by_home(hash, depth, count)
+  unfold group_for(hash, count, group_bits)
+  reversal_makes_range(hash >> bits, cursor, block_depth)
+  low = Int(hash >> bits) & ((1 << block_depth) - 1)
+  prove block == bucket_of(hash, count) >> bits by { cases group_bits, block_bits }
+  prove low_bits(hash, depth) >> bits == low by bits
+  prove depth == max_depth
+    or low_bits(hash, depth + 1) >> bits == low
+    or low_bits(hash, depth + 1) >> bits == low + (1 << block_depth) by bits
+}
+
+proof fn reversal_makes_range(number: u32, cursor: Cursor, block_depth: Int) {
+  require cursor < end_cursor, is_aligned(cursor, block_depth)
+
+  spec first = Int(u32(cursor).reverse_bits())
+  claim first < 1 << block_depth by bits
+  claim (Int(number) & ((1 << block_depth) - 1) == first)
+    == (cursor <= Int(number.reverse_bits()) < cursor + (end_cursor >> block_depth))
+
+  low = u32(Int(number) & ((1 << block_depth) - 1))
+  reversal_turns_low_bits(number, block_depth)
+  reversal_pairs_up(low, u32(cursor))
+  range_shares_top_bits(number.reverse_bits(), cursor, block_depth)
+}
+
+spec fn reversed(number: u32) -> u32 {
+  opaque
+  number.reverse_bits()
+}
+
+spec fn top_bits(number: u32, count: Int) -> Int {
+  opaque
+
+  require 0 <= count <= 32
+
+  Int(number) - (Int(number) & ((end_cursor >> count) - 1))
+}
+
+proof fn reversal_turns_low_bits(number: u32, count: Int) {
+  require 0 <= count <= 32
+  claim u32(Int(number) & ((1 << count) - 1)).reverse_bits()
+    == top_bits(number.reverse_bits(), count) by bits
+}
+
+proof fn reversal_pairs_up(a: u32, b: u32) {
+  claim (a == b.reverse_bits()) == (a.reverse_bits() == b)
+
+  prove reversed(reversed(a)) == a by bits
+  prove reversed(reversed(b)) == b by bits
+  prove (a == reversed(b)) == (reversed(a) == b)
+}
+
+proof fn range_shares_top_bits(position: u32, cursor: Cursor, block_depth: Int) {
+  require is_aligned(cursor, block_depth)
+  claim (top_bits(position, block_depth) == cursor)
+    == (cursor <= position < cursor + (end_cursor >> block_depth)) by bits
+}

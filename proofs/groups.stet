@@ -99,3 +99,34 @@ proof fn split_ends<K: Hashable, V: Copy + Owned>(
     count_of_identical(now[low], entry)
   }
 }
+
+spec fn Group.lane_entries(self) -> [Entry<K, V>] {
+  opaque
+
+  claim result.size == @used and every lane, entry in result { identical(entry, @entry(lane)) }
+
+  range_list(0, @used).map(lane => @entry(lane))
+}
+
+proof fn reads_group<K: Hashable, V: Copy + Owned>(
+  groups: Groups<K, V>,
+  firsts: [Link],
+  start: Int,
+  index: Size,
+) {
+  require 0 <= start <= index < groups.contents.size
+
+  spec group = groups.groups.items[index]
+  spec after = if group.chain == no_link { firsts } else { firsts + [group.chain] }
+  claim group.chain == no_link or groups.chains.is_in_use(group.chain)
+  claim every entry: Entry<K, V> {
+    count_in(groups.contents[start..index + 1], entry)
+        - count_in(groups.contents[start..index], entry)
+      == group.lane_entries().count_of(entry)
+        + groups.chains.count_in(after, entry)
+        - groups.chains.count_in(firsts, entry)
+  }
+
+  starts_whole_chain(groups.chains, group.chain, index)
+  prove identical(groups.contents[index], group.lane_entries() + groups.chains.entries[index])
+}
