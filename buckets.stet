@@ -278,23 +278,11 @@ pub spec fn Buckets.is_between_blocks(self, cursor: Cursor) -> Bool {
   is_aligned(cursor, @block_depth())
 }
 
-// Whether every position is the same as in an earlier table, whose blocks have at most been split.
+// Whether an iteration that started on an earlier table can go on in this one.
 pub spec fn Buckets.keeps_cursors_of(self, before: Buckets<K, V>) -> Bool {
-  @group_bits == before.group_bits and @block_bits == before.block_bits and @depth >= before.depth
-}
-
-pub proof fn cursors_stay_good<K: Hashable, V: Copy + Owned>(
-  before: Buckets<K, V>,
-  after: Buckets<K, V>,
-  cursor: Cursor,
-  hash: u32,
-) {
-  require after.keeps_cursors_of(before)
-  claim after.position_of(hash) == before.position_of(hash)
-  claim after.is_between_blocks(0)
-  claim if before.is_between_blocks(cursor) { after.is_between_blocks(cursor) }
-
-  stays_aligned(cursor, before.block_depth(), after.block_depth())
+  (every hash: u32 { @position_of(hash) == before.position_of(hash) }) and every cursor: Cursor {
+    if before.is_between_blocks(cursor) { @is_between_blocks(cursor) }
+  }
 }
 
 // Returns the cursor that follows the block at `cursor`.
@@ -339,6 +327,33 @@ pub spec fn Buckets.are_entries_from(self, start: Int, end: Int, list: [Entry<K,
   every entry: Entry<K, V> {
     list.count_of(entry)
       == if start <= @position_of(entry.hash) < end { @entries.count_of(entry) } else { 0 }
+  }
+}
+
+// So such a list has each of those keys once, with its value.
+pub proof fn lists_each_key_once<K: Hashable, V: Copy + Owned>(
+  table: Buckets<K, V>,
+  start: Int,
+  end: Int,
+  list: [Entry<K, V>],
+) {
+  require table.are_entries_from(start, end, list)
+  claim every name: Name<K> {
+    is_in_range = start <= table.position_of(name.hash) < end
+    if value_in(table.entries, name) is not none {
+      list.count(entry => entry.name() == name) == Int(is_in_range)
+    }
+  } by {
+    counts_a_name(table.entries, list, name, start <= table.position_of(name.hash) < end)
+  }
+
+  claim every entry in list {
+    start <= table.position_of(entry.hash) < end
+      and identical(value_in(table.entries, entry.name()), entry.value())
+  } by {
+    count_of_identical(list, entry)
+    count_of_identical(table.entries, entry)
+    value_is_of_its_entry(table.entries, entry.name())
   }
 }
 
@@ -429,6 +444,7 @@ fn Buckets.migrate_run(edit self, quota: Positive) {
   while @bucket_count < goal {
     invariant identical(@entries, old @entries) and @bucket_count <= goal
     invariant @bucket_count == goal or @depth == old @depth
+    invariant @keeps_cursors_of(old self)
     invariant Groups.split.calls.size <= @bucket_count - old @bucket_count
 
     @migrate(goal)
@@ -471,6 +487,7 @@ fn Buckets.migrate(edit self, goal: Size) {
   proof splits_a_run(@entries, before, @groups.contents, depth, @bucket_count, limit, bits)
   @bucket_count = limit
   if limit == 2 * old_count { @depth += 1 }
+  proof stays_aligned((old self).block_depth(), @block_depth())
 }
 
 // Whether a hash is in a bucket that this growth has added, once the table has `limit` of them.

@@ -1,6 +1,7 @@
 // Proofs about whole calls, which take several locked steps. A claim has to name its port, so these
 // make the real calls on one of their own. Nothing provides it, so they hold whatever each step
 // answers, and so whatever other threads do between the steps. Users can't import this file.
+import ./buckets { Cursor, end_cursor }
 import ./stripedmap { Stripe }
 
 pub locked port Steps = Stripe<Int, Int>
@@ -68,6 +69,34 @@ pub fn look_at_all() {
   _ = stripedmap.size(Steps)
   _ = stripedmap.stats(Steps)
   stripedmap.for_each(Steps, (_, _) => {})
+}
+
+// Follows a cursor through a stripe, as `for_each` does, and counts how often it meets a key. Each
+// step finds the stripe in the next of `states`, which is whatever other threads have made of it.
+pub fn meets_key_once(states: [Stripe<Int, Int>], key: Int) -> ProofOnly<Bool> {
+  proved require every at in 1..states.size { states[at].can_follow(states[at - 1]) }
+  proved require every state in states { state.value_of(key) is not none }
+
+  // A key that's present throughout is met exactly once, however the stripe grows.
+  claim result
+
+  var cursor: Cursor = 0
+  spec var met = 0
+  for at, state in states {
+    invariant if at == 0 {
+      cursor == 0 and met == 0
+    } else {
+      states[at - 1].is_between_blocks(cursor)
+        and met == Int(states[at - 1].position_of(key) < cursor)
+    }
+
+    :done(batch) = state.batch_at(0, cursor) else continue
+    spec met += batch.entries.count(entry => entry.name() == state.name(key))
+    cursor = batch.next
+    if cursor == end_cursor { return proof_only(met == 1) }
+  }
+
+  proof_only(met <= 1)
 }
 
 // An importer's proofs take in this package's at its own types. These show that they carry over to

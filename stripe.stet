@@ -19,7 +19,7 @@ pub port type Stripe<K: Hashable, V: Copy + Owned> {
   gap: CacheLine = cache_line,
 }
   claim every method {
-    @policy == old @policy and @secret == old @secret and @index == old @index
+    @policy == old @policy and @index == old @index and @can_follow(old self)
   }
 
   // No step migrates more than the quota.
@@ -55,10 +55,10 @@ pub port type Stripe<K: Hashable, V: Copy + Owned> {
     }
   }
 
-spec fn Stripe.name(self, key: K) -> Name<K> { name_of(hash_of(key, @secret), key) }
+internal spec fn Stripe.name(self, key: K) -> Name<K> { name_of(hash_of(key, @secret), key) }
 
 // The value that's stored under a key.
-spec fn Stripe.value_of(self, key: K) -> V? { value_in(@buckets.entries, @name(key)) }
+internal spec fn Stripe.value_of(self, key: K) -> V? { value_in(@buckets.entries, @name(key)) }
 
 // Whether a key now has this value, or none, and no other entry has changed.
 spec fn Stripe.has_set(self, before: Stripe<K, V>, key: K, value: V?) -> Bool {
@@ -71,6 +71,18 @@ spec fn Stripe.has_set(self, before: Stripe<K, V>, key: K, value: V?) -> Bool {
 
 spec fn Stripe.is_leaving(self, key: K) -> Bool {
   @leaving is some(leaving) and leaving.name() == @name(key)
+}
+
+// Where iteration meets a key.
+internal spec fn Stripe.position_of(self, key: K) -> Int { @buckets.position_of(@name(key).hash) }
+
+internal spec fn Stripe.is_between_blocks(self, cursor: Cursor) -> Bool {
+  @buckets.is_between_blocks(cursor)
+}
+
+// What no step changes, so that an iteration can go on from where it was.
+internal spec fn Stripe.can_follow(self, before: Stripe<K, V>) -> Bool {
+  @secret == before.secret and @buckets.keeps_cursors_of(before.buckets)
 }
 
 // A step that meets an entry on its way to another key does nothing, and says which move it met.
@@ -192,11 +204,36 @@ internal fn Stripe.update(edit self, route: Int, key: K, change: Change<V>) -> A
 }
 
 internal fn Stripe.batch_at(self, _route: Int, cursor: Cursor) -> Attempt<Batch<K, V>> {
+  claim @leaving is not none or result is :done(_)
+  claim if result is :done(batch) and @is_between_blocks(cursor) {
+    cursor < batch.next and @is_between_blocks(batch.next)
+  }
+
+  // It has each key in its range once.
+  claim if result is :done(batch) and @is_between_blocks(cursor) {
+    every key: K {
+      if @value_of(key) is not none {
+        batch.entries.count(entry => entry.name() == @name(key))
+          == Int(cursor <= @position_of(key) < batch.next)
+      }
+    }
+  }
+
+  // It has nothing that isn't stored, and nothing that's leaving.
+  claim if result is :done(batch) and @is_between_blocks(cursor) {
+    every entry in batch.entries {
+      identical(entry.value(), value_in(@buckets.entries, entry.name()))
+        and not (@leaving is some(leaving) and leaving.name() == entry.name())
+    }
+  }
+
   if @leaving is some(leaving) and @buckets.is_in_block(cursor, leaving.hash) {
     return :blocked(leaving.ticket)
   }
 
-  :done(Batch { entries: @buckets.entries_at(cursor), next: @buckets.next_cursor(cursor) })
+  (entries, next) = (@buckets.entries_at(cursor), @buckets.next_cursor(cursor))
+  proof if @is_between_blocks(cursor) { lists_each_key_once(@buckets, cursor, next, entries) }
+  :done(Batch { entries, next })
 }
 
 // Returns the entries that count toward growth. One that's leaving may already be gone.

@@ -429,9 +429,11 @@ spec fn is_aligned(cursor: Cursor, block_depth: Int) -> Bool {
   0 <= block_depth <= 32 and cursor & ((end_cursor >> block_depth) - 1) == 0
 }
 
-proof fn stays_aligned(cursor: Cursor, before: Int, after: Int) {
+proof fn stays_aligned(before: Int, after: Int) {
   require 0 <= before <= after <= 32
-  claim if is_aligned(cursor, before) { is_aligned(cursor, after) }
+  claim every cursor: Cursor {
+    if is_aligned(cursor, before) { is_aligned(cursor, after) }
+  }
 }
 
 proof fn is_in_its_block(group: Int, block: Size, bits: BlockBits) {
@@ -535,4 +537,43 @@ proof fn range_shares_top_bits(position: u32, cursor: Cursor, block_depth: Int) 
   require is_aligned(cursor, block_depth)
   claim (top_bits(position, block_depth) == cursor)
     == (cursor <= position < cursor + (end_cursor >> block_depth)) by bits
+}
+
+proof fn counts_a_name<K: Hashable, V: Copy + Owned>(
+  entries: [Entry<K, V>],
+  list: [Entry<K, V>],
+  name: Name<K>,
+  is_listed: Bool,
+) {
+  require has_each_key_once(entries)
+  require every entry: Entry<K, V> {
+    if entry.hash == name.hash {
+      list.count_of(entry) == if is_listed { entries.count_of(entry) } else { 0 }
+    }
+  }
+
+  claim if value_in(entries, name) is not none {
+    list.count(entry => entry.name() == name) == Int(is_listed)
+  }
+
+  value_is_of_its_entry(entries, name)
+  if entries.first_where(entry => entry.name() == name) is some(own) {
+    count_of_identical(entries, own)
+    drops_entry(entries, own)
+    without_drops_one(entries, own)
+    count_of_identical(without(entries, own), own)
+    prove entries.count_of(own) == 1
+    prove every entry in list { (entry.name() == name) == identical(entry, own) } by {
+      count_of_identical(list, entry)
+      count_of_identical(entries, entry)
+      unfold has_each_key_once(entries)
+    }
+
+    count_same(list, entry => entry.name() == name, entry => identical(entry, own))
+    counts_copies(list, own)
+  }
+}
+
+proof fn counts_copies<T: Exact>(items: [T], item: T) {
+  claim items.count(each => identical(each, item)) == items.count_of(item)
 }
