@@ -56,66 +56,8 @@ pub type Buckets<K: Hashable, V: Copy + Owned> {
   claim is_laid_out(@entries, @groups.contents, @bucket_count, @group_bits)
   claim @entries.size == @size and has_each_key_once(@entries)
 
+  // No change makes an iteration miss a hash, or meet one again.
   claim every method { @keeps_cursors_of(old self) }
-
-spec fn is_laid_out<K: Hashable, V: Copy + Owned>(
-  entries: [Entry<K, V>],
-  groups: [[Entry<K, V>]],
-  bucket_count: Size,
-  bits: GroupBits,
-) -> Bool {
-  opaque
-  every index, held in groups {
-    every entry: Entry<K, V> {
-      held.count_of(entry)
-        == if group_for(entry.hash, bucket_count, bits) == index {
-          entries.count_of(entry)
-        } else {
-          0
-        }
-    }
-  }
-}
-
-spec fn group_for(hash: u32, bucket_count: Size, bits: GroupBits) -> Int {
-  opaque
-  bucket_of(hash, bucket_count) >> bits
-}
-
-pub spec fn has_each_key_once<K: Hashable, V: Copy + Owned>(entries: [Entry<K, V>]) -> Bool {
-  opaque
-  every i, one in entries {
-    every j, other in entries { i == j or one.name() != other.name() }
-  }
-}
-
-// What a look at every entry would find.
-pub spec fn value_in<K: Hashable, V: Copy + Owned>(entries: [Entry<K, V>], name: Name<K>) -> V? {
-  opaque
-  at = entries.find_where(entry => entry.name() == name) else return none
-  entries[at].value()
-}
-
-// Whether a name has been given a value, or none, and every other name has kept its own.
-pub spec fn has_changed<K: Hashable, V: Copy + Owned>(
-  before: [Entry<K, V>],
-  after: [Entry<K, V>],
-  name: Name<K>,
-  value: V?,
-) -> Bool {
-  every other: Name<K> {
-    identical(value_in(after, other), if other == name { value } else { value_in(before, other) })
-  }
-}
-
-// The bucket that a hash belongs in. That's the one that it would have once the table had doubled,
-// if that bucket exists yet.
-pub spec fn bucket_of(hash: u32, bucket_count: Size) -> Int {
-  opaque
-  doubled = 1 << bucket_count.bit_width()
-  wanted = Int(hash) & (doubled - 1)
-  if wanted < bucket_count { wanted } else { wanted - (doubled >> 1) }
-}
 
 pub fn Buckets.new(policy: Policy) -> Buckets<K, V> {
   // When the table reaches the chosen load, a block has at most 512 entries on average, unless it's
@@ -172,14 +114,6 @@ pub inline fn Buckets.find(self, hash: u32, key: K) -> Place? {
     name_of(hash, key),
   )
   @groups.find(index, hash, key)
-}
-
-pub spec fn Buckets.has_place(self, place: Place) -> Bool { @groups.has_place(place) }
-
-pub spec fn Buckets.entry(self, place: Place) -> Entry<K, V> {
-  require @has_place(place)
-
-  @groups.entry(place)
 }
 
 // Returns a copy of an entry's value.
@@ -273,18 +207,6 @@ pub inline fn Buckets.position_of(self, hash: u32) -> Int {
   Int((hash >> (@group_bits + @block_bits)).reverse_bits())
 }
 
-// Whether a cursor is at the start of a block, or at the end of them all.
-pub spec fn Buckets.is_between_blocks(self, cursor: Cursor) -> Bool {
-  is_aligned(cursor, @block_depth())
-}
-
-// Whether an iteration that started on an earlier table can go on in this one.
-pub spec fn Buckets.keeps_cursors_of(self, before: Buckets<K, V>) -> Bool {
-  (every hash: u32 { @position_of(hash) == before.position_of(hash) }) and every cursor: Cursor {
-    if before.is_between_blocks(cursor) { @is_between_blocks(cursor) }
-  }
-}
-
 // Returns the cursor that follows the block at `cursor`.
 pub fn Buckets.next_cursor(self, cursor: Cursor) -> Cursor {
   claim result > cursor and result == cursor + (end_cursor >> @block_depth())
@@ -310,51 +232,8 @@ pub fn Buckets.entries_at(self, cursor: Cursor) -> List<Entry<K, V>> {
   block = Int(u32(cursor).reverse_bits())
   @copy_block(block, edit entries)
   @copy_block(block + (1 << @block_depth()), edit entries)
-  prove every entry: Entry<K, V> {
-    if @is_between_blocks(cursor) {
-      entries.count_of(entry)
-        == if cursor <= @position_of(entry.hash) < end { @entries.count_of(entry) } else { 0 }
-    }
-  } by {
-    block_has_range(entry.hash, cursor, @depth, @bucket_count, @group_bits, @block_bits)
-  }
-
+  proof if @is_between_blocks(cursor) { halves_make_range(self, cursor) }
   entries
-}
-
-// Whether a list has just the table's entries whose positions are from `start` up to `end`.
-pub spec fn Buckets.are_entries_from(self, start: Int, end: Int, list: [Entry<K, V>]) -> Bool {
-  every entry: Entry<K, V> {
-    list.count_of(entry)
-      == if start <= @position_of(entry.hash) < end { @entries.count_of(entry) } else { 0 }
-  }
-}
-
-// So such a list has each of those keys once, with its value.
-pub proof fn lists_each_key_once<K: Hashable, V: Copy + Owned>(
-  table: Buckets<K, V>,
-  start: Int,
-  end: Int,
-  list: [Entry<K, V>],
-) {
-  require table.are_entries_from(start, end, list)
-  claim every name: Name<K> {
-    is_in_range = start <= table.position_of(name.hash) < end
-    if value_in(table.entries, name) is not none {
-      list.count(entry => entry.name() == name) == Int(is_in_range)
-    }
-  } by {
-    counts_a_name(table.entries, list, name, start <= table.position_of(name.hash) < end)
-  }
-
-  claim every entry in list {
-    start <= table.position_of(entry.hash) < end
-      and identical(value_in(table.entries, entry.name()), entry.value())
-  } by {
-    count_of_identical(list, entry)
-    count_of_identical(table.entries, entry)
-    value_is_of_its_entry(table.entries, entry.name())
-  }
 }
 
 inline fn Buckets.copy_block(self, block: Size, edit out: List<Entry<K, V>>) {
@@ -363,20 +242,7 @@ inline fn Buckets.copy_block(self, block: Size, edit out: List<Entry<K, V>>) {
     out.count_of(entry)
       == (old out).count_of(entry) + if is_in_it { @entries.count_of(entry) } else { 0 }
   } by {
-    mark_leads_to_bucket(entry.hash, @depth, @bucket_count, @group_bits)
-    unfold group_for(entry.hash, @bucket_count, @group_bits)
-    is_in_its_block(group_for(entry.hash, @bucket_count, @group_bits), block, @block_bits)
-    if block << @block_bits < @groups.contents.size {
-      range_has_its_entries(
-        @entries,
-        @groups.contents,
-        @bucket_count,
-        @group_bits,
-        block << @block_bits,
-        min((block << @block_bits) + (1 << @block_bits), @groups.contents.size),
-        entry,
-      )
-    }
+    block_has_its_entries(self, block, entry)
   }
 
   start = block << @block_bits
@@ -426,12 +292,6 @@ pub inline fn Buckets.help_grow(edit self, policy: Policy, entries: Size) {
   proof only_counted_buckets_move(
     @entries, was.groups.contents, @groups.contents, was.depth, before, @bucket_count, @group_bits,
   )
-}
-
-// Whether a bucket is one of those that are migrated as the count goes from `before` to `after`.
-spec fn is_counted(bucket: Int, before: Size, after: Size) -> Bool {
-  old_count = (1 << before.bit_width()) >> 1
-  before <= bucket + old_count < after
 }
 
 fn Buckets.migrate_run(edit self, quota: Positive) {
@@ -521,3 +381,116 @@ inline fn follow(mark: Mark, hash: u32, home: Size, bits: GroupBits) -> Size {
 }
 
 inline fn low_bits(hash: u32, count: Depth) -> Size { Int(hash) & ((1 << count) - 1) }
+
+// The claims above are written in these terms.
+
+// Whether each group has just the entries whose buckets are in it.
+spec fn is_laid_out<K: Hashable, V: Copy + Owned>(
+  entries: [Entry<K, V>],
+  groups: [[Entry<K, V>]],
+  bucket_count: Size,
+  bits: GroupBits,
+) -> Bool {
+  opaque
+  every index, held in groups {
+    every entry: Entry<K, V> {
+      held.count_of(entry)
+        == if group_for(entry.hash, bucket_count, bits) == index {
+          entries.count_of(entry)
+        } else {
+          0
+        }
+    }
+  }
+}
+
+spec fn group_for(hash: u32, bucket_count: Size, bits: GroupBits) -> Int {
+  opaque
+  bucket_of(hash, bucket_count) >> bits
+}
+
+spec fn has_each_key_once<K: Hashable, V: Copy + Owned>(entries: [Entry<K, V>]) -> Bool {
+  opaque
+  every i, one in entries {
+    every j, other in entries { i == j or one.name() != other.name() }
+  }
+}
+
+// What a look at every entry would find.
+pub spec fn value_in<K: Hashable, V: Copy + Owned>(entries: [Entry<K, V>], name: Name<K>) -> V? {
+  opaque
+  at = entries.find_where(entry => entry.name() == name) else return none
+  entries[at].value()
+}
+
+// Whether a name has been given a value, or none, and every other name has kept its own.
+pub spec fn has_changed<K: Hashable, V: Copy + Owned>(
+  before: [Entry<K, V>],
+  after: [Entry<K, V>],
+  name: Name<K>,
+  value: V?,
+) -> Bool {
+  every other: Name<K> {
+    identical(value_in(after, other), if other == name { value } else { value_in(before, other) })
+  }
+}
+
+// The bucket that a hash belongs in. That's the one that it would have once the table had doubled,
+// if that bucket exists yet.
+spec fn bucket_of(hash: u32, bucket_count: Size) -> Int {
+  opaque
+  doubled = 1 << bucket_count.bit_width()
+  wanted = Int(hash) & (doubled - 1)
+  if wanted < bucket_count { wanted } else { wanted - (doubled >> 1) }
+}
+
+spec fn groups_for(bucket_count: Size, bits: GroupBits) -> Int { ((bucket_count - 1) >> bits) + 1 }
+
+// The mark that a group should have.
+spec fn mark_for(index: Int, depth: Depth, bucket_count: Size, bits: GroupBits) -> Mark {
+  opaque
+  migrated = bucket_count - (1 << depth) - (index << bits)
+  if depth < max_depth and (index << bits >= 1 << depth or migrated >= 1 << bits) {
+    Mark { depth: depth + 1 }
+  } else {
+    Mark { depth, migrated: u8(migrated.clamp(0, 255)) }
+  }
+}
+
+pub spec fn Buckets.has_place(self, place: Place) -> Bool { @groups.has_place(place) }
+
+pub spec fn Buckets.entry(self, place: Place) -> Entry<K, V> {
+  require @has_place(place)
+
+  @groups.entry(place)
+}
+
+// Whether a bucket is one of those that are migrated as the count goes from `before` to `after`.
+spec fn is_counted(bucket: Int, before: Size, after: Size) -> Bool {
+  old_count = (1 << before.bit_width()) >> 1
+  before <= bucket + old_count < after
+}
+
+// Whether a cursor is at the start of a block, or at the end of them all.
+pub spec fn Buckets.is_between_blocks(self, cursor: Cursor) -> Bool {
+  is_aligned(cursor, @block_depth())
+}
+
+// Whether an iteration that started on an earlier table can go on in this one.
+pub spec fn Buckets.keeps_cursors_of(self, before: Buckets<K, V>) -> Bool {
+  (every hash: u32 { @position_of(hash) == before.position_of(hash) }) and every cursor: Cursor {
+    if before.is_between_blocks(cursor) { @is_between_blocks(cursor) }
+  }
+}
+
+spec fn is_aligned(cursor: Cursor, block_depth: Int) -> Bool {
+  0 <= block_depth <= 32 and cursor & ((end_cursor >> block_depth) - 1) == 0
+}
+
+// Whether a list has just the table's entries whose positions are from `start` up to `end`.
+pub spec fn Buckets.are_entries_from(self, start: Int, end: Int, list: [Entry<K, V>]) -> Bool {
+  every entry: Entry<K, V> {
+    list.count_of(entry)
+      == if start <= @position_of(entry.hash) < end { @entries.count_of(entry) } else { 0 }
+  }
+}

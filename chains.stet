@@ -1,5 +1,8 @@
 // Numbered chains of entries, which share one list of nodes. The caller keeps each chain's first
 // link. Only proofs need a chain's number.
+
+part proofs/chains
+
 import ./hashing { Hashable }
 import ./segmented { Segmented }
 import ./slots { Change, Entry, Slot }
@@ -56,30 +59,6 @@ pub type Chains<K: Hashable, V: Copy + Owned> {
       and @seats[link] == Seat { list: no_chain, position }
       and @nodes.items[link].next == link_below(@vacant, position)
   }
-
-pub spec fn link_below(links: [Link], position: Int) -> Link {
-  if 0 < position <= links.size { links[position - 1] } else { no_link }
-}
-
-pub spec fn first_link(links: [Link]) -> Link { link_below(links, links.size) }
-
-spec fn Node.entry(self) -> Entry<K, V> { Entry { hash: @hash, slot: @slot } }
-
-pub spec fn Chains.is_in_use(self, link: Int) -> Bool {
-  0 <= link < @seats.size
-    and has_seat(@links, @seats[link])
-    and item_at(@links, @seats[link]) == link
-}
-
-pub spec fn Chains.entry(self, link: Int) -> Entry<K, V> {
-  require @is_in_use(link)
-
-  item_at(@entries, @seats[link])
-}
-
-pub spec fn Chains.starts_at(self, first: Link, chain: Size) -> Bool {
-  chain < @links.size and first == first_link(@links[chain])
-}
 
 pub fn Chains.new() -> Chains<K, V> {
   claim result.links.size == 0
@@ -161,7 +140,6 @@ pub inline fn Chains.update(edit self, link: Link, change: Change<V>) {
   proved require @is_in_use(link)
   claim @links == old @links and @seats == old @seats
   claim identical(@entries, with_item(old @entries, @seats[link], @entry(link)))
-  claim identical(@entry(link).name(), (old self).entry(link).name())
   claim @entry(link).is_updated((old self).entry(link), change)
 
   @nodes.edit_at(link, (edit node) => change.apply(edit node.slot.value()))
@@ -258,6 +236,33 @@ pub inline fn Chains.copy_entries(self, take firsts: List<Link>, edit out: List<
   }
 }
 
+// The claims above are written in these terms.
+
+// The link that follows the node at a position.
+pub spec fn link_below(links: [Link], position: Int) -> Link {
+  if 0 < position <= links.size { links[position - 1] } else { no_link }
+}
+
+spec fn first_link(links: [Link]) -> Link { link_below(links, links.size) }
+
+spec fn Node.entry(self) -> Entry<K, V> { Entry { hash: @hash, slot: @slot } }
+
+pub spec fn Chains.is_in_use(self, link: Int) -> Bool {
+  0 <= link < @seats.size
+    and has_seat(@links, @seats[link])
+    and item_at(@links, @seats[link]) == link
+}
+
+pub spec fn Chains.entry(self, link: Int) -> Entry<K, V> {
+  require @is_in_use(link)
+
+  item_at(@entries, @seats[link])
+}
+
+pub spec fn Chains.starts_at(self, first: Link, chain: Size) -> Bool {
+  chain < @links.size and first == first_link(@links[chain])
+}
+
 // How often an entry is found by following each of these links to the end of its chain.
 pub spec fn Chains.count_in(self, firsts: [Link], entry: Entry<K, V>) -> Int {
   firsts.sum(link => @entries_from(link).count_of(entry))
@@ -267,59 +272,6 @@ pub spec fn Chains.entries_from(self, link: Link) -> [Entry<K, V>] {
   opaque
   if not @is_in_use(link) { return [] }
   @entries[@seats[link].list][..@seats[link].position + 1]
-}
-
-proof fn follows_link<K: Hashable, V: Copy + Owned>(
-  chains: Chains<K, V>,
-  queue: [Link],
-  done: Int,
-) {
-  require 0 <= done < queue.size, chains.is_in_use(queue[done])
-
-  spec node = chains.nodes.items[queue[done]]
-  spec after = if node.next == no_link { queue } else { queue + [node.next] }
-  claim node.next == no_link or chains.is_in_use(node.next)
-  claim every entry: Entry<K, V> {
-    chains.count_in(queue[done..], entry)
-      == chains.count_in(after[done + 1..], entry) + Int(identical(entry, node.entry()))
-  }
-
-  prove identical(
-    chains.entries_from(queue[done]),
-    chains.entries_from(node.next) + [node.entry()],
-  ) by {
-    unfold chains.entries_from(queue[done])
-    unfold chains.entries_from(node.next)
-  }
-
-  prove chains.entries_from(no_link).size == 0
-  rest = queue[done + 1..]
-  prove queue[done..] == [queue[done]] + rest
-  prove after[done + 1..] == if node.next == no_link { rest } else { rest + [node.next] }
-  prove every entry: Entry<K, V> {
-    chains.count_in(queue[done..], entry)
-      == chains.entries_from(queue[done]).count_of(entry) + chains.count_in(rest, entry)
-  }
-
-  prove every entry: Entry<K, V> {
-    chains.count_in(after[done + 1..], entry)
-      == chains.entries_from(node.next).count_of(entry) + chains.count_in(rest, entry)
-  }
-}
-
-pub proof fn starts_whole_chain<K: Hashable, V: Copy + Owned>(
-  chains: Chains<K, V>,
-  first: Link,
-  chain: Size,
-) {
-  require chains.starts_at(first, chain)
-  claim if first == no_link {
-    chains.entries[chain].size == 0
-  } else {
-    chains.is_in_use(first) and identical(chains.entries_from(first), chains.entries[chain])
-  }
-
-  unfold chains.entries_from(first)
 }
 
 pub spec fn has_seat<T: Exact>(lists: [[T]], seat: Seat) -> Bool {

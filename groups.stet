@@ -58,52 +58,6 @@ pub type Groups<K: Hashable, V: Copy + Owned> {
       and group.holds(@contents[index], @chains.entries[index])
   }
 
-// Whether a group has these entries, given the ones in its chain.
-spec fn Group.holds(self, entries: [Entry<K, V>], chained: [Entry<K, V>]) -> Bool {
-  @used == min(entries.size, lane_count)
-    and (every lane in 0..Int(@used) { identical(@entry(lane), entries[lane]) })
-    and identical(chained, entries[@used..])
-    and every entry in chained { may_have(@filter, entry.hash) }
-}
-
-spec fn Group.entry(self, lane: Int) -> Entry<K, V> {
-  require 0 <= lane < lane_count
-
-  Entry { hash: @hashes[lane], slot: @lanes[lane] }
-}
-
-spec fn may_have(filter: u32, hash: u32) -> Bool {
-  opaque
-  filter & filter_bit(hash) != 0
-}
-
-pub spec fn Groups.has_place(self, place: Place) -> Bool {
-  claim if result { has_seat(@contents, @seat(place)) }
-
-  link = place.at - lane_count
-  if link < 0 { return has_seat(@contents, @seat(place)) }
-  @chains.is_in_use(link) and @chains.seats[link].list == place.group
-}
-
-// Where a place is in `contents`.
-pub spec fn Groups.seat(self, place: Place) -> Seat {
-  link = place.at - lane_count
-  Seat {
-    list: place.group,
-    position: if 0 <= link < @chains.seats.size {
-      lane_count + @chains.seats[link].position
-    } else {
-      place.at
-    },
-  }
-}
-
-pub spec fn Groups.entry(self, place: Place) -> Entry<K, V> {
-  require @has_place(place)
-
-  item_at(@contents, @seat(place))
-}
-
 pub fn Groups.new() -> Groups<K, V> {
   claim result.contents.size == 0
 
@@ -210,7 +164,6 @@ pub inline fn Groups.update(edit self, place: Place, change: Change<V>) {
   proved require @has_place(place)
   spec seat = (old self).seat(place)
   claim @has_place(place) and @seat(place) == seat
-  claim identical(@entry(place).name(), (old self).entry(place).name())
   claim @entry(place).is_updated((old self).entry(place), change)
   claim identical(@contents, with_item(old @contents, seat, @entry(place)))
   claim @marks == old @marks
@@ -273,12 +226,6 @@ pub fn Groups.remove(edit self, place: Place) -> Entry<K, V> {
   } else {
     filler
   }
-}
-
-pub spec fn swap_removed<T: Exact>(items: [T], at: Int) -> [T] {
-  require 0 <= at < items.size
-
-  items.with_item_at(at, items[items.size - 1])[..items.size - 1]
 }
 
 // Moves the entries of group `low` whose hashes pass a test to group `high`.
@@ -353,25 +300,6 @@ inline fn Groups.set_filter(edit self, index: Size, filter: u32) {
   @groups.edit_at(index, (edit group) => group.filter = filter)
 }
 
-// Whether the entries that leave have gone from group `low` to group `high`, with no other change.
-pub spec fn is_split<K: Hashable, V: Copy + Owned>(
-  before: [[Entry<K, V>]],
-  now: [[Entry<K, V>]],
-  low: Int,
-  high: Int,
-  leaves: fn(u32) -> Bool,
-) -> Bool {
-  0 <= low < high < now.size == before.size
-    and (every index, entries in now {
-      index == low or index == high or identical(entries, before[index])
-    })
-    and every entry: Entry<K, V> {
-      moved = if leaves(entry.hash) { before[low].count_of(entry) } else { 0 }
-      now[low].count_of(entry) == before[low].count_of(entry) - moved
-        and now[high].count_of(entry) == before[high].count_of(entry) + moved
-    }
-}
-
 // Copies the entries of the groups from `start` up to `end`.
 pub fn Groups.copy_entries(self, start: Size, end: Size, edit out: List<Entry<K, V>>) {
   proved require start <= end <= @contents.size
@@ -398,10 +326,6 @@ pub fn Groups.copy_entries(self, start: Size, end: Size, edit out: List<Entry<K,
   }
 
   @chains.copy_entries(firsts, edit out)
-}
-
-pub spec fn count_in<T: Exact>(lists: [[T]], item: T) -> Int {
-  lists.sum(list => list.count_of(item))
 }
 
 inline fn Place.link(self) -> Link { u32(@at - lane_count) }
@@ -465,4 +389,81 @@ inline fn Group.swap_remove(edit self, lane: Size) -> Entry<K, V> {
 inline fn Group.shorten_chain(edit self, first: Link) {
   @chain = first
   if first == no_link { @filter = 0 }
+}
+
+// The claims above are written in these terms.
+
+// Whether a group has these entries, given the ones in its chain.
+spec fn Group.holds(self, entries: [Entry<K, V>], chained: [Entry<K, V>]) -> Bool {
+  @used == min(entries.size, lane_count)
+    and (every lane in 0..Int(@used) { identical(@entry(lane), entries[lane]) })
+    and identical(chained, entries[@used..])
+    and every entry in chained { may_have(@filter, entry.hash) }
+}
+
+spec fn Group.entry(self, lane: Int) -> Entry<K, V> {
+  require 0 <= lane < lane_count
+
+  Entry { hash: @hashes[lane], slot: @lanes[lane] }
+}
+
+spec fn may_have(filter: u32, hash: u32) -> Bool {
+  opaque
+  filter & filter_bit(hash) != 0
+}
+
+pub spec fn Groups.has_place(self, place: Place) -> Bool {
+  claim if result { has_seat(@contents, @seat(place)) }
+
+  link = place.at - lane_count
+  if link < 0 { return has_seat(@contents, @seat(place)) }
+  @chains.is_in_use(link) and @chains.seats[link].list == place.group
+}
+
+// Where a place is in `contents`.
+pub spec fn Groups.seat(self, place: Place) -> Seat {
+  link = place.at - lane_count
+  Seat {
+    list: place.group,
+    position: if 0 <= link < @chains.seats.size {
+      lane_count + @chains.seats[link].position
+    } else {
+      place.at
+    },
+  }
+}
+
+pub spec fn Groups.entry(self, place: Place) -> Entry<K, V> {
+  require @has_place(place)
+
+  item_at(@contents, @seat(place))
+}
+
+pub spec fn swap_removed<T: Exact>(items: [T], at: Int) -> [T] {
+  require 0 <= at < items.size
+
+  items.with_item_at(at, items[items.size - 1])[..items.size - 1]
+}
+
+// Whether the entries that leave have gone from group `low` to group `high`, with no other change.
+pub spec fn is_split<K: Hashable, V: Copy + Owned>(
+  before: [[Entry<K, V>]],
+  now: [[Entry<K, V>]],
+  low: Int,
+  high: Int,
+  leaves: fn(u32) -> Bool,
+) -> Bool {
+  0 <= low < high < now.size == before.size
+    and (every index, entries in now {
+      index == low or index == high or identical(entries, before[index])
+    })
+    and every entry: Entry<K, V> {
+      moved = if leaves(entry.hash) { before[low].count_of(entry) } else { 0 }
+      now[low].count_of(entry) == before[low].count_of(entry) - moved
+        and now[high].count_of(entry) == before[high].count_of(entry) + moved
+    }
+}
+
+pub spec fn count_in<T: Exact>(lists: [[T]], item: T) -> Int {
+  lists.sum(list => list.count_of(item))
 }

@@ -110,20 +110,20 @@ pub Seat is stripedmap.Hashable {
   }
 }
 
-pub type Name = Text where it.size > 0
+pub type Player = Text where it.size > 0
 
 pub locked port Prices = Stripe<Seat, Map<Text, F64>>
-pub locked port Scores = Stripe<Name, F64>
+pub locked port Scores = Stripe<Player, F64>
 
 fn raise(edit score: F64, by: F64) { score += by }
 
-pub fn use_other_types(seat: Seat, name: Name) -> Int {
+pub fn use_other_types(seat: Seat, player: Player) -> Int {
   claim result >= 0
 
-  with Prices = stripedmap.new<Seat, Map<Text, F64>>(), Scores = stripedmap.new<Name, F64>() {
+  with Prices = stripedmap.new<Seat, Map<Text, F64>>(), Scores = stripedmap.new<Player, F64>() {
     stripedmap.insert(Prices, seat, Map<Text, F64>())
-    stripedmap.insert<Name, F64>(Scores, name, 1.0)
-    _ = stripedmap.update<Name, F64>(Scores, name, raise(_, 1.0))
+    stripedmap.insert<Player, F64>(Scores, player, 1.0)
+    _ = stripedmap.update<Player, F64>(Scores, player, raise(_, 1.0))
     stripedmap.size(Prices) + stripedmap.size(Scores)
   }
 }

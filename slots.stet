@@ -7,6 +7,9 @@ pub type Slot<K: Hashable, V: Copy + Owned> = vacant | whole(K, V) | packed(K.Pa
 
 pub data Entry<K: Hashable, V: Copy + Owned> { hash: u32, slot: Slot<K, V> }
 
+// An operation of a port can't take a function, but it can take a record that stores one.
+pub data Change<V> { apply: fn(edit V) }
+
 pub inline fn Slot.new(key: K, take value: V) -> Slot<K, V> {
   if key.to_packed_key() is some(packed) { :packed(packed, value) } else { :whole(key, value) }
 }
@@ -26,16 +29,6 @@ pub fn Slot.value(self) -> edit V {
     :packed(_, value) => value
     :vacant => panic("the slot is in use")
   }
-}
-
-// An operation of a port can't take a function, but it can take a record that stores one.
-pub data Change<V> { apply: fn(edit V) }
-
-// Only claims call this.
-pub fn Change.applied_to<V: Copy + Owned>(self, value: V) -> V {
-  var changed = copy value
-  @apply(edit changed)
-  changed
 }
 
 pub inline fn Slot.into_value(take self) -> V {
@@ -61,6 +54,14 @@ pub inline fn Slot.visit<K: Hashable, V: Copy + Owned, E>(
     }
     :vacant => {}
   }
+}
+
+// The rest is only for claims.
+
+pub fn Change.applied_to<V: Copy + Owned>(self, value: V) -> V {
+  var changed = copy value
+  @apply(edit changed)
+  changed
 }
 
 // What tells one entry from another.

@@ -2,21 +2,10 @@
 
 part of buckets
 
-spec fn groups_for(bucket_count: Size, bits: GroupBits) -> Int { ((bucket_count - 1) >> bits) + 1 }
+// Marks.
 
 spec fn is_shape(depth: Depth, bucket_count: Size) -> Bool {
   1 << depth <= bucket_count < 2 << depth and bucket_count <= 1 << max_depth
-}
-
-// The mark that a group should have.
-spec fn mark_for(index: Int, depth: Depth, bucket_count: Size, bits: GroupBits) -> Mark {
-  opaque
-  migrated = bucket_count - (1 << depth) - (index << bits)
-  if depth < max_depth and (index << bits >= 1 << depth or migrated >= 1 << bits) {
-    Mark { depth: depth + 1 }
-  } else {
-    Mark { depth, migrated: u8(migrated.clamp(0, 255)) }
-  }
 }
 
 proof fn starts_unmarked(bits: GroupBits) {
@@ -425,10 +414,6 @@ proof fn only_counted_buckets_move<K: Hashable, V: Copy + Owned>(
 
 // Iteration.
 
-spec fn is_aligned(cursor: Cursor, block_depth: Int) -> Bool {
-  0 <= block_depth <= 32 and cursor & ((end_cursor >> block_depth) - 1) == 0
-}
-
 proof fn stays_aligned(before: Int, after: Int) {
   require 0 <= before <= after <= 32
   claim every cursor: Cursor {
@@ -576,4 +561,67 @@ proof fn counts_a_name<K: Hashable, V: Copy + Owned>(
 
 proof fn counts_copies<T: Exact>(items: [T], item: T) {
   claim items.count(each => identical(each, item)) == items.count_of(item)
+}
+
+// A list of the entries in a range has each of their keys once, with its value.
+pub proof fn lists_each_key_once<K: Hashable, V: Copy + Owned>(
+  table: Buckets<K, V>,
+  start: Int,
+  end: Int,
+  list: [Entry<K, V>],
+) {
+  require table.are_entries_from(start, end, list)
+  claim every name: Name<K> {
+    is_in_range = start <= table.position_of(name.hash) < end
+    if value_in(table.entries, name) is not none {
+      list.count(entry => entry.name() == name) == Int(is_in_range)
+    }
+  } by {
+    counts_a_name(table.entries, list, name, start <= table.position_of(name.hash) < end)
+  }
+
+  claim every entry in list {
+    start <= table.position_of(entry.hash) < end
+      and identical(value_in(table.entries, entry.name()), entry.value())
+  } by {
+    count_of_identical(list, entry)
+    count_of_identical(table.entries, entry)
+    value_is_of_its_entry(table.entries, entry.name())
+  }
+}
+
+proof fn block_has_its_entries<K: Hashable, V: Copy + Owned>(
+  table: Buckets<K, V>,
+  block: Size,
+  entry: Entry<K, V>,
+) {
+  spec start = block << table.block_bits
+  spec end = min(start + (1 << table.block_bits), table.groups.contents.size)
+  spec group = group_for(entry.hash, table.bucket_count, table.group_bits)
+  claim (if start < end { count_in(table.groups.contents[start..end], entry) } else { 0 })
+    == if group >> table.block_bits == block { table.entries.count_of(entry) } else { 0 }
+
+  mark_leads_to_bucket(entry.hash, table.depth, table.bucket_count, table.group_bits)
+  unfold group_for(entry.hash, table.bucket_count, table.group_bits)
+  is_in_its_block(group, block, table.block_bits)
+  if start < end {
+    range_has_its_entries(
+      table.entries, table.groups.contents, table.bucket_count, table.group_bits, start, end, entry,
+    )
+  }
+}
+
+proof fn halves_make_range<K: Hashable, V: Copy + Owned>(table: Buckets<K, V>, cursor: Cursor) {
+  require cursor < end_cursor, table.is_between_blocks(cursor)
+
+  spec first = Int(u32(cursor).reverse_bits())
+  claim every hash: u32 {
+    block = group_for(hash, table.bucket_count, table.group_bits) >> table.block_bits
+    (block == first or block == first + (1 << table.block_depth()))
+      == (cursor <= table.position_of(hash) < cursor + (end_cursor >> table.block_depth()))
+  } by {
+    block_has_range(
+      hash, cursor, table.depth, table.bucket_count, table.group_bits, table.block_bits,
+    )
+  }
 }
