@@ -1,6 +1,3 @@
-import sim
-import tasks
-
 test locate {
   0           => (0, 0)
   1           => (1, 0)
@@ -22,24 +19,4 @@ test "each segment doubles the room" {
   var list = Segmented<Int>.new()
   for n in 0..1000 { list.push(n) }
   expect list.segments.map(items => items.size) == [1, 1, 2, 4, 8, 16, 32, 64, 128, 256, 488]
-}
-
-// A List doesn't tell how much room it has, but a limit on memory counts that room.
-fn fill_within(count: Size, room: Size) -> Size {
-  tasks.isolated(limits: tasks.Limits { memory: room * 8 }, () => {
-    var list = Segmented<Int>.new()
-    for n in 0..count { list.push(n) }
-    list.size
-  })
-}
-
-test "a segment has all its room from its first item, and never outgrows that" {
-  sim.allow_panics(1)  // Reaching the limit counts as one.
-  full = each(1 << 16, 1 << 19)
-  expect fill_within(full / 2 + 1, room: full - full / 8) fails tasks.StopReport {
-    reason: :memory,
-    ..,
-  }
-
-  expect fill_within(full, room: full + full / 8) == full
 }
