@@ -73,12 +73,9 @@ pub fn Buckets.new(policy: Policy) -> Buckets<K, V> {
     invariant groups.marks.size == added
       and every mark in groups.marks { mark == Mark { depth: first_depth } }
 
-    invariant every held in groups.contents { held.size == 0 }
-
     groups.add_group(Mark { depth: first_depth })
   }
 
-  proof starts_unmarked(group_bits)
   Buckets { groups, group_bits, block_bits: block_bits_for(policy) }
 }
 
@@ -167,9 +164,6 @@ pub fn Buckets.add(edit self, hash: u32, key: K, take value: V) {
 
   index = @group_of(hash)
   entry = Entry { hash, slot: Slot.new(key, value) }
-  proof stores_entry(@entries, @groups.contents, @bucket_count, @group_bits, entry)
-  prove identical(entry.name(), name_of(hash, key))
-  proof lacks_key(@entries, entry.name())
   proof adds_entry(@entries, entry)
   @entries = proof_only(@entries + [entry])
   @groups.put(index, entry)
@@ -301,14 +295,7 @@ fn Buckets.migrate_run(edit self, quota: Positive) {
   claim Groups.split.calls.size <= @bucket_count - old @bucket_count
 
   goal = @bucket_count + min(quota, (2 << @depth) - @bucket_count)
-  while @bucket_count < goal {
-    invariant identical(@entries, old @entries) and @bucket_count <= goal
-    invariant @bucket_count == goal or @depth == old @depth
-    invariant @keeps_cursors_of(old self)
-    invariant Groups.split.calls.size <= @bucket_count - old @bucket_count
-
-    @migrate(goal)
-  }
+  while @bucket_count < goal { @migrate(goal) }
 }
 
 // Starts loading where a forwarding mark would lead, and the run that the caller will go on to
@@ -347,6 +334,8 @@ fn Buckets.migrate(edit self, goal: Size) {
   proof splits_a_run(@entries, before, @groups.contents, depth, @bucket_count, limit, bits)
   @bucket_count = limit
   if limit == 2 * old_count { @depth += 1 }
+
+  // Doubling only splits blocks, so a cursor that was between two still is.
   proof stays_aligned((old self).block_depth(), @block_depth())
 }
 

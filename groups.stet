@@ -307,15 +307,14 @@ pub fn Groups.copy_entries(self, start: Size, end: Size, edit out: List<Entry<K,
     out.count_of(entry) == (old out).count_of(entry) + count_in(@contents[start..end], entry)
   }
 
-  spec before = out
   var firsts = List<Link>()
   for index in start..min(start + prefetch_distance, end) { @prefetch(index) }
   firsts.reserve(2 * (end - start))
   for index in start..end {
-    invariant every link in firsts { @chains.is_in_use(link) }
+    // Each entry so far has been copied, or is in a chain that's queued.
     invariant every entry: Entry<K, V> {
       out.count_of(entry) + @chains.count_in(firsts, entry)
-        == before.count_of(entry) + count_in(@contents[start..index], entry)
+        == (old out).count_of(entry) + count_in(@contents[start..index], entry)
     }
 
     proof reads_group(self, firsts, start, index)
@@ -357,11 +356,7 @@ inline fn Group.lanes_with(self, hash: u32) -> Int {
 inline fn Group.copy_lanes(self, edit out: List<Entry<K, V>>) {
   claim identical(out, old out + @lane_entries())
 
-  for lane in 0..Int(@used) {
-    invariant identical(out, old out + @lane_entries()[..lane])
-
-    out.push(Entry { hash: @hashes[lane], slot: @lanes[lane] })
-  }
+  for lane in 0..Int(@used) { out.push(Entry { hash: @hashes[lane], slot: @lanes[lane] }) }
 }
 
 inline fn Group.push(edit self, take entry: Entry<K, V>) {

@@ -74,9 +74,7 @@ Text is Hashable {
 
 proof fn lacks_filler(bytes: [u8]) {
   require is_utf8(bytes)
-  claim every at in 0..bytes.size { bytes[at] != filler } by {
-    prove is_continuation_byte(bytes, at) or utf8_whole(bytes, at)
-  }
+  claim every at in 0..bytes.size { bytes[at] != filler }
 }
 
 // The general calls take several times as long as these tests for the usual cases.

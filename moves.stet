@@ -147,6 +147,8 @@ inline fn Stripe.move_from(self, hash: u32, key: K) -> Ticket? {
     == if @leaving is some(own) and own.name() == name_of(hash, key) { own.ticket } else { none }
 
   leaving = try @leaving
+
+  // Comparing the keys is as good as comparing their names.
   proof names_tell_keys_apart(leaving.hash, leaving.key, hash, key)
   if leaving.hash == hash and leaving.key == key { leaving.ticket } else { none }
 }

@@ -8,15 +8,6 @@ spec fn is_shape(depth: Depth, bucket_count: Size) -> Bool {
   1 << depth <= bucket_count < 2 << depth and bucket_count <= 1 << max_depth
 }
 
-proof fn starts_unmarked(bits: GroupBits) {
-  claim (1 << first_depth).ceil_div(1 << bits) == groups_for(1 << first_depth, bits)
-  claim every index in 0..groups_for(1 << first_depth, bits) {
-    mark_for(index, first_depth, 1 << first_depth, bits) == Mark { depth: first_depth }
-  }
-
-  cases bits
-}
-
 proof fn mark_leads_to_bucket(hash: u32, depth: Depth, count: Size, bits: GroupBits) {
   require is_shape(depth, count)
 
@@ -31,7 +22,7 @@ proof fn mark_leads_to_bucket(hash: u32, depth: Depth, count: Size, bits: GroupB
     }
 
   bucket_goes_by_home(hash, depth, count)
-  mark_tells_depth(home, depth, count, bits)
+  mark_tells_depth(home, depth, count, bits)  // The mark says just when that is.
 }
 
 // A hash goes by one more bit just if the bucket that it had before this growth has been migrated.
@@ -79,8 +70,6 @@ proof fn marks_a_run(depth: Depth, count: Size, limit: Size, bits: GroupBits) {
   }
 
   claim high == low or mark_for(high, depth, count, bits) == Mark { depth: depth + 1 }
-
-  cases bits
 }
 
 // The list of entries, as a map.
@@ -105,8 +94,6 @@ proof fn without_drops_one<T>(items: [T], item: T) {
   claim every other: T {
     without(items, item).count_of(other) == items.count_of(other) - Int(identical(other, item))
   }
-
-  count_of_identical(items, item)
 }
 
 proof fn value_is_of_its_entry<K: Hashable, V: Copy + Owned>(
@@ -119,17 +106,6 @@ proof fn value_is_of_its_entry<K: Hashable, V: Copy + Owned>(
   }
 
   claim value_in(entries, name) is none or any entry in entries { entry.name() == name }
-
-  unfold has_each_key_once(entries)
-  unfold value_in(entries, name)
-}
-
-proof fn lacks_key<K: Hashable, V: Copy + Owned>(entries: [Entry<K, V>], name: Name<K>) {
-  require has_each_key_once(entries), value_in(entries, name) is none
-  require name.whole is not none or name.packed is not none
-  claim every entry in entries { entry.name() != name }
-
-  value_is_of_its_entry(entries, name)
 }
 
 proof fn adds_entry<K: Hashable, V: Copy + Owned>(entries: [Entry<K, V>], added: Entry<K, V>) {
@@ -137,23 +113,6 @@ proof fn adds_entry<K: Hashable, V: Copy + Owned>(entries: [Entry<K, V>], added:
 
   spec after = entries + [added]
   claim has_each_key_once(after) and has_changed(entries, after, added.name(), added.value())
-
-  prove has_each_key_once(after) by {
-    unfold has_each_key_once(entries)
-    unfold has_each_key_once(after)
-  }
-
-  prove identical(after[entries.size], added)
-  prove every at, entry in entries { identical(after[at], entry) }
-  prove every name: Name<K> {
-    identical(
-      value_in(after, name),
-      if name == added.name() { added.value() } else { value_in(entries, name) },
-    )
-  } by {
-    value_is_of_its_entry(entries, name)
-    value_is_of_its_entry(after, name)
-  }
 }
 
 proof fn drops_entry<K: Hashable, V: Copy + Owned>(entries: [Entry<K, V>], dropped: Entry<K, V>) {
@@ -163,22 +122,6 @@ proof fn drops_entry<K: Hashable, V: Copy + Owned>(entries: [Entry<K, V>], dropp
   claim has_each_key_once(after) and after.size == entries.size - 1
   claim every entry in after { entry.name() != dropped.name() }
   claim has_changed(entries, after, dropped.name(), none)
-
-  without_drops_one(entries, dropped)
-  gap = position_of(entries, dropped)
-  prove every at, entry in after { identical(entry, entries[at + Int(at >= gap)]) }
-  prove every at, entry in entries { at == gap or identical(entry, after[at - Int(at > gap)]) }
-  unfold has_each_key_once(entries)
-  prove has_each_key_once(after) by { unfold has_each_key_once(after) }
-  prove every name: Name<K> {
-    identical(
-      value_in(after, name),
-      if name == dropped.name() { none } else { value_in(entries, name) },
-    )
-  } by {
-    value_is_of_its_entry(entries, name)
-    value_is_of_its_entry(after, name)
-  }
 }
 
 // The list of entries, and the groups that store them.
@@ -194,9 +137,6 @@ proof fn is_stored<K: Hashable, V: Copy + Owned>(
 
   spec entry = item_at(groups, seat)
   claim entries.count_of(entry) > 0 and group_for(entry.hash, count, bits) == seat.list
-
-  unfold is_laid_out(entries, groups, count, bits)
-  count_of_identical(groups[seat.list], entry)
 }
 
 proof fn one_group_answers<K: Hashable, V: Copy + Owned>(
@@ -237,27 +177,6 @@ proof fn one_group_answers<K: Hashable, V: Copy + Owned>(
   }
 }
 
-proof fn stores_entry<K: Hashable, V: Copy + Owned>(
-  entries: [Entry<K, V>],
-  groups: [[Entry<K, V>]],
-  count: Size,
-  bits: GroupBits,
-  added: Entry<K, V>,
-) {
-  spec index = group_for(added.hash, count, bits)
-
-  require is_laid_out(entries, groups, count, bits), 0 <= index < groups.size
-
-  claim is_laid_out(
-    entries + [added],
-    groups.with_item_at(index, groups[index] + [added]),
-    count,
-    bits,
-  )
-
-  unfold is_laid_out(entries, groups, count, bits)
-}
-
 proof fn takes_entry<K: Hashable, V: Copy + Owned>(
   entries: [Entry<K, V>],
   groups: [[Entry<K, V>]],
@@ -275,10 +194,6 @@ proof fn takes_entry<K: Hashable, V: Copy + Owned>(
     count,
     bits,
   )
-
-  is_stored(entries, groups, count, bits, seat)
-  without_drops_one(entries, entry)
-  unfold is_laid_out(entries, groups, count, bits)
 }
 
 proof fn replaces_entry<K: Hashable, V: Copy + Owned>(
@@ -304,9 +219,6 @@ proof fn replaces_entry<K: Hashable, V: Copy + Owned>(
 
   is_stored(entries, groups, count, bits, seat)
   without_drops_one(entries, was)
-  drops_entry(entries, was)
-  adds_entry(without(entries, was), now)
-  unfold is_laid_out(entries, groups, count, bits)
 }
 
 // Migration.
@@ -337,7 +249,6 @@ proof fn run_changes_group(hash: u32, depth: Depth, count: Size, limit: Size, bi
   prove low_bits(hash, depth + 1) == low_bits(hash, depth)
     or low_bits(hash, depth + 1) == low_bits(hash, depth) + (1 << depth) by bits
   prove depth < bits or (1 << depth) & ((1 << bits) - 1) == 0 by bits
-  cases bits
 }
 
 proof fn splits_a_run<K: Hashable, V: Copy + Owned>(
@@ -363,7 +274,6 @@ proof fn splits_a_run<K: Hashable, V: Copy + Owned>(
 
   claim is_laid_out(entries, now, limit, bits)
 
-  unfold is_laid_out(entries, before, count, bits)
   prove every index, held in now {
     every entry: Entry<K, V> {
       held.count_of(entry)
@@ -379,9 +289,7 @@ proof fn bucket_changes_if_counted(hash: u32, depth: Depth, before: Size, after:
   claim bucket_of(hash, after) == bucket_of(hash, before)
     or is_counted(bucket_of(hash, before), before, after)
 
-  bucket_goes_by_home(hash, depth, before)
   bucket_goes_by_home(hash, depth + u8(after == 2 << depth), after)
-  prove (1 << before.bit_width()) >> 1 == 1 << depth by bits
 }
 
 proof fn only_counted_buckets_move<K: Hashable, V: Copy + Owned>(
@@ -396,20 +304,14 @@ proof fn only_counted_buckets_move<K: Hashable, V: Copy + Owned>(
   require is_shape(depth, before), before <= after <= min(2 << depth, 1 << max_depth)
   require is_laid_out(entries, was, before, bits), is_laid_out(entries, now, after, bits)
   require was.size == groups_for(before, bits), now.size == groups_for(after, bits)
-  claim was.size <= now.size by { cases bits }
+  claim was.size <= now.size
   claim every index, held in was {
     every entry in held {
       now[index].count_of(entry) > 0 or is_counted(bucket_of(entry.hash, before), before, after)
     }
   } by {
-    count_of_identical(held, entry)
     bucket_changes_if_counted(entry.hash, depth, before, after)
-    unfold group_for(entry.hash, before, bits)
-    unfold group_for(entry.hash, after, bits)
   }
-
-  unfold is_laid_out(entries, was, before, bits)
-  unfold is_laid_out(entries, now, after, bits)
 }
 
 // Iteration.
@@ -419,12 +321,6 @@ proof fn stays_aligned(before: Int, after: Int) {
   claim every cursor: Cursor {
     if is_aligned(cursor, before) { is_aligned(cursor, after) }
   }
-}
-
-proof fn is_in_its_block(group: Int, block: Size, bits: BlockBits) {
-  claim (group >> bits == block) == (block << bits <= group < (block << bits) + (1 << bits))
-
-  cases bits
 }
 
 proof fn range_has_its_entries<K: Hashable, V: Copy + Owned>(
@@ -441,7 +337,6 @@ proof fn range_has_its_entries<K: Hashable, V: Copy + Owned>(
   claim count_in(groups[start..end], entry)
     == if start <= group_for(entry.hash, count, bits) < end { entries.count_of(entry) } else { 0 }
 
-  unfold is_laid_out(entries, groups, count, bits)
   if start < end {
     range_has_its_entries(entries, groups, count, bits, start, end - 1, entry)
   }
@@ -541,26 +436,11 @@ proof fn counts_a_name<K: Hashable, V: Copy + Owned>(
     list.count(entry => entry.name() == name) == Int(is_listed)
   }
 
-  value_is_of_its_entry(entries, name)
   if entries.first_where(entry => entry.name() == name) is some(own) {
-    count_of_identical(entries, own)
-    drops_entry(entries, own)
-    without_drops_one(entries, own)
-    count_of_identical(without(entries, own), own)
-    prove entries.count_of(own) == 1
     prove every entry in list { (entry.name() == name) == identical(entry, own) } by {
       count_of_identical(list, entry)
-      count_of_identical(entries, entry)
-      unfold has_each_key_once(entries)
     }
-
-    count_same(list, entry => entry.name() == name, entry => identical(entry, own))
-    counts_copies(list, own)
   }
-}
-
-proof fn counts_copies<T: Exact>(items: [T], item: T) {
-  claim items.count(each => identical(each, item)) == items.count_of(item)
 }
 
 // A list of the entries in a range has each of their keys once, with its value.
@@ -583,10 +463,6 @@ pub proof fn lists_each_key_once<K: Hashable, V: Copy + Owned>(
   claim every entry in list {
     start <= table.position_of(entry.hash) < end
       and identical(value_in(table.entries, entry.name()), entry.value())
-  } by {
-    count_of_identical(list, entry)
-    count_of_identical(table.entries, entry)
-    value_is_of_its_entry(table.entries, entry.name())
   }
 }
 
@@ -602,8 +478,6 @@ proof fn block_has_its_entries<K: Hashable, V: Copy + Owned>(
     == if group >> table.block_bits == block { table.entries.count_of(entry) } else { 0 }
 
   mark_leads_to_bucket(entry.hash, table.depth, table.bucket_count, table.group_bits)
-  unfold group_for(entry.hash, table.bucket_count, table.group_bits)
-  is_in_its_block(group, block, table.block_bits)
   if start < end {
     range_has_its_entries(
       table.entries, table.groups.contents, table.bucket_count, table.group_bits, start, end, entry,

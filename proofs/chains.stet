@@ -17,27 +17,11 @@ proof fn follows_link<K: Hashable, V: Copy + Owned>(
       == chains.count_in(after[done + 1..], entry) + Int(identical(entry, node.entry()))
   }
 
-  prove identical(
-    chains.entries_from(queue[done]),
-    chains.entries_from(node.next) + [node.entry()],
-  ) by {
-    unfold chains.entries_from(queue[done])
-    unfold chains.entries_from(node.next)
-  }
+  prove identical(chains.entries_from(queue[done]), chains.entries_from(node.next) + [node.entry()])
 
-  prove chains.entries_from(no_link).size == 0
   rest = queue[done + 1..]
   prove queue[done..] == [queue[done]] + rest
   prove after[done + 1..] == if node.next == no_link { rest } else { rest + [node.next] }
-  prove every entry: Entry<K, V> {
-    chains.count_in(queue[done..], entry)
-      == chains.entries_from(queue[done]).count_of(entry) + chains.count_in(rest, entry)
-  }
-
-  prove every entry: Entry<K, V> {
-    chains.count_in(after[done + 1..], entry)
-      == chains.entries_from(node.next).count_of(entry) + chains.count_in(rest, entry)
-  }
 }
 
 pub proof fn starts_whole_chain<K: Hashable, V: Copy + Owned>(
@@ -51,6 +35,4 @@ pub proof fn starts_whole_chain<K: Hashable, V: Copy + Owned>(
   } else {
     chains.is_in_use(first) and identical(chains.entries_from(first), chains.entries[chain])
   }
-
-  unfold chains.entries_from(first)
 }

@@ -74,7 +74,6 @@ proof fn split_goes_on<K: Hashable, V: Copy + Owned>(
     is_split_from(before, now, low, high, position, leaves)
   }
 
-  unfold is_split_from(before, now, low, high, position + 1, leaves)
   prove every entry: Entry<K, V> {
     moved = Int(identical(entry, now[low][position]))
     after[low].count_of(entry) == now[low].count_of(entry) - moved
@@ -91,13 +90,6 @@ proof fn split_ends<K: Hashable, V: Copy + Owned>(
 ) {
   require is_split_from(before, now, low, high, 0, leaves)
   claim is_split(before, now, low, high, leaves)
-
-  unfold is_split_from(before, now, low, high, 0, leaves)
-  prove every entry: Entry<K, V> {
-    if leaves(entry.hash) { now[low].count_of(entry) == 0 }
-  } by {
-    count_of_identical(now[low], entry)
-  }
 }
 
 spec fn Group.lane_entries(self) -> [Entry<K, V>] {
@@ -127,6 +119,5 @@ proof fn reads_group<K: Hashable, V: Copy + Owned>(
         - groups.chains.count_in(firsts, entry)
   }
 
-  starts_whole_chain(groups.chains, group.chain, index)
   prove identical(groups.contents[index], group.lane_entries() + groups.chains.entries[index])
 }
