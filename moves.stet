@@ -39,7 +39,8 @@ internal fn Stripe.begin_move(
   claim identical(@buckets.entries, old @buckets.entries)
   claim (result is :done(none)) == (@value_of(key) is none)
   claim if result is :done(some((ticket, value))) {
-    identical(some(value), @value_of(key))
+    old @leaving is none
+      and identical(some(value), @value_of(key))
       and @is_leaving(key)
       and @leaving?.ticket == ticket
       and ticket == Ticket { source: @index, serial: old @moves_begun + 1, destination }
