@@ -43,24 +43,31 @@ A key is an Int, a u64, a Text or a type of yours that's `Hashable`, as stripedm
 
 ## How it works
 - **Growth** (buckets.stet). A stripe doubles in place, by splitting its buckets in order. Its lists grow by segments (segmented.stet), so nothing large is ever copied, cleared or freed.
-- **A search** usually waits for one cache miss. Neighboring buckets share a group, which holds their first five entries itself, and only the rest are in a chain. A Text key of up to 32 bytes is stored there too (slots.stet), unless its type is a refined one.
+- **A search** usually waits for one cache miss. Neighboring buckets share a group (groups.stet), which holds their first five entries itself, and only the rest are in a chain (chains.stet). A Text key of up to 32 bytes is stored there too (slots.stet), unless its type is a refined one.
 - **Iteration** goes through the hashes in an order that growth doesn't change.
 - **A move** (moves.stet) marks the old entry, stores a copy under the new key, and drops the old entry. Whoever meets the mark finishes the move or calls it off, and never waits for the mover. So a thread that's stopped halfway loses nothing and blocks nobody. A move that's called off starts again.
 
 ## What's proved
-These are about one locked step on one stripe, and are checked for maps from Int to Int.
-- Growth starts only when the stripe holds more entries than the chosen load allows. That an entry on its way out is left out of the count is only tested.
-- No step migrates more than the quota. This and the rule above go by the stripe's count of its buckets. That only the entries in the counted buckets move is only tested.
-- A try at a move is decided once: after it has landed, been refused or been called off, it can't land. Ending a move that has already ended changes nothing.
+A call is made of steps, each of which holds one stripe's lock. These are proved of every step, at any size and partway through any growth.
+- **No entry is lost.** A step that gets, inserts, updates or removes a key answers as a plain map would, and changes no other key. Migration changes no entry, and a forwarding mark always leads to the key's bucket.
+- **The parts of a move.** Its first step marks the entry and copies its value. No step changes a marked entry or returns its value until the move ends. The copy lands only under a key that's free, and only once: after a try has landed, been refused or been called off, it can't land. Ending the move drops the old entry just if it's told that the copy landed, and ending it again changes nothing.
+- **Iteration.** A block has each entry in its range of hashes once, and nothing else. Following the cursor through a stripe meets a key that's there throughout exactly once, however the stripe changes between blocks (proved.stet).
+- **The load.** Growth starts only when the stripe holds more entries than the chosen load allows, not counting one that's on its way out.
+- **The quota.** A step migrates no more buckets than the quota, and no other bucket's entries leave their group. A whole call migrates in one step at most, whatever moves it meets, and `for_each`, `size` and `stats` in none (proved.stet).
+
+It's also proved that `new` gives each stripe the chosen load and quota, and a secret of 16 random bytes.
+
+The proofs cover the calls that return, so they don't rule out a panic or an endless loop. Those in proved.stet are for maps from Int to Int. The rest are also checked with Text, a record and a refined type as keys, and several types of value. If a claim of yours reaches the map, `stet prove` proves what that needs again for your own types.
 
 ## What's only tested
-The rest is tested against a plain Map, with overlapping callers in simulation (tests/), and on real threads (test/threads.stet).
-- No update is lost, and each call on a key takes effect at one instant.
-- A moved value is never under both keys or neither, even if its mover stops halfway.
-- Iteration returns every entry that was present throughout exactly once.
-- A call migrates in only one of its steps, and so keeps to the quota as a whole.
+The proofs stop where steps are put together into calls. That's tested against a plain Map, with overlapping callers in simulation (tests/), and on real threads (test/threads.stet).
+- A call goes to its key's stripe and takes effect at one instant, so no update is lost between threads.
+- The steps of a move are taken in the right order, so a value is never under both keys or neither, even if its mover stops halfway.
+- `for_each` follows the cursor through every stripe, and gives its visitor each entry that it reads. It ends however many keys its visitor adds: n keys and k more at each visit make at most n + kn visits.
+- Which keys share a bucket depends on every byte of the secret.
+- No call copies a whole table. A segment has all its room from the start, and iteration's blocks stay short at a high load.
 
-Indexes are checked at run time. The time that a call takes is only measured, and there's no fixed limit on how often a call tries again when threads fight over moves.
+Many indexes and counts are checked at run time. The time that a call takes is only measured, and there's no fixed limit on how often a call tries again when threads fight over moves.
 
 ## Speed
 These times are from four cores where a cache miss costs 150 ns.
