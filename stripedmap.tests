@@ -76,6 +76,15 @@ test "iteration ends a stopped move, whichever of its batches that's in" {
   }
 }
 
+test "reading a key doesn't make its mover start again" {
+  with Numbers = new<Int, Int>() {
+    insert(Numbers, 1, 70)
+    (ticket, value) = begin(1, 2)
+    expect get(Numbers, 1) == 70
+    expect arrive(ticket, 2, value) == :done(:landed)
+  }
+}
+
 // All of these have the same hash.
 data Twin { number: Int }
 
