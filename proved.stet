@@ -55,14 +55,20 @@ pub fn call_on_key(call: Call, key: Int) {
 
 fn set(edit value: Int, to: Int) { value = to }
 
-// Counting and iterating take no step that can migrate.
+// Reading a key takes no step that can call a move off.
+pub fn look_at_key(key: Int) {
+  claim never uses Steps except [Steps.get, Steps.help_grow, Steps.end_move]
+
+  _ = stripedmap.get(Steps, key)
+}
+
+// Counting and iterating take no step that can migrate, or call a move off.
 pub fn look_at_all() {
   claim never uses Steps except [
     Steps.count_stripes,
     Steps.count_entries,
     Steps.stats,
     Steps.batch_at,
-    Steps.decide_move,
     Steps.end_move,
   ]
 

@@ -85,6 +85,38 @@ test "reading a key doesn't make its mover start again" {
   }
 }
 
+type SmallKey = Int where 0 <= it < 6
+type Read = get(SmallKey) | size | stats | for_each
+
+fn expect_reads(reads: [Read], model: Map<Int, Int>) {
+  for each_read in reads {
+    match each_read {
+      :get(key) => expect get(Numbers, key) == model.get(key)
+      :size => expect size(Numbers) == model.size
+      :stats => expect stats(Numbers).sum(stripe => stripe.entries) == model.size
+      :for_each => expect visited() == entries_of(model)
+    }
+  }
+}
+
+test "a move is decided at its first try whatever is read meanwhile, and each read is right" (
+  to: SmallKey,
+  early: List<Read>,
+  late: List<Read>,
+) {
+  if to == 0 { return }  // `move` answers this one without a try.
+  with Numbers = new<Int, Int>(Options { stripes: each(1, 3), quota: 1, max_load_percent: 1 }) {
+    var model = Map.of_pairs([(0, 70), (1, 71), (2, 72)])
+    for key, value in model { insert(Numbers, key, value) }
+    (ticket, value) = begin(0, to)
+    expect_reads(early, model)
+
+    is_free = call_model(edit model, :move(0, to)) == :move(:moved)
+    expect arrive(ticket, to, value) == :done(if is_free { :landed } else { :occupied })
+    expect_reads(late, model)
+  }
+}
+
 // All of these have the same hash.
 data Twin { number: Int }
 
