@@ -14,6 +14,7 @@
 
 ## Other rules
 - Every call on a key helps its stripe grow, even a `get` or a call that finds nothing. A move helps the stripe of its new key, or of its old key if that's missing. `for_each`, `size` and `stats` migrate nothing.
+- `get`, `for_each`, `size` and `stats` never make a move start again. A change to the moving key can, and so can another move from its stripe.
 - A stripe that no call reaches stays half grown, and works as usual.
 - If both keys of a move are wrong, the result is `:missing` and not `:occupied`.
 - Iteration may visit keys that are added meanwhile, but it doesn't follow them without end. If the map had n entries at the start, it makes at most n visits before it has read every block. Should it find more entries than that, it copies the rest, a block at a time, and only then visits them. So a visitor that adds k keys at each visit gets at most n + kn visits. Those copies are at most one block, and one entry for each key that was added meanwhile.

@@ -45,12 +45,13 @@ A key is an Int, a u64, a Text or a type of yours that's `Hashable`, as stripedm
 - **Growth** (buckets.stet). A stripe doubles in place, by splitting its buckets in order. Its lists grow by segments (segmented.stet), so nothing large is ever copied, cleared or freed.
 - **A search** usually waits for one cache miss. Neighboring buckets share a group (groups.stet), which holds their first five entries itself, and only the rest are in a chain (chains.stet). A Text key of up to 32 bytes is stored there too (slots.stet), unless its type is a refined one.
 - **Iteration** goes through the hashes in an order that growth doesn't change.
-- **A move** (moves.stet) marks the old entry, stores a copy under the new key, and drops the old entry. Whoever meets the mark finishes the move or calls it off, and never waits for the mover. So a thread that's stopped halfway loses nothing and blocks nobody. A move that's called off starts again.
+- **A move** (moves.stet) marks the old entry, stores a copy under the new key, and drops the old entry. Nobody who meets the mark waits for the mover, so a thread that's stopped halfway loses nothing and blocks nobody. If the copy has landed, they finish the move. If it hasn't, a reader uses the old entry and lets the move go on. A change to that entry, or another move from its stripe, calls the move off, and it starts again.
 
 ## What's proved
 A call is made of steps, each of which holds one stripe's lock. These are proved of every step, at any size and partway through any growth.
 - **No entry is lost.** A step that gets, inserts, updates or removes a key answers as a plain map would, and changes no other key. Migration changes no entry, and a forwarding mark always leads to the key's bucket.
-- **The parts of a move.** Its first step marks the entry and copies its value. No step changes a marked entry or returns its value until the move ends. The copy lands only under a key that's free, and only once: after a try has landed, been refused or been called off, it can't land. Ending the move drops the old entry just if it's told that the copy landed, and ending it again changes nothing.
+- **The parts of a move.** Its first step marks the entry and copies its value. No step changes a marked entry until the move ends, and a step that returns its value says which move it's in. The copy lands only under a key that's free, and only once: after a try has landed, been refused or been called off, it can't land. Ending the move drops the old entry just if it's told that the copy landed, and ending it again changes nothing.
+- **Reads leave moves alone.** `get`, `for_each`, `size` and `stats` never take the step that calls a move off (proved.stet).
 - **Iteration.** A block has each entry in its range of hashes once, and nothing else. Following the cursor through a stripe meets a key that's there throughout exactly once, however the stripe changes between blocks (proved.stet).
 - **The load.** Growth starts only when the stripe holds more entries than the chosen load allows, not counting one that's on its way out.
 - **The quota.** A step migrates no more buckets than the quota, and no other bucket's entries leave their group. A whole call migrates in one step at most, whatever moves it meets, and `for_each`, `size` and `stats` in none (proved.stet).
@@ -62,12 +63,12 @@ The proofs cover the calls that return, so they don't rule out a panic or an end
 ## What's only tested
 The proofs stop where steps are put together into calls. That's tested against a plain Map, with overlapping callers in simulation (tests/), and on real threads (test/threads.stet).
 - A call goes to its key's stripe and takes effect at one instant, so no update is lost between threads.
-- The steps of a move are taken in the right order, so a value is never under both keys or neither, even if its mover stops halfway.
+- The steps of a move are taken in the right order, so a value is never under both keys or neither, even if its mover stops halfway. A reader uses a marked entry only if its copy hasn't landed.
 - `for_each` follows the cursor through every stripe, and gives its visitor each entry that it reads. It ends however many keys its visitor adds: n keys and k more at each visit make at most n + kn visits.
 - Which keys share a bucket depends on every byte of the secret.
 - No call copies a whole table. A segment has all its room from the start, and iteration's blocks stay short at a high load.
 
-Many indexes and counts are checked at run time. The time that a call takes is only measured, and there's no fixed limit on how often a call tries again when threads fight over moves.
+Many indexes and counts are checked at run time. The time that a call takes is only measured, and there's no fixed limit on how often a call tries again when threads move values out of one stripe at once, or change a value that's being moved.
 
 ## Speed
 These times are from four cores where a cache miss costs 150 ns.

@@ -5,10 +5,11 @@
 // 2. `arrive` stores the copy under the new key, and writes a receipt in that key's stripe.
 // 3. `end_move` drops the mark, and the old entry too if the copy landed.
 //
-// The move happens at the instant of step 2. A marked entry may or may not still count, so no step
-// answers from one. Its caller asks for the receipt, which calls the move off if there's none yet,
-// and does step 3 itself. So nobody waits for a mover, even one that's been stopped for good, and a
-// mover that's been called off starts again.
+// The move happens at the instant of step 2. A marked entry may or may not still count, so whoever
+// meets one asks for the receipt, and if there is one, does step 3 itself. If there's none yet, a
+// reader keeps what it read, and a caller that needs the mark gone calls the move off. So nobody
+// waits for a mover, even one that's been stopped for good, and a mover that's been called off
+// starts again.
 //
 // A stripe has one entry leaving at most. That's why only the latest receipt from each source has
 // to be kept: any earlier move from there has ended.
@@ -99,6 +100,16 @@ internal fn Stripe.arrive(
   :done(if landed { :landed } else { :occupied })
 }
 
+// Returns whether a move has landed, or none if it still may. As with `decide_move`, the answer
+// means nothing for a move that has ended, but it's never none.
+internal fn Stripe.outcome_of(self, _route: Int, ticket: Ticket) -> Bool? {
+  claim (result is none) == (@receipts[ticket.source].serial < ticket.serial)
+  claim if result is some(landed) { landed == @receipts[ticket.source].landed }
+
+  receipt = @receipts[ticket.source]
+  if receipt.serial < ticket.serial { none } else { receipt.landed }
+}
+
 // Returns whether a move has landed, and if not, makes sure that it never will. The answer means
 // nothing for a move that has ended, and `end_move` then ignores it.
 internal fn Stripe.decide_move(edit self, _route: Int, ticket: Ticket) -> Bool {
@@ -165,5 +176,19 @@ inline fn until_done<K: Hashable, V: Copy + Owned, T: Owned>(
       :blocked(ticket) =>
         map.end_move(ticket.source, ticket, map.decide_move(ticket.destination, ticket))
     }
+  }
+}
+
+// Repeats a step that reads until its answer is sure. A move that's still undecided afterward can't
+// have landed before, so it's left to go on.
+inline fn until_sure<K: Hashable, V: Copy + Owned, T: Owned>(
+  map: port Stripe<K, V>,
+  step: fn() -> Reading<T>,
+) -> T {
+  loop {
+    Reading { answer, unless_landed } = step()
+    ticket = unless_landed else return answer
+    landed = map.outcome_of(ticket.destination, ticket) else return answer
+    map.end_move(ticket.source, ticket, landed)
   }
 }

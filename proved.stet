@@ -39,6 +39,7 @@ pub fn call_on_key(call: Call, key: Int) {
     Steps.begin_move,
     Steps.arrive,
     Steps.get,
+    Steps.outcome_of,
     Steps.decide_move,
     Steps.end_move,
   ]
@@ -57,7 +58,7 @@ fn set(edit value: Int, to: Int) { value = to }
 
 // Reading a key takes no step that can call a move off.
 pub fn look_at_key(key: Int) {
-  claim never uses Steps except [Steps.get, Steps.help_grow, Steps.end_move]
+  claim never uses Steps except [Steps.get, Steps.help_grow, Steps.outcome_of, Steps.end_move]
 
   _ = stripedmap.get(Steps, key)
 }
@@ -69,6 +70,7 @@ pub fn look_at_all() {
     Steps.count_entries,
     Steps.stats,
     Steps.batch_at,
+    Steps.outcome_of,
     Steps.end_move,
   ]
 
@@ -96,7 +98,7 @@ pub fn meets_key_once(states: [Stripe<Int, Int>], key: Int) -> ProofOnly<Bool> {
         and met == Int(states[at - 1].position_of(key) < cursor)
     }
 
-    :done(batch) = state.batch_at(0, cursor) else continue
+    batch = state.batch_at(0, cursor).answer
     spec met += batch.entries.count(entry => entry.name() == state.name(key))
     cursor = batch.next
     if cursor == end_cursor { return proof_only(met == 1) }

@@ -85,8 +85,12 @@ internal spec fn Stripe.can_follow(self, before: Stripe<K, V>) -> Bool {
   @secret == before.secret and @buckets.keeps_cursors_of(before.buckets)
 }
 
-// A step that meets an entry on its way to another key does nothing, and says which move it met.
+// A step that would change an entry on its way to another key does nothing, and says which move it
+// met.
 internal type Attempt<T> = done(T) | blocked(Ticket)
+
+// A step that only reads takes such an entry to be still here, and says which move that relies on.
+internal data Reading<T> { answer: T, unless_landed: Ticket? }
 
 // Readers share the lock and so can't migrate. They're told when to come back and help.
 internal data Lookup<V> { value: V?, needs_help: Bool }
@@ -99,29 +103,33 @@ pub data Stats { entries: Size, buckets: Size, is_growing: Bool }
 
 internal fn Stripe.count_stripes(self, _route: Int) -> Size { @receipts.size }
 
-// Unlike `stats`, this counts an entry that's leaving, so it needn't call the move off.
+// This counts an entry that's leaving, even if its copy has landed.
 internal fn Stripe.count_entries(self, _route: Int) -> Size { @buckets.size }
 
-internal fn Stripe.stats(self, _route: Int) -> Attempt<Stats> {
-  if @leaving is some(leaving) { return :blocked(leaving.ticket) }
-  :done(Stats {
-    entries: @buckets.size,
-    buckets: @buckets.bucket_count,
-    is_growing: @buckets.is_growing(),
-  })
+internal fn Stripe.stats(self, _route: Int) -> Reading<Stats> {
+  Reading {
+    answer: Stats {
+      entries: @buckets.size,
+      buckets: @buckets.bucket_count,
+      is_growing: @buckets.is_growing(),
+    },
+    unless_landed: @leaving?.ticket,
+  }
 }
 
-internal fn Stripe.get(self, _route: Int, key: K) -> Attempt<Lookup<V>> {
-  claim (result is :blocked(_)) == @is_leaving(key)
-  claim if result is :done(lookup) { identical(lookup.value, @value_of(key)) }
+internal fn Stripe.get(self, _route: Int, key: K) -> Reading<Lookup<V>> {
+  claim identical(result.answer.value, @value_of(key))
+  claim result.unless_landed == if @is_leaving(key) { @leaving?.ticket } else { none }
 
   hash = hash_of(key, @secret)
-  if @move_from(hash, key) is some(ticket) { return :blocked(ticket) }
   found = @buckets.find(hash, key)
-  :done(Lookup {
-    value: found.map(place => @buckets.value(place)),
-    needs_help: @buckets.needs_help(@policy, @load()),
-  })
+  Reading {
+    answer: Lookup {
+      value: found.map(place => @buckets.value(place)),
+      needs_help: @buckets.needs_help(@policy, @load()),
+    },
+    unless_landed: @move_from(hash, key),
+  }
 }
 
 internal fn Stripe.help_grow(edit self, _route: Int) {
@@ -203,14 +211,13 @@ internal fn Stripe.update(edit self, route: Int, key: K, change: Change<V>) -> A
   :done(found is not none)
 }
 
-internal fn Stripe.batch_at(self, _route: Int, cursor: Cursor) -> Attempt<Batch<K, V>> {
-  claim @leaving is not none or result is :done(_)
-  claim if result is :done(batch) and @is_between_blocks(cursor) {
-    cursor < batch.next and @is_between_blocks(batch.next)
-  }
+internal fn Stripe.batch_at(self, _route: Int, cursor: Cursor) -> Reading<Batch<K, V>> {
+  spec batch = result.answer
+
+  claim if @is_between_blocks(cursor) { cursor < batch.next and @is_between_blocks(batch.next) }
 
   // It has each key in its range once.
-  claim if result is :done(batch) and @is_between_blocks(cursor) {
+  claim if @is_between_blocks(cursor) {
     every key: K {
       if @value_of(key) is not none {
         batch.entries.count(entry => entry.name() == @name(key))
@@ -219,21 +226,23 @@ internal fn Stripe.batch_at(self, _route: Int, cursor: Cursor) -> Attempt<Batch<
     }
   }
 
-  // It has nothing that isn't stored, and nothing that's leaving.
-  claim if result is :done(batch) and @is_between_blocks(cursor) {
+  // It has nothing that isn't stored, and if it has an entry that's leaving, it names the move.
+  claim if @is_between_blocks(cursor) {
     every entry in batch.entries {
       identical(entry.value(), value_in(@buckets.entries, entry.name()))
-        and not (@leaving is some(leaving) and leaving.name() == entry.name())
+        and if @leaving is some(leaving) and leaving.name() == entry.name() {
+          result.unless_landed == leaving.ticket
+        }
     }
-  }
-
-  if @leaving is some(leaving) and @buckets.is_in_block(cursor, leaving.hash) {
-    return :blocked(leaving.ticket)
   }
 
   (entries, next) = (@buckets.entries_at(cursor), @buckets.next_cursor(cursor))
   proof if @is_between_blocks(cursor) { lists_each_key_once(@buckets, cursor, next, entries) }
-  :done(Batch { entries, next })
+  is_marked = @leaving is some(leaving) and @buckets.is_in_block(cursor, leaving.hash)
+  Reading {
+    answer: Batch { entries, next },
+    unless_landed: if is_marked { @leaving?.ticket } else { none },
+  }
 }
 
 // Returns the entries that count toward growth. One that's leaving may already be gone.

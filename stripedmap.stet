@@ -71,7 +71,7 @@ pub fn new<K: Hashable, V: Copy + Owned>(options: Options = Options {}) -> List<
 // get in between a `get` and an `insert`.
 pub fn get<K: Hashable, V: Copy + Owned>(map: port Stripe<K, V>, key: K) -> V? {
   route = route_of(key)
-  lookup = until_done(map, () => map.get(route, key))
+  lookup = until_sure(map, () => map.get(route, key))
   if lookup.needs_help { map.help_grow(route) }
   lookup.value
 }
@@ -159,7 +159,7 @@ pub fn for_each<K: Hashable, V: Copy + Owned, E>(map: port Stripe<K, V>, visit: 
   for stripe in 0..stripe_count {
     var cursor: Cursor = 0
     while cursor < end_cursor {
-      Batch { entries, next } = until_done(map, () => map.batch_at(stripe, cursor))
+      Batch { entries, next } = until_sure(map, () => map.batch_at(stripe, cursor))
       cursor = next
       expected -= entries.size
       if expected < 0 {
@@ -177,7 +177,7 @@ pub fn for_each<K: Hashable, V: Copy + Owned, E>(map: port Stripe<K, V>, visit: 
 
 // Returns how full each stripe is. It looks at one stripe at a time, and migrates nothing.
 pub fn stats<K: Hashable, V: Copy + Owned>(map: port Stripe<K, V>) -> List<Stats> {
-  List.filled_by(map.count_stripes(0), index => until_done(map, () => map.stats(index)))
+  List.filled_by(map.count_stripes(0), index => until_sure(map, () => map.stats(index)))
 }
 
 // Returns the number of entries. That's exact unless other threads change the map meanwhile.

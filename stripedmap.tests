@@ -172,7 +172,7 @@ test "a try at a move that's called off migrates nothing" {
     fill_until_growing(8)
     before = total_buckets()
     (ticket, value) = begin(1, 2)
-    _ = size(Numbers)
+    Numbers.end_move(ticket.source, ticket, Numbers.decide_move(ticket.destination, ticket))
     expect arrive(ticket, 2, value) == :done(:called_off)
     expect total_buckets() == before
   }
@@ -188,7 +188,7 @@ test "iteration holds a lock for only a short block, at any load" {
     for key in 0..5000 { insert(Numbers, key, 0) }
     var cursor: Cursor = 0
     while cursor < end_cursor {
-      :done(batch) = Numbers.batch_at(0, cursor) else panic("nothing is moving")
+      batch = Numbers.batch_at(0, cursor).answer
       expect batch.entries.size <= usual + usual / 4  // The rest is room for chance.
       cursor = batch.next
     }
