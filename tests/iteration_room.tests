@@ -31,3 +31,17 @@ fn iterate_within(peak: Size, kept: Size, added: Size, room: Size) -> Int {
 test "iterating a map that was once large takes little memory, though its visitor adds keys" {
   expect iterate_within(peak: 30_000, kept: 400, added: 2, room: 4000) == 400
 }
+
+type Kept = Int where 0 <= it <= 500
+type Added = Int where 0 <= it <= 4
+
+test "iteration's memory goes by the keys that are added, and not by the table's size" (
+  kept: Kept,
+  added: Added,
+) {
+  set_time_limit(120s)
+
+  // A list that's growing has room for up to three times its items.
+  block = 1024
+  expect iterate_within(each(500, 13_000), kept, added, room: 3 * (block + kept * added)) == kept
+}
