@@ -64,7 +64,7 @@ The proofs cover the calls that return, so they don't rule out a panic or an end
 The proofs stop where steps are put together into calls. That's tested against a plain Map, with overlapping callers in simulation (tests/), and on real threads (test/threads.stet).
 - A call goes to its key's stripe and takes effect at one instant, so no update is lost between threads.
 - The steps of a move are taken in the right order, so a value is never under both keys or neither, even if its mover stops halfway. A reader uses a marked entry only if its copy hasn't landed.
-- `for_each` follows the cursor through every stripe, and gives its visitor each entry that it reads. It ends however many keys its visitor adds: n keys and k more at each visit make at most n + kn visits.
+- `for_each` follows the cursor through every stripe, and gives its visitor each entry that it reads. It ends however many keys its visitor adds: n keys and k more at each visit make at most n + kn visits, and its memory goes by the keys that are added.
 - Which keys share a bucket depends on every byte of the secret.
 - No call copies a whole table. A segment has all its room from the start, and iteration's blocks stay short at a high load.
 

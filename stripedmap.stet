@@ -155,7 +155,7 @@ pub fn for_each<K: Hashable, V: Copy + Owned, E>(map: port Stripe<K, V>, visit: 
   var expected = 0
   for stripe in 0..stripe_count { expected += map.count_entries(stripe) }
 
-  var scratch: K? = none, postponed = List<List<Entry<K, V>>>()
+  var scratch: K? = none, postponed = List<Entry<K, V>>()
   for stripe in 0..stripe_count {
     var cursor: Cursor = 0
     while cursor < end_cursor {
@@ -163,16 +163,14 @@ pub fn for_each<K: Hashable, V: Copy + Owned, E>(map: port Stripe<K, V>, visit: 
       cursor = next
       expected -= entries.size
       if expected < 0 {
-        postponed.push(entries)
+        postponed.append(entries)
       } else {
         for entry in entries { entry.slot.visit(edit scratch, visit) }
       }
     }
   }
 
-  for entries in take postponed {
-    for entry in entries { entry.slot.visit(edit scratch, visit) }
-  }
+  for entry in take postponed { entry.slot.visit(edit scratch, visit) }
 }
 
 // Returns how full each stripe is. It looks at one stripe at a time, and migrates nothing.
