@@ -1,8 +1,11 @@
 # Notes
 
 ## Open questions
-- **Whose load?** SPEC.md says that the map grows "when it fills". Here each stripe grows when its own entries pass the chosen load, and the callers that pass through that stripe do the work. A count for the whole map would put every insert behind one lock. Keys spread evenly, so stripes fill at about the same time, but one may start a little before the whole map is past the load.
+- **Whose load?** SPEC.md says that the map grows "when it fills". Here each stripe grows when its own entries pass the chosen load, and the callers that pass through that stripe do the work. A count for the whole map would put every insert behind one lock. So the first stripe starts before the whole map is past the load. With the default of 75%, that was at 19% for the first growth, about 55% up to 5,000 entries, and over 70% from 200,000.
 - **A move onto a key that's in use.** SPEC.md doesn't say. It's refused and changes nothing, since overwriting would lose an update. That includes a move of a key onto itself.
+- **May a move be kept trying?** Nobody waits for a mover, so a change to its key or another move from its stripe makes it start again, with no limit. With 64 threads on four cores moving 800 KB values in one stripe, the slowest move took over a second. A limit would mean that callers wait for a mover, even one that's been stopped.
+- **Does "never under both keys or neither" cover iteration and `size`?** Here it's about each instant. They look at stripes at different times, so they can count a value that's moved meanwhile twice or not at all. Inside `atomic` they're exact, but hold up every other caller.
+- **Should a panic in `update`'s function end the process?** It does, since the value is changed in place under the lock. Changing a copy would contain the panic, and cost a copy for each update.
 
 ## Rules that must always hold
 1. No update is lost, however many threads call at once, and whether or not the map is growing.

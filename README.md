@@ -39,7 +39,7 @@ demo/main.stet is a longer example, with a table of sessions. `stet run demo/mai
 | `for_each(map, visit)` | Visits copies of the entries with no lock held, so `visit` may change the map. It isn't a snapshot, unless you put it inside `atomic Visits { … }`, which holds up every other caller. |
 | `size(map)`, `stats(map)` | Count the entries, or each stripe's entries and buckets, one stripe at a time. |
 
-A key is an Int, a u64, a Text or a type of yours that's `Hashable`, as stripedmap.stet shows. Buckets are picked by SipHash with a random secret, so keys may come from outside. A value is anything that can be copied.
+A key is an Int, a u64, a Text or a type of yours that's `Hashable`, as stripedmap.stet shows. Buckets are picked by SipHash with a random secret, so keys may come from outside. A key has to equal itself: a value that's stored or moved under a key with a NaN in it can't be looked up or removed. A value is anything that can be copied.
 
 ## How it works
 - **Growth** (buckets.stet). A stripe doubles in place, by splitting its buckets in order. Its lists grow by segments (segmented.stet), so nothing large is ever copied, cleared or freed.
@@ -58,13 +58,15 @@ A call is made of steps, each of which holds one stripe's lock. These are proved
 
 It's also proved that `new` gives each stripe the chosen load and quota, and a secret of 16 random bytes.
 
-The proofs cover the calls that return, so they don't rule out a panic or an endless loop. Those in proved.stet are for maps from Int to Int. The rest are also checked with Text, a record and a refined type as keys, and several types of value. If a claim of yours reaches the map, `stet prove` proves what that needs again for your own types.
+The proofs cover the calls that return, so they don't rule out a panic or an endless loop. Nothing checks that your own `hash_into` treats equal keys alike. Those in proved.stet are for maps from Int to Int. The rest are also checked with Text, a record and a refined type as keys, and several types of value. If a claim of yours reaches the map, `stet prove` proves what that needs again for your own types.
 
 ## What's only tested
 The proofs stop where steps are put together into calls. That's tested against a plain Map, with overlapping callers in simulation (tests/), and on real threads (test/threads.stet).
 - A call goes to its key's stripe and takes effect at one instant, so no update is lost between threads.
 - The steps of a move are taken in the right order, so a value is never under both keys or neither, even if its mover stops halfway. A reader uses a marked entry only if its copy hasn't landed.
 - `for_each` follows the cursor through every stripe, and gives its visitor each entry that it reads. It ends however many keys its visitor adds: n keys and k more at each visit make at most n + kn visits, and its memory goes by the keys that are added.
+- The keys that `for_each` gives are the ones that were stored, and `size` and `stats` report the right counts.
+- Every call on a key helps a growth along, so the map does grow once it's past the load.
 - Which keys share a bucket depends on every byte of the secret.
 - No call copies a whole table. A segment has all its room from the start, and iteration's blocks stay short at a high load.
 
