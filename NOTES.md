@@ -1,11 +1,7 @@
 # Notes
 
 ## Open questions
-- **Whose load?** SPEC.md says that the map grows "when it fills". Here each stripe grows when its own entries pass the chosen load, and the callers that pass through that stripe do the work. A count for the whole map would put every insert behind one lock. So the first stripe starts before the whole map is past the load. With the default of 75%, that was at 19% for the first growth, about 55% up to 5,000 entries, and over 70% from 200,000.
-- **A move onto a key that's in use.** SPEC.md doesn't say. It's refused and changes nothing, since overwriting would lose an update. That includes a move of a key onto itself.
-- **May a move be kept trying?** Nobody waits for a mover, so a change to its key or another move from its stripe makes it start again, with no limit. With 64 threads on four cores moving 800 KB values in one stripe, the slowest move took over a second. A limit would mean that callers wait for a mover, even one that's been stopped.
-- **Does "never under both keys or neither" cover iteration and `size`?** Here it's about each instant. They look at stripes at different times, so they can count a value that's moved meanwhile twice or not at all. Inside `atomic` they're exact, but hold up every other caller.
-- **Should a panic in `update`'s function end the process?** It does, since the value is changed in place under the lock. Changing a copy would contain the panic, and cost a copy for each update.
+- **What if a sweeping task is stopped in the middle of a slice?** A limit on its time or memory can do that. The entries that the slice had removed by then are dropped with the task, as the answer of a `remove` would be, so rule 8 is taken to be about calls that return. A small budget keeps that loss small. Handing them to a later slice would mean that the map holds something for a pass.
 
 ## Rules that must always hold
 1. No update is lost, however many threads call at once, and whether or not the map is growing.
@@ -13,14 +9,25 @@
 3. Iteration returns every entry that was present throughout exactly once.
 4. Growth starts only past the chosen load.
 5. No call migrates more than its quota.
-6. The slowest call stays short: none rehashes, copies, clears or frees a whole table.
+6. The slowest call stays short: none rehashes, copies, clears or frees a whole table. A slice of a sweep takes as long as its budget asks, but holds up other callers only briefly.
+7. `check` and `sweep` remove an entry only on a verdict about the value that it has at that instant, so a session that was just refreshed is never lost.
+8. Each value that they remove is handed to exactly one caller, and is then under no key, even if it was being moved.
+9. A finished pass has removed every entry that was there and expired from its start, unless another call changed, moved or removed it first, however the map grew.
 
 ## Other rules
-- Every call on a key helps its stripe grow, even a `get` or a call that finds nothing. A move helps the stripe of its new key, or of its old key if that's missing. `for_each`, `size` and `stats` migrate nothing.
-- `get`, `for_each`, `size` and `stats` never make a move start again. A change to the moving key can, and so can another move from its stripe.
+- The load is judged for each stripe, so the first one starts to grow before the whole map is past the load.
+- A move onto a key that's in use, or onto itself, is refused and changes nothing.
+- A move may try again without limit, since nobody waits for a mover.
+- Iteration and `size` aren't snapshots. They can count a value that's moved meanwhile twice or not at all, unless they're inside `atomic`.
+- A panic in the function of an `update` or a `check`, or in a sweep's test, ends the process.
+- Every call on a key helps its stripe grow, even a `get` or a call that finds nothing. A move helps the stripe of its new key, or of its old key if that's missing. `sweep`, `for_each`, `size` and `stats` migrate nothing.
+- `get`, `for_each`, `size` and `stats` never make a move start again. A change to the moving key can, and so can a `check` of it, a sweep that finds it expired, or another move from its stripe.
 - A stripe that no call reaches stays half grown, and works as usual.
 - If both keys of a move are wrong, the result is `:missing` and not `:occupied`.
 - Iteration may visit keys that are added meanwhile, but it doesn't follow them without end. If the map had n entries at the start, it makes at most n visits before it has read every block. Should it find more entries than that, it copies the rest, a block at a time, and only then visits them. So a visitor that adds k keys at each visit gets at most n + kn visits. Those copies are at most one block, and one entry for each key that was added meanwhile.
-- Iteration may see a value that's moved meanwhile under both keys or neither, since it looks at them at different times.
+- A slice covers at least its budget of buckets, empty or not, unless it finishes the pass. It goes over by an amount that depends only on the map's options.
+- An entry is judged by the test of the slice that reaches it. One that stays is unchanged, and its value isn't copied.
+- An entry that's added or moved during a pass may be left for the next. A move that's refused, or whose thread stops before it takes effect, doesn't shelter one.
+- Between slices a pass holds nothing of the map's. A slice of a finished pass does nothing, on any map. An unfinished pass that's taken to another map may miss entries there, but does no other harm.
 - A map never shrinks. A removed entry's room is reused, and memory is freed when the map's `with` ends.
 - A map has 1 to 128 stripes, as the runtime has no more locks for one port. A stripe holds at least 2^32 - 1 entries, and one that has no more room ends the process, as running out of memory does.
