@@ -35,6 +35,7 @@ demo/main.stet is a longer example, with a table of sessions. `stet run demo/mai
 | `insert_new(map, key, value)` | Stores it only if the key has none, and says whether it did. |
 | `remove(map, key)` | Takes the value out and returns it. |
 | `update(map, key, change)` | Changes the value in place, and says whether the key was there. `change` is a named function, which runs with the stripe locked. **A panic in it ends the process.** |
+| `check(map, key, stays)` | Like `update`, but `stays` also says whether the entry stays, and if not it's removed at the same instant. Returns `:missing`, `:kept(copy)` or `:removed(value)`, with the value as changed. **A panic in `stays` ends the process.** |
 | `move(map, from, to)` | Moves a value to a free key atomically. Returns `:moved`, or else `:missing` or `:occupied` with nothing changed. |
 | `for_each(map, visit)` | Visits copies of the entries with no lock held, so `visit` may change the map. It isn't a snapshot, unless you put it inside `atomic Visits { … }`, which holds up every other caller. |
 | `size(map)`, `stats(map)` | Count the entries, or each stripe's entries and buckets, one stripe at a time. |

@@ -142,18 +142,24 @@ pub inline fn Buckets.replace_value(edit self, place: Place, take value: V) -> V
   @groups.replace_value(place, value)
 }
 
-pub inline fn Buckets.update(edit self, place: Place, change: Change<V>) {
+// Changes an entry's value in place, and returns what `change` does.
+pub inline fn Buckets.update<K: Hashable, V: Copy + Owned, R: Plain>(
+  edit self,
+  place: Place,
+  change: Change<V, R>,
+) -> R {
   proved require @has_place(place)
   spec was = (old self).entry(place)
-  claim @has_place(place) and @entry(place).is_updated(was, change)
+  claim @has_place(place) and @entry(place).is_updated(was, change, result)
   claim @bucket_count == old @bucket_count and @size == old @size
   claim has_changed(old @entries, @entries, was.name(), @entry(place).value())
 
   spec (before, seat) = (@groups.contents, @groups.seat(place))
-  @groups.update(place, change)
+  answer = @groups.update(place, change)
   spec now = @groups.entry(place)
   proof replaces_entry(@entries, before, @bucket_count, @group_bits, seat, now)
   @entries = proof_only(without(@entries, was) + [now])
+  answer
 }
 
 // Adds a key that `find` didn't find.

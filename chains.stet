@@ -136,14 +136,19 @@ pub inline fn Chains.replace_value(edit self, link: Link, take value: V) -> V {
   @nodes.give_to(link, value, (edit node, take given) => replace(edit node.slot.value(), given))
 }
 
-pub inline fn Chains.update(edit self, link: Link, change: Change<V>) {
+pub inline fn Chains.update<K: Hashable, V: Copy + Owned, R: Plain>(
+  edit self,
+  link: Link,
+  change: Change<V, R>,
+) -> R {
   proved require @is_in_use(link)
   claim @links == old @links and @seats == old @seats
   claim identical(@entries, with_item(old @entries, @seats[link], @entry(link)))
-  claim @entry(link).is_updated((old self).entry(link), change)
+  claim @entry(link).is_updated((old self).entry(link), change, result)
 
-  @nodes.edit_at(link, (edit node) => change.apply(edit node.slot.value()))
+  answer = @nodes.edit_at(link, (edit node) => change.apply(edit node.slot.value()))
   @entries = proof_only(with_item(@entries, @seats[link], @nodes.items[link].entry()))
+  answer
 }
 
 // Stores an entry in a node, and returns the one that was there.

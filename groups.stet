@@ -160,20 +160,27 @@ pub inline fn Groups.replace_value(edit self, place: Place, take value: V) -> V 
   )
 }
 
-pub inline fn Groups.update(edit self, place: Place, change: Change<V>) {
+pub inline fn Groups.update<K: Hashable, V: Copy + Owned, R: Plain>(
+  edit self,
+  place: Place,
+  change: Change<V, R>,
+) -> R {
   proved require @has_place(place)
   spec seat = (old self).seat(place)
   claim @has_place(place) and @seat(place) == seat
-  claim @entry(place).is_updated((old self).entry(place), change)
+  claim @entry(place).is_updated((old self).entry(place), change, result)
   claim identical(@contents, with_item(old @contents, seat, @entry(place)))
   claim @marks == old @marks
 
   if place.at < lane_count {
-    @groups.edit_at(place.group, (edit group) => change.apply(edit group.lanes[place.at].value()))
+    answer =
+      @groups.edit_at(place.group, (edit group) => change.apply(edit group.lanes[place.at].value()))
     @contents = proof_only(with_item(@contents, seat, @groups.items[place.group].entry(place.at)))
+    answer
   } else {
-    @chains.update(place.link(), change)
+    answer = @chains.update(place.link(), change)
     @contents = proof_only(with_item(@contents, seat, @chains.entry(place.at - lane_count)))
+    answer
   }
 }
 

@@ -6,7 +6,7 @@ import ./stripedmap { Stripe }
 
 pub locked port Steps = Stripe<Int, Int>
 
-pub type Call = get | insert(Int) | insert_new(Int) | remove | update(Int) | move(Int)
+pub type Call = get | insert(Int) | insert_new(Int) | remove | update(Int) | check(Int) | move(Int)
 
 // Whether a step may have migrated. Each step claims that with any other answer it hasn't.
 spec fn has_helped() -> Bool {
@@ -15,6 +15,7 @@ spec fn has_helped() -> Bool {
     or Steps.insert_new returned :done(_)
     or Steps.remove returned :done(_)
     or Steps.update returned :done(_)
+    or Steps.check returned :done(_)
     or Steps.begin_move returned :done(none)
     or Steps.arrive returned :done(:landed | :occupied)
 }
@@ -26,6 +27,7 @@ pub fn call_on_key(call: Call, key: Int) {
   claim before Steps.insert_new { not has_helped() }
   claim before Steps.remove { not has_helped() }
   claim before Steps.update { not has_helped() }
+  claim before Steps.check { not has_helped() }
   claim before Steps.begin_move { not has_helped() }
   claim before Steps.arrive { not has_helped() }
 
@@ -36,6 +38,7 @@ pub fn call_on_key(call: Call, key: Int) {
     Steps.insert_new,
     Steps.remove,
     Steps.update,
+    Steps.check,
     Steps.begin_move,
     Steps.arrive,
     Steps.get,
@@ -50,11 +53,17 @@ pub fn call_on_key(call: Call, key: Int) {
     :insert_new(value) => _ = stripedmap.insert_new(Steps, key, value)
     :remove => _ = stripedmap.remove(Steps, key)
     :update(value) => _ = stripedmap.update(Steps, key, set(_, value))
+    :check(cost) => _ = stripedmap.check(Steps, key, spend(_, cost))
     :move(to) => _ = stripedmap.move(Steps, key, to)
   }
 }
 
 fn set(edit value: Int, to: Int) { value = to }
+
+fn spend(edit value: Int, cost: Int) -> Bool {
+  value -= cost
+  value > 0
+}
 
 // Reading a key takes no step that can call a move off.
 pub fn look_at_key(key: Int) {

@@ -8,7 +8,7 @@ pub type Slot<K: Hashable, V: Copy + Owned> = vacant | whole(K, V) | packed(K.Pa
 pub data Entry<K: Hashable, V: Copy + Owned> { hash: u32, slot: Slot<K, V> }
 
 // An operation of a port can't take a function, but it can take a record that stores one.
-pub data Change<V> { apply: fn(edit V) }
+pub data Change<V, R> { apply: fn(edit V) -> R }
 
 pub inline fn Slot.new(key: K, take value: V) -> Slot<K, V> {
   if key.to_packed_key() is some(packed) { :packed(packed, value) } else { :whole(key, value) }
@@ -58,10 +58,15 @@ pub inline fn Slot.visit<K: Hashable, V: Copy + Owned, E>(
 
 // The rest is only for claims.
 
-pub fn Change.applied_to<V: Copy + Owned>(self, value: V) -> V {
+pub fn Change.applied_to<V: Copy + Owned, R: Plain>(self, value: V) -> V {
+  var changed = copy value
+  _ = @apply(edit changed)
+  changed
+}
+
+pub fn Change.answer_for<V: Copy + Owned, R: Plain>(self, value: V) -> R {
   var changed = copy value
   @apply(edit changed)
-  changed
 }
 
 // What tells one entry from another.
@@ -95,11 +100,17 @@ pub spec fn Entry.value(self) -> V? {
   }
 }
 
-// Whether this is an entry after a change to its value.
-pub spec fn Entry.is_updated(self, was: Entry<K, V>, change: Change<V>) -> Bool {
+// Whether this is an entry after a change to its value, and that's what the change answered.
+pub spec fn Entry.is_updated<K: Hashable, V: Copy + Owned, R: Plain>(
+  self,
+  was: Entry<K, V>,
+  change: Change<V, R>,
+  answer: R,
+) -> Bool {
   identical(@name(), was.name())
     and was.value() is some(value)
     and identical(@value(), some(change.applied_to(value)))
+    and identical(answer, change.answer_for(value))
 }
 
 pub spec fn Entry.with_value(self, value: V) -> Entry<K, V> {

@@ -194,7 +194,7 @@ internal fn Stripe.remove(edit self, route: Int, key: K) -> Attempt<V?> {
 }
 
 // Returns whether the key was there.
-internal fn Stripe.update(edit self, route: Int, key: K, change: Change<V>) -> Attempt<Bool> {
+internal fn Stripe.update(edit self, route: Int, key: K, change: Change<V, ()>) -> Attempt<Bool> {
   claim (result is :blocked(_)) == (old self).is_leaving(key)
   claim if result is :blocked(_) { identical(self, old self) }
   claim if result is :done(was_there) {
@@ -209,6 +209,43 @@ internal fn Stripe.update(edit self, route: Int, key: K, change: Change<V>) -> A
   if found is some(place) { @buckets.update(place, change) }
   @help_grow(route)
   :done(found is not none)
+}
+
+internal fn Stripe.check(
+  edit self,
+  route: Int,
+  key: K,
+  stays: Change<V, Bool>,
+) -> Attempt<CheckResult<V>> {
+  claim (result is :blocked(_)) == (old self).is_leaving(key)
+  claim if result is :blocked(_) { identical(self, old self) }
+
+  // The verdict is on the value that the key has now, and what's removed is handed over.
+  claim if result is :done(checked) {
+    match (old self).value_of(key) {
+      none => checked is :missing and @has_set(old self, key, none)
+      some(was) if stays.answer_for(was) => checked is :kept(value)
+        and identical(value, stays.applied_to(was))
+        and @has_set(old self, key, value)
+      some(was) => checked is :removed(value)
+        and identical(value, stays.applied_to(was))
+        and @has_set(old self, key, none)
+    }
+  }
+
+  hash = hash_of(key, @secret)
+  if @move_from(hash, key) is some(ticket) { return :blocked(ticket) }
+  checked: CheckResult<V> = match @buckets.find(hash, key) {
+    some(place) => if @buckets.update(place, stays) {
+      :kept(@buckets.value(place))
+    } else {
+      :removed(@buckets.remove(place))
+    }
+    none => :missing
+  }
+
+  @help_grow(route)
+  :done(checked)
 }
 
 internal fn Stripe.batch_at(self, _route: Int, cursor: Cursor) -> Reading<Batch<K, V>> {

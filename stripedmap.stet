@@ -113,6 +113,21 @@ pub fn update<K: Hashable, V: Copy + Owned>(
   until_done(map, () => map.update(route_of(key), key, stored))
 }
 
+// `kept` has a copy of the changed value, and `removed` has the changed value itself.
+pub type CheckResult<V> = missing | kept(V) | removed(V)
+
+// Asks `stays` whether a key's entry stays, and if not, removes it at the same instant. `stays` may
+// change the value in place. As in `update`, it's a named function that runs once, with the stripe
+// locked, and a panic in it ends the process. It doesn't run if the key is missing.
+pub fn check<K: Hashable, V: Copy + Owned>(
+  map: port Stripe<K, V>,
+  key: K,
+  take stays: fn(edit V) -> Bool,
+) -> CheckResult<V> {
+  stored = Change { apply: stays }
+  until_done(map, () => map.check(route_of(key), key, stored))
+}
+
 // `missing` means that `from` had no value, and `occupied` that both keys had one.
 pub type MoveResult = moved | missing | occupied
 

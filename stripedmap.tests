@@ -35,6 +35,8 @@ test "a mover that stops halfway holds nobody up, and loses nothing" {
       :insert_new(key, 5),
       :remove(key),
       :update(key, 5),
+      :check(key, 5),
+      :check(key, 6),
       :move(key, 4),
       :move(3, key),
       :move(key, 3 - key),
@@ -152,6 +154,8 @@ test "a call that meets other callers' moves migrates no more for that" {
       some(:insert_new(1, 5)),
       some(:remove(1)),
       some(:update(1, 5)),
+      some(:check(1, 5)),
+      some(:check(1, 6)),
       some(:move(1, 1)),
       some(:move(1, 4)),
       some(:move(3, 1)),

@@ -71,6 +71,8 @@ test "every kind of call helps a growth along, even one that finds nothing" {
         :insert_new(key, 1),
         :remove(key),
         :update(key, 1),
+        :check(key, 1),
+        :check(key, 2),
         :move(key, 0),
         :move(key, 50),
       )
