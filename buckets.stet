@@ -11,7 +11,7 @@ part proofs/buckets
 import ./chains { Seat, has_seat, item_at, with_item }
 import ./groups { Depth, Groups, Mark, Place, count_in, is_split, max_depth, swap_removed }
 import ./hashing { Hashable }
-import ./slots { Change, Entry, Name, Slot, name_of }
+import ./slots { Change, Entry, Expiry, Name, Slot, name_of }
 
 // A new table has 2^first_depth buckets.
 const first_depth = 2
@@ -19,7 +19,7 @@ const first_depth = 2
 // A group has at most 2^max_group_bits buckets.
 const max_group_bits = 7
 
-// Iteration reads a block of at most 2^max_block_bits neighboring groups at a time.
+// Iteration and sweeps take a block of at most 2^max_block_bits neighboring groups at a time.
 const max_block_bits = 6
 
 type GroupBits = u8 where it <= max_group_bits
@@ -248,6 +248,40 @@ inline fn Buckets.copy_block(self, block: Size, edit out: List<Entry<K, V>>) {
   start = block << @block_bits
   end = min(start + (1 << @block_bits), @groups.count())
   if start < end { @groups.copy_entries(start, end, edit out) }
+}
+
+// Removes the expired entries in the block at `cursor`, and returns them.
+pub fn Buckets.sweep_at(edit self, cursor: Cursor, expiry: Expiry<K, V>) -> List<Entry<K, V>> {
+  var removed = List<Entry<K, V>>()
+  block = Int(u32(cursor).reverse_bits())
+  @sweep_block(block, expiry, edit removed)
+  @sweep_block(block + (1 << @block_depth()), expiry, edit removed)
+  removed
+}
+
+inline fn Buckets.sweep_block(
+  edit self,
+  block: Size,
+  expiry: Expiry<K, V>,
+  edit out: List<Entry<K, V>>,
+) {
+  start = block << @block_bits
+  end = min(start + (1 << @block_bits), @groups.count())
+  if start >= end { return }
+  before = out.size
+  @groups.sweep(start, end, expiry, edit out)
+  @size -= out.size - before
+}
+
+// Returns how many buckets the block at `cursor` has, in both of its halves.
+pub fn Buckets.count_buckets_at(self, cursor: Cursor) -> Size {
+  block = Int(u32(cursor).reverse_bits())
+  @count_buckets_in(block) + @count_buckets_in(block + (1 << @block_depth()))
+}
+
+fn Buckets.count_buckets_in(self, block: Size) -> Size {
+  bits = @group_bits + @block_bits
+  (@bucket_count - (block << bits)).clamp(0, 1 << bits)
 }
 
 // There are 2^block_depth blocks, not counting those that the current growth has added.

@@ -5,7 +5,7 @@ part proofs/chains
 
 import ./hashing { Hashable }
 import ./segmented { Segmented }
-import ./slots { Change, Entry, Slot }
+import ./slots { Change, Entry, Expiry, Slot }
 
 // The index of a node.
 pub type Link = u32
@@ -114,6 +114,12 @@ pub inline fn Chains.value(self, link: Link) -> V {
   claim identical(some(result), @entry(link).value())
 
   @nodes.at(link).slot.value()
+}
+
+pub inline fn Chains.has_expired(self, link: Link, expiry: Expiry<K, V>, edit scratch: K?) -> Bool {
+  proved require @is_in_use(link)
+
+  @nodes.at(link).slot.has_expired(expiry, edit scratch)
 }
 
 // Returns a node's hash, and the link that follows it.

@@ -10,7 +10,7 @@ import ./chains {
 }
 import ./hashing { Hashable }
 import ./segmented { Segmented }
-import ./slots { Change, Entry, Slot }
+import ./slots { Change, Entry, Expiry, Slot }
 
 // How many entries a group holds itself.
 pub const lane_count = 5
@@ -18,7 +18,7 @@ pub const lane_count = 5
 // A hash has no more bits to tell buckets apart by.
 pub const max_depth = 32
 
-// Iteration prefetches this many groups ahead.
+// Iteration and sweeps prefetch this many groups ahead.
 const prefetch_distance = 4
 
 pub type Depth = u8 where it <= max_depth
@@ -141,6 +141,21 @@ pub inline fn Groups.value(self, place: Place) -> V {
     @groups.at(place.group).lanes[place.at].value()
   } else {
     @chains.value(place.link())
+  }
+}
+
+pub inline fn Groups.has_expired(
+  self,
+  place: Place,
+  expiry: Expiry<K, V>,
+  edit scratch: K?,
+) -> Bool {
+  proved require @has_place(place)
+
+  if place.at < lane_count {
+    @groups.at(place.group).lanes[place.at].has_expired(expiry, edit scratch)
+  } else {
+    @chains.has_expired(place.link(), expiry, edit scratch)
   }
 }
 
@@ -332,6 +347,49 @@ pub fn Groups.copy_entries(self, start: Size, end: Size, edit out: List<Entry<K,
   }
 
   @chains.copy_entries(firsts, edit out)
+}
+
+// Moves the expired entries of the groups from `start` up to `end` to a list.
+pub fn Groups.sweep(
+  edit self,
+  start: Size,
+  end: Size,
+  expiry: Expiry<K, V>,
+  edit out: List<Entry<K, V>>,
+) {
+  proved require start <= end <= @contents.size
+
+  var scratch: K? = none
+  for index in start..min(start + prefetch_distance, end) { @prefetch(index) }
+  for index in start..end {
+    if index + prefetch_distance < end { @prefetch(index + prefetch_distance) }
+    if index + 1 < end { @prefetch_chain(index + 1) }
+    @sweep_group(index, expiry, edit scratch, edit out)
+  }
+}
+
+// Like `split`, this goes from the last entry to the first, so it tests each just once.
+inline fn Groups.sweep_group(
+  edit self,
+  index: Size,
+  expiry: Expiry<K, V>,
+  edit scratch: K?,
+  edit out: List<Entry<K, V>>,
+) {
+  proved require index < @contents.size
+
+  var link = @groups.at(index).chain
+  while link != no_link {
+    (_, next) = @chains.step(link)
+    place = Place { group: index, at: lane_count + Int(link) }
+    if @has_expired(place, expiry, edit scratch) { out.push(@remove(place)) }
+    link = next
+  }
+
+  for lane in reverse 0..Int(@groups.at(index).used) {
+    place = Place { group: index, at: lane }
+    if @has_expired(place, expiry, edit scratch) { out.push(@remove(place)) }
+  }
 }
 
 inline fn Place.link(self) -> Link { u32(@at - lane_count) }

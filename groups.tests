@@ -34,3 +34,19 @@ test "a split clears the filter's bits for the entries that leave a chain" {
   expect groups.groups.at(0).filter & odd_bits == 0
   expect groups.groups.at(1).filter & ~odd_bits == 0
 }
+
+fn is_in_set(key: Int, _value: Int, set: Int) -> Bool { (set >> key) & 1 == 1 }
+
+test "a sweep removes just the expired entries, wherever they are in their group" {
+  count = lane_count + 3
+  for expired in 0..1 << count {
+    var groups = filled(count), removed = List<Entry<Int, Int>>()
+    groups.sweep(0, 2, Expiry { has_expired: is_in_set(_, _, expired) }, edit removed)
+    for key in 0..count {
+      is_gone = is_in_set(key, 0, expired)
+      expect removed.count(entry => entry.slot.value() == -key) == Int(is_gone)
+      expect groups.find(0, hash_for(key), key).map(place => groups.value(place))
+        == if is_gone { none } else { -key }
+    }
+  }
+}

@@ -10,6 +10,9 @@ pub data Entry<K: Hashable, V: Copy + Owned> { hash: u32, slot: Slot<K, V> }
 // An operation of a port can't take a function, but it can take a record that stores one.
 pub data Change<V, R> { apply: fn(edit V) -> R }
 
+// A sweep's test, stored in the same way.
+pub data Expiry<K, V> { has_expired: fn(K, V) -> Bool }
+
 pub inline fn Slot.new(key: K, take value: V) -> Slot<K, V> {
   if key.to_packed_key() is some(packed) { :packed(packed, value) } else { :whole(key, value) }
 }
@@ -54,6 +57,12 @@ pub inline fn Slot.visit<K: Hashable, V: Copy + Owned, E>(
     }
     :vacant => {}
   }
+}
+
+pub inline fn Slot.has_expired(self, expiry: Expiry<K, V>, edit scratch: K?) -> Bool {
+  var verdict = false
+  @visit(edit scratch, (key, value) => verdict = expiry.has_expired(key, value))
+  verdict
 }
 
 // The rest is only for claims.
