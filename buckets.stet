@@ -121,6 +121,13 @@ pub inline fn Buckets.value(self, place: Place) -> V {
   @groups.value(place)
 }
 
+pub fn Buckets.has_expired(self, place: Place, expiry: Expiry<K, V>) -> Bool {
+  proved require @has_place(place)
+
+  var scratch: K? = none
+  @groups.has_expired(place, expiry, edit scratch)
+}
+
 // Stores a value in an entry, and returns the one that was there.
 pub inline fn Buckets.replace_value(edit self, place: Place, take value: V) -> V {
   proved require @has_place(place)
@@ -213,6 +220,11 @@ pub fn Buckets.next_cursor(self, cursor: Cursor) -> Cursor {
   claim if @is_between_blocks(cursor) { @is_between_blocks(result) }
 
   cursor + (end_cursor >> @block_depth())
+}
+
+// Returns the cursor of the block that a position is in.
+pub fn Buckets.block_start(self, position: Cursor) -> Cursor {
+  position - (position & ((end_cursor >> @block_depth()) - 1))
 }
 
 // Whether an entry with this hash is in the block at `cursor`.

@@ -42,6 +42,18 @@ pub inline fn Slot.into_value(take self) -> V {
   }
 }
 
+pub fn Slot.into_key_and_value(take self) -> (K, V) {
+  match take self {
+    :whole(key, value) => (key, value)
+    :packed(packed, value) => {
+      var key: K? = none
+      K.from_packed_key(packed, edit key)
+      (key.take() else panic("it was just unpacked"), value)
+    }
+    :vacant => panic("the slot is in use")
+  }
+}
+
 // Calls `visit` with the entry. A packed key is unpacked in `scratch`, whose memory is reused.
 pub inline fn Slot.visit<K: Hashable, V: Copy + Owned, E>(
   self,

@@ -98,6 +98,14 @@ internal data Lookup<V> { value: V?, needs_help: Bool }
 // The entries that iteration reads while it holds a lock, and where it goes on from.
 internal data Batch<K: Hashable, V: Copy + Owned> { entries: List<Entry<K, V>>, next: Cursor }
 
+// What a sweep removes while it holds a lock, how many buckets it covers, and where it goes on
+// from.
+internal data Swept<K: Hashable, V: Copy + Owned> {
+  removed: List<Entry<K, V>>,
+  buckets: Size,
+  next: Cursor,
+}
+
 // How full one stripe is. `buckets` goes up by one for each bucket that's migrated.
 pub data Stats { entries: Size, buckets: Size, is_growing: Bool }
 
@@ -280,6 +288,28 @@ internal fn Stripe.batch_at(self, _route: Int, cursor: Cursor) -> Reading<Batch<
     answer: Batch { entries, next },
     unless_landed: if is_marked { @leaving?.ticket } else { none },
   }
+}
+
+// Removes the expired entries in one block. If one of them is leaving, it does nothing, and the
+// caller has to end that move first.
+internal fn Stripe.sweep_at(
+  edit self,
+  _route: Int,
+  cursor: Cursor,
+  expiry: Expiry<K, V>,
+) -> Attempt<Swept<K, V>> {
+  // A cursor from another map may be in the middle of a block.
+  start = @buckets.block_start(cursor)
+  if @leaving is some(leaving) and @buckets.is_in_block(start, leaving.hash) {
+    place = @buckets.find(leaving.hash, leaving.key) else panic("it was frozen")
+    if @buckets.has_expired(place, expiry) { return :blocked(leaving.ticket) }
+  }
+
+  :done(Swept {
+    removed: @buckets.sweep_at(start, expiry),
+    buckets: @buckets.count_buckets_at(start),
+    next: @buckets.next_cursor(start),
+  })
 }
 
 // Returns the entries that count toward growth. One that's leaving may already be gone.

@@ -17,7 +17,7 @@ import ./buckets { Buckets, Cursor, Policy, end_cursor, has_changed, lists_each_
 import ./chains { CacheLine, cache_line }
 import ./groups { Groups }
 import ./hashing { Secret, hash_of, route_of }
-import ./slots { Change, Entry, Name, name_of, names_tell_keys_apart }
+import ./slots { Change, Entry, Expiry, Name, name_of, names_tell_keys_apart }
 
 // Int, u64 and Text are keys already. For a type of your own, add each part that `==` compares:
 //
@@ -186,6 +186,54 @@ pub fn for_each<K: Hashable, V: Copy + Owned, E>(map: port Stripe<K, V>, visit: 
   }
 
   for entry in take postponed { entry.slot.visit(edit scratch, visit) }
+}
+
+// How far a sweep of one map has got. It holds nothing of the map's, so it may wait, go on in
+// another thread or be dropped.
+pub type Pass { stripe: Size = 0, cursor: Cursor = 0, is_finished: Bool = false }
+
+pub fn Pass.new() -> Pass { Pass {} }
+
+// The keys and values that one slice removed, in no particular order, and whether its pass is over.
+pub data SweepResult<K, V> { removed: List<(K, V)>, is_finished: Bool }
+
+// Takes the next slice of a pass, and removes the entries there that have expired. The slice covers
+// at least `budget` buckets, unless it finishes the pass, and README.md says how many more it may.
+// It holds a lock for one short block at a time, whatever the budget, and migrates nothing.
+//
+// An entry is tested and removed at one instant. `has_expired` is a named function with any of its
+// other arguments filled in, as in `is_idle(_, _, now)`. It runs with the stripe locked, so keep it
+// short. A panic in it ends the process.
+//
+// A finished pass has removed every entry that was there and expired from its start, unless another
+// call changed, moved or removed it first. One that's added or moved may be left for the next pass.
+pub fn sweep<K: Hashable, V: Copy + Owned>(
+  map: port Stripe<K, V>,
+  edit pass: Pass,
+  budget: Positive,
+  take has_expired: fn(K, V) -> Bool,
+) -> SweepResult<K, V> {
+  expiry = Expiry { has_expired }
+  stripe_count = map.count_stripes(0)
+  var removed = List<(K, V)>(), covered = 0
+  while not pass.is_finished and covered < budget {
+    swept = until_done(map, () => map.sweep_at(pass.stripe, pass.cursor, expiry))
+    covered += swept.buckets
+    pass.go_on_from(swept.next, stripe_count)
+    for entry in take swept.removed { removed.push(entry.slot.into_key_and_value()) }
+  }
+
+  SweepResult { removed, is_finished: pass.is_finished }
+}
+
+fn Pass.go_on_from(edit self, next: Cursor, stripe_count: Size) {
+  if next < end_cursor {
+    @cursor = next
+  } else if @stripe + 1 < stripe_count {
+    self = Pass { stripe: @stripe + 1 }
+  } else {
+    @is_finished = true
+  }
 }
 
 // Returns how full each stripe is. It looks at one stripe at a time, and migrates nothing.

@@ -99,6 +99,30 @@ pub fn choose_request(key_count: Int, below: fn(Int) -> Int) -> Request {
   }
 }
 
+pub fn is_below(_key: Int, value: Int, limit: Int) -> Bool { value < limit }
+
+// Takes slices until a pass is finished, and returns what they removed, sorted.
+pub fn finish_pass(
+  edit pass: stripedmap.Pass,
+  budget: stripedmap.Positive,
+  take has_expired: fn(Int, Int) -> Bool,
+) -> List<(Int, Int)> {
+  var removed = List<(Int, Int)>()
+  loop {
+    slice = stripedmap.sweep(Numbers, edit pass, budget, has_expired)
+    removed.extend(slice.removed)
+    if slice.is_finished { return removed.sorted() }
+  }
+}
+
+pub fn whole_pass(
+  budget: stripedmap.Positive,
+  take has_expired: fn(Int, Int) -> Bool,
+) -> List<(Int, Int)> {
+  var pass = stripedmap.Pass.new()
+  finish_pass(edit pass, budget, has_expired)
+}
+
 pub fn total_buckets() -> Int { stripedmap.stats(Numbers).sum(each => each.buckets) }
 
 // Leaves every stripe with at least `left` buckets still to migrate.
