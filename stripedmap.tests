@@ -1,6 +1,7 @@
 // These play a mover by hand, so that it can stop between any two steps.
 import ./tests/model {
-  Numbers, Request, call_map, call_model, entries_of, fill_until_growing, total_buckets, visited,
+  Numbers, Request, call_map, call_model, entries_of, fill_until_growing, is_below, total_buckets,
+  visited, whole_pass,
 }
 
 fn begin(from: Int, to: Int) -> (Ticket, Int) {
@@ -88,7 +89,7 @@ test "reading a key doesn't make its mover start again" {
 }
 
 type SmallKey = Int where 0 <= it < 6
-type Read = get(SmallKey) | size | stats | for_each
+type Read = get(SmallKey) | size | stats | for_each | sweep
 
 fn expect_reads(reads: [Read], model: Map<Int, Int>) {
   for each_read in reads {
@@ -97,6 +98,7 @@ fn expect_reads(reads: [Read], model: Map<Int, Int>) {
       :size => expect size(Numbers) == model.size
       :stats => expect stats(Numbers).sum(stripe => stripe.entries) == model.size
       :for_each => expect visited() == entries_of(model)
+      :sweep => expect whole_pass(1, is_below(_, _, 0)).is_empty()
     }
   }
 }
@@ -116,6 +118,49 @@ test "a move is decided at its first try whatever is read meanwhile, and each re
     is_free = call_model(edit model, :move(0, to)) == :move(:moved)
     expect arrive(ticket, to, value) == :done(if is_free { :landed } else { :occupied })
     expect_reads(late, model)
+  }
+}
+
+test "a stopped move doesn't shelter an expired entry, which is returned under just one key" {
+  with Numbers = new<Int, Int>(Options { stripes: each(1, 64) }) {
+    (from, to) = each((1, 2), (2, 1))
+    stage = each("begun", "refused", "landed")
+    for key in 10..10 + each(0, 1000) { insert(Numbers, key, 1) }
+    if stage == "refused" { insert(Numbers, to, 1) }
+    staying = visited()
+    insert(Numbers, from, 0)
+    (ticket, value) = begin(from, to)
+    if stage != "begun" {
+      expect arrive(ticket, to, value) == :done(if stage == "landed" { :landed } else { :occupied })
+    }
+
+    before = total_buckets()
+    expect whole_pass(1, is_below(_, _, 1)) == [(if stage == "landed" { to } else { from }, 0)]
+
+    // The mover wakes up, and can't bring the value back.
+    if stage == "begun" { expect arrive(ticket, to, value) == :done(:called_off) }
+    Numbers.end_move(ticket.source, ticket, stage == "landed")
+    expect visited() == staying and total_buckets() == before
+  }
+}
+
+test "a sweep doesn't remove a value that was refreshed after it moved, by its old entry" {
+  with Numbers = new<Int, Int>(Options { stripes: each(1, 64) }) {
+    insert(Numbers, 1, 0)
+    (ticket, value) = begin(1, 2)
+    expect arrive(ticket, 2, value) == :done(:landed)
+    insert(Numbers, 2, 5)
+    expect whole_pass(1, is_below(_, _, 1)).is_empty() and visited() == [(2, 5)]
+  }
+}
+
+test "a sweep removes the neighbors of a live entry that's moving, and lets its move go on" {
+  with Numbers = new<Int, Int>(Options { stripes: 1, max_load_percent: 800 }) {
+    from = each(0..32)
+    for key in 0..32 { insert(Numbers, key, Int(key == from)) }
+    (ticket, value) = begin(from, 99)
+    expect whole_pass(1, is_below(_, _, 1)).size == 31
+    expect arrive(ticket, 99, value) == :done(:landed) and visited() == [(99, 1)]
   }
 }
 

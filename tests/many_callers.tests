@@ -4,8 +4,8 @@ import cores
 import random
 import stripedmap { Options }
 import ./model {
-  Numbers, Request, call_map, call_model, choose_request, fill_until_growing, total_buckets,
-  visited,
+  Numbers, Request, call_map, call_model, choose_request, fill_until_growing, is_below,
+  total_buckets, visited, whole_pass,
 }
 
 type Few = Int where 1 <= it <= 3
@@ -130,5 +130,69 @@ test "iteration visits what stays exactly once, while others change the map" (
 
       caller
     }))
+  }
+}
+
+// What one caller did in a race.
+data Part { removed: List<(Int, Int)> = [], moved: stripedmap.MoveResult? = none, updates: Int = 0 }
+
+test "a move and a pass have just three endings, and a refused move shelters nothing" (
+  stripes: Few,
+  is_reversed: Bool,
+  is_occupied: Bool,
+) {
+  (a, b) = if is_reversed { (2, 1) } else { (1, 2) }
+  with Numbers = growing_map(stripes) {
+    stripedmap.insert(Numbers, a, 0)
+    if is_occupied { stripedmap.insert(Numbers, b, 1) }
+    parts = simulate(only: [], () => cores.map([0, 1], caller => {
+      if caller == 0 { return Part { moved: stripedmap.move(Numbers, a, b) } }
+      Part { removed: whole_pass(1, is_below(_, _, 1)) }
+    }))
+
+    (moved, removed, left) = (parts[0].moved, parts[1].removed, visited())
+    if is_occupied {
+      expect moved is some(:occupied | :missing) and removed == [(a, 0)] and left == [(b, 1)]
+    } else {
+      expect (moved == :missing and removed == [(a, 0)] and left.is_empty())
+        or (moved == :moved and removed == [(b, 0)] and left.is_empty())
+        or (moved == :moved and removed.is_empty() and left == [(b, 0)])
+    }
+  }
+}
+
+// A value is its first key, and 100 more for each time that it's been refreshed.
+fn is_fresh(edit value: Int) -> Bool { value >= 100 }
+
+test "passes and checks hand each expired value to one caller, while others refresh and move them" (
+  stripes: Few,
+  seed: u64,
+) {
+  var rng = random.new(seed)
+  plans = List.filled_by(2, _ => List.filled_by(6, _ => (rng.below(4), rng.below(6), rng.below(6))))
+  with Numbers = growing_map(stripes) {
+    // Nobody but the passes touches 6 and 7.
+    first = [0, 1, 2, 3, 6, 7]
+    for key in first { stripedmap.insert(Numbers, key, key) }
+    parts = simulate(only: [], () => cores.map([0, 1, 2, 3], caller => {
+      plan = plans.get(caller) else return Part { removed: whole_pass(1, is_below(_, _, 100)) }
+      var part = Part {}
+      for (kind, key, other) in plan {
+        match kind {
+          0 => part.updates += Int(stripedmap.update(Numbers, key, add(_, 100)))
+          1 => if stripedmap.check(Numbers, key, is_fresh) is :removed(value) {
+            part.removed.push((key, value))
+          }
+          else => _ = stripedmap.move(Numbers, key, other)
+        }
+      }
+
+      part
+    }))
+
+    (removed, left) = (parts.flat_map(part => part.removed), visited())
+    expect removed.all(((_, value)) => value < 100) and left.all(((key, _)) => key < 6)
+    expect (removed + left).map(((_, value)) => value % 100).sorted() == first[..]
+    expect left.sum(((_, value)) => value / 100) == parts.sum(part => part.updates)
   }
 }
