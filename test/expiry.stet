@@ -1,0 +1,136 @@
+// Checks the rules of expiry on real threads and at a real size.
+import cores
+import random
+import stripedmap { Options, Pass }
+
+locked port Numbers = stripedmap.Stripe<Int, Int>
+
+type Broken { rule: Text }
+
+Broken is Shown {
+  fn text(self) -> Text { "broken rule: {@rule}" }
+}
+
+fn check(is_kept: Bool, rule: Str) {
+  if not is_kept { fail Broken { rule } }
+}
+
+fn add(edit count: Int, more: Int) { count += more }
+fn is_below(_key: Int, value: Int, limit: Int) -> Bool { value < limit }
+
+// What one thread did.
+data Part {
+  added: List<Int> = [],
+  removed: List<(Int, Int)> = [],
+  slices: Int = 0,
+  updates: Int = 0,
+}
+
+locked port Parts = PartList { push, all }
+
+type PartList { parts: List<Part> = [] }
+
+fn PartList.push(edit self, take part: Part) { @parts.push(part) }
+fn PartList.all(self) -> List<Part> { @parts }
+
+// Unlike `cores.map`, this runs all the threads at once even if there are fewer cores.
+fn on_threads(count: Int, work: concurrent fn(Int) -> Part) -> List<Part> {
+  with Parts = PartList {} {
+    cores.each(count, thread => Parts.push(work(thread)))
+    Parts.all()
+  }
+}
+
+// Runs a whole pass, in which the values below `limit` have expired.
+fn run_pass(budget: stripedmap.Positive, limit: Int) -> Part {
+  var pass = Pass.new(), part = Part {}
+  loop {
+    slice = stripedmap.sweep(Numbers, edit pass, budget, is_below(_, _, limit))
+    part.removed.extend(slice.removed)
+    part.slices += 1
+    if slice.is_finished { return part }
+  }
+}
+
+fn remaining() -> List<(Int, Int)> {
+  var entries = List<(Int, Int)>()
+  stripedmap.for_each(Numbers, (key, value) => entries.push((key, value)))
+  entries
+}
+
+// Three threads refresh drawn keys, while two more each run a pass.
+fn refresh_while_sweeping(options: Options) {
+  key_count = 100_000
+  with Numbers = stripedmap.new<Int, Int>(options) {
+    for key in 0..key_count { stripedmap.insert(Numbers, key, 0) }
+    parts = on_threads(5, thread => {
+      if thread % 2 == 1 { return run_pass(100, 1) }
+      var rng = random.new(u64(thread)), updates = 0
+      for _ in 0..key_count {
+        updates += Int(stripedmap.update(Numbers, rng.below(key_count), add(_, 1)))
+      }
+
+      Part { updates }
+    })
+
+    (removed, left) = (parts.flat_map(part => part.removed), remaining())
+    check(removed.all(((_, value)) => value == 0), "only what has expired is removed")
+    check(left.all(((_, value)) => value != 0), "a pass leaves nothing that had expired")
+    check(
+      (removed + left).map(((key, _)) => key).sorted() == List.filled_by(key_count, key => key),
+      "each key is returned once, or else remains",
+    )
+    check(left.sum(((_, value)) => value) == parts.sum(part => part.updates), "no refresh is lost")
+  }
+}
+
+// Two threads keep adding expired values and moving them among a few keys, while two more sweep.
+fn move_while_sweeping(options: Options) {
+  (rounds, key_count) = (50_000, 8)
+  with Numbers = stripedmap.new<Int, Int>(options) {
+    parts = on_threads(4, thread => {
+      var rng = random.new(u64(thread)), part = Part {}
+      for round in 0..rounds {
+        if thread < 2 {
+          value = 2 * round + thread
+          if stripedmap.insert_new(Numbers, rng.below(key_count), value) { part.added.push(value) }
+          for _ in 0..3 {
+            _ = stripedmap.move(Numbers, rng.below(key_count), rng.below(key_count))
+          }
+        } else {
+          part.removed.extend(run_pass(1, 2 * rounds).removed)
+        }
+      }
+
+      part
+    })
+
+    found = (parts.flat_map(part => part.removed) + remaining()).map(((_, value)) => value)
+    check(
+      found.sorted() == parts.flat_map(part => part.added).sorted(),
+      "a value is returned once, or else remains, even if it was being moved",
+    )
+  }
+}
+
+// README.md gives this for the default options.
+const most_over_budget = 1023
+
+fn sweep_emptied_map() {
+  (peak, budget) = (2_000_000, 1000)
+  with Numbers = stripedmap.new<Int, Int>() {
+    for key in 0..peak { stripedmap.insert(Numbers, key, 0) }
+    for key in 10..peak { stripedmap.remove(Numbers, key) }
+    buckets = stripedmap.stats(Numbers).sum(each => each.buckets)
+    Part { removed, slices, .. } = run_pass(budget, 0)
+    check(removed.is_empty(), "only what has expired is removed")
+    check(slices <= buckets / budget + 1, "a slice covers at least its budget")
+    check(slices * (budget + most_over_budget) >= buckets, "empty buckets count toward a budget")
+  }
+}
+
+fn main() {
+  for stripes in [1, 64] { refresh_while_sweeping(Options { stripes }) }
+  for stripes in [1, 2, 8] { move_while_sweeping(Options { stripes }) }
+  sweep_emptied_map()
+}
