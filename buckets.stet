@@ -9,7 +9,9 @@
 part proofs/buckets
 
 import ./chains { Seat, has_seat, item_at, with_item }
-import ./groups { Depth, Groups, Mark, Place, count_in, is_split, max_depth, swap_removed }
+import ./groups {
+  Depth, Groups, Mark, Place, count_in, is_split, is_swept, max_depth, swap_removed,
+}
 import ./hashing { Hashable }
 import ./slots { Change, Entry, Expiry, Name, Slot, name_of }
 
@@ -123,7 +125,13 @@ pub inline fn Buckets.value(self, place: Place) -> V {
 
 pub fn Buckets.has_expired(self, place: Place, expiry: Expiry<K, V>) -> Bool {
   proved require @has_place(place)
+  spec name = @entry(place).name()
+  claim (any entry in @entries { entry.name() == name }) and every entry in @entries {
+    if entry.name() == name { result == expiry.applies_to(entry.slot) }
+  }
 
+  proof is_stored(@entries, @groups.contents, @bucket_count, @group_bits, @groups.seat(place))
+  proof is_only_one_of_its_name(@entries, @entry(place))
   var scratch: K? = none
   @groups.has_expired(place, expiry, edit scratch)
 }
@@ -224,6 +232,9 @@ pub fn Buckets.next_cursor(self, cursor: Cursor) -> Cursor {
 
 // Returns the cursor of the block that a position is in.
 pub fn Buckets.block_start(self, position: Cursor) -> Cursor {
+  claim result <= position and @is_between_blocks(result)
+  claim if @is_between_blocks(position) { result == position }
+
   position - (position & ((end_cursor >> @block_depth()) - 1))
 }
 
@@ -264,8 +275,14 @@ inline fn Buckets.copy_block(self, block: Size, edit out: List<Entry<K, V>>) {
 
 // Removes the expired entries in the block at `cursor`, and returns them.
 pub fn Buckets.sweep_at(edit self, cursor: Cursor, expiry: Expiry<K, V>) -> List<Entry<K, V>> {
+  proved require @is_between_blocks(cursor)
+  spec end = cursor + (end_cursor >> (old self).block_depth())
+  claim @has_swept(old self, cursor, end, expiry, result)
+  claim @bucket_count == old @bucket_count and @depth == old @depth
+
   var removed = List<Entry<K, V>>()
   block = Int(u32(cursor).reverse_bits())
+  proof halves_make_range(self, cursor)
   @sweep_block(block, expiry, edit removed)
   @sweep_block(block + (1 << @block_depth()), expiry, edit removed)
   removed
@@ -277,11 +294,31 @@ inline fn Buckets.sweep_block(
   expiry: Expiry<K, V>,
   edit out: List<Entry<K, V>>,
 ) {
-  start = block << @block_bits
-  end = min(start + (1 << @block_bits), @groups.count())
-  if start >= end { return }
+  claim every entry: Entry<K, V> {
+    is_in_it = group_for(entry.hash, @bucket_count, @group_bits) >> @block_bits == block
+    gone = if is_in_it and expiry.applies_to(entry.slot) {
+      (old @entries).count_of(entry)
+    } else {
+      0
+    }
+
+    @entries.count_of(entry) == (old @entries).count_of(entry) - gone
+      and out.count_of(entry) == (old out).count_of(entry) + gone
+  }
+
+  claim @bucket_count == old @bucket_count and @depth == old @depth
+
+  end = min((block + 1) << @block_bits, @groups.count())
+  start = min(block << @block_bits, end)
+  proof block_has_groups(self, block, start, end)
+  spec (contents, earlier) = (@groups.contents, out)
   before = out.size
   @groups.sweep(start, end, expiry, edit out)
+  proof sweeps_a_range(
+    @entries, contents, @groups.contents, earlier, out, @bucket_count, @group_bits, start, end,
+    expiry,
+  )
+  @entries = proof_only(without_added(@entries, earlier, out))
   @size -= out.size - before
 }
 
@@ -533,5 +570,22 @@ pub spec fn Buckets.are_entries_from(self, start: Int, end: Int, list: [Entry<K,
   every entry: Entry<K, V> {
     list.count_of(entry)
       == if start <= @position_of(entry.hash) < end { @entries.count_of(entry) } else { 0 }
+  }
+}
+
+// Whether just the expired entries whose positions are from `start` up to `end` have left an
+// earlier table, and `removed` has just those.
+pub spec fn Buckets.has_swept(
+  self,
+  before: Buckets<K, V>,
+  start: Int,
+  end: Int,
+  expiry: Expiry<K, V>,
+  removed: [Entry<K, V>],
+) -> Bool {
+  every entry: Entry<K, V> {
+    goes = start <= before.position_of(entry.hash) < end and expiry.applies_to(entry.slot)
+    removed.count_of(entry) == (if goes { before.entries.count_of(entry) } else { 0 })
+      and @entries.count_of(entry) == (if goes { 0 } else { before.entries.count_of(entry) })
   }
 }

@@ -118,6 +118,7 @@ pub inline fn Chains.value(self, link: Link) -> V {
 
 pub inline fn Chains.has_expired(self, link: Link, expiry: Expiry<K, V>, edit scratch: K?) -> Bool {
   proved require @is_in_use(link)
+  claim result == expiry.applies_to(@entry(link).slot)
 
   @nodes.at(link).slot.has_expired(expiry, edit scratch)
 }

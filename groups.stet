@@ -151,6 +151,7 @@ pub inline fn Groups.has_expired(
   edit scratch: K?,
 ) -> Bool {
   proved require @has_place(place)
+  claim result == expiry.applies_to(@entry(place).slot)
 
   if place.at < lane_count {
     @groups.at(place.group).lanes[place.at].has_expired(expiry, edit scratch)
@@ -358,10 +359,31 @@ pub fn Groups.sweep(
   edit out: List<Entry<K, V>>,
 ) {
   proved require start <= end <= @contents.size
+  claim is_swept(old @contents, @contents, start, end, expiry) and @marks == old @marks
+  claim every entry: Entry<K, V> {
+    out.count_of(entry)
+      == (old out).count_of(entry)
+        + if expiry.applies_to(entry.slot) {
+          count_in((old @contents)[start..end], entry)
+        } else {
+          0
+        }
+  }
 
   var scratch: K? = none
   for index in start..min(start + prefetch_distance, end) { @prefetch(index) }
   for index in start..end {
+    invariant is_swept(old @contents, @contents, start, index, expiry) and @marks == old @marks
+    invariant every entry: Entry<K, V> {
+      out.count_of(entry)
+        == (old out).count_of(entry)
+          + if expiry.applies_to(entry.slot) {
+            count_in((old @contents)[start..index], entry)
+          } else {
+            0
+          }
+    }
+
     if index + prefetch_distance < end { @prefetch(index + prefetch_distance) }
     if index + 1 < end { @prefetch_chain(index + 1) }
     @sweep_group(index, expiry, edit scratch, edit out)
@@ -377,19 +399,47 @@ inline fn Groups.sweep_group(
   edit out: List<Entry<K, V>>,
 ) {
   proved require index < @contents.size
+  spec before = (old @contents)[index]
+  spec earlier = old out
+  claim identical(@contents, (old @contents).with_item_at(index, @contents[index]))
+    and @marks == old @marks
+  claim every entry: Entry<K, V> {
+    gone = if expiry.applies_to(entry.slot) { before.count_of(entry) } else { 0 }
+    @contents[index].count_of(entry) == before.count_of(entry) - gone
+      and out.count_of(entry) == earlier.count_of(entry) + gone
+  }
 
+  spec var left = before.size
   var link = @groups.at(index).chain
   while link != no_link {
+    invariant @contents.size == old @contents.size and @marks == old @marks
+    invariant identical(@contents, (old @contents).with_item_at(index, @contents[index]))
+    invariant is_swept_from(before, @contents[index], earlier, out, left, expiry)
+    invariant min(lane_count, @contents[index].size) <= left <= @contents[index].size
+    invariant link == link_below(@chains.links[index], left - lane_count)
+
+    spec left -= 1
     (_, next) = @chains.step(link)
+    proof sweep_goes_on(before, @contents[index], earlier, out, left, expiry)
     place = Place { group: index, at: lane_count + Int(link) }
+    prove @seat(place) == Seat { list: index, position: left }
     if @has_expired(place, expiry, edit scratch) { out.push(@remove(place)) }
     link = next
   }
 
   for lane in reverse 0..Int(@groups.at(index).used) {
+    invariant @contents.size == old @contents.size and @marks == old @marks
+    invariant identical(@contents, (old @contents).with_item_at(index, @contents[index]))
+    invariant is_swept_from(before, @contents[index], earlier, out, lane, expiry)
+    invariant lane <= @contents[index].size
+
+    proof sweep_goes_on(before, @contents[index], earlier, out, lane, expiry)
     place = Place { group: index, at: lane }
+    prove @seat(place) == Seat { list: index, position: lane }
     if @has_expired(place, expiry, edit scratch) { out.push(@remove(place)) }
   }
+
+  proof sweep_ends(before, @contents[index], earlier, out, expiry)
 }
 
 inline fn Place.link(self) -> Link { u32(@at - lane_count) }
@@ -522,6 +572,26 @@ pub spec fn is_split<K: Hashable, V: Copy + Owned>(
       now[low].count_of(entry) == before[low].count_of(entry) - moved
         and now[high].count_of(entry) == before[high].count_of(entry) + moved
     }
+}
+
+// Whether the expired entries have left the groups from `start` up to `end`, with no other change.
+pub spec fn is_swept<K: Hashable, V: Copy + Owned>(
+  before: [[Entry<K, V>]],
+  now: [[Entry<K, V>]],
+  start: Int,
+  end: Int,
+  expiry: Expiry<K, V>,
+) -> Bool {
+  now.size == before.size and every index, held in now {
+    every entry: Entry<K, V> {
+      held.count_of(entry)
+        == if start <= index < end and expiry.applies_to(entry.slot) {
+          0
+        } else {
+          before[index].count_of(entry)
+        }
+    }
+  }
 }
 
 pub spec fn count_in<T: Exact>(lists: [[T]], item: T) -> Int {

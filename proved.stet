@@ -2,7 +2,8 @@
 // make the real calls on one of their own. Nothing provides it, so they hold whatever each step
 // answers, and so whatever other threads do between the steps. Users can't import this file.
 import ./buckets { Cursor, end_cursor }
-import ./stripedmap { Stripe }
+import ./slots { Expiry }
+import ./stripedmap { Pass, Positive, Stripe }
 
 pub locked port Steps = Stripe<Int, Int>
 
@@ -116,6 +117,53 @@ pub fn meets_key_once(states: [Stripe<Int, Int>], key: Int) -> ProofOnly<Bool> {
   proof_only(met <= 1)
 }
 
+fn is_below(_key: Int, value: Int, limit: Int) -> Bool { value < limit }
+
+pub fn take_slice(edit pass: Pass, budget: Positive, limit: Int) {
+  // A sweep takes no step that can migrate.
+  claim never uses Steps except [
+    Steps.count_stripes,
+    Steps.sweep_at,
+    Steps.decide_move,
+    Steps.end_move,
+  ]
+
+  // It calls off only a move that was in its way, which is one of an expired entry.
+  claim before Steps.decide_move(_, ticket) {
+    last Steps.sweep_at returned :blocked(met) and met == ticket
+  }
+
+  _ = stripedmap.sweep(Steps, edit pass, budget, is_below(_, _, limit))
+}
+
+// Follows a cursor through a stripe, as a pass does, until it removes a key. Each step finds the
+// stripe in the next of `states`, and is taken again if it's blocked.
+pub fn removes_expired_key(states: [Stripe<Int, Int>], key: Int, limit: Int) -> ProofOnly<Bool> {
+  proved require every at in 1..states.size { states[at].can_follow(states[at - 1]) }
+  proved require every state in states { state.value_of(key) is some(value) and value < limit }
+
+  // The cursor can't reach the end and leave an expired key behind, however the stripe grows.
+  claim result
+
+  var cursor: Cursor = 0
+  for at, state in states {
+    invariant if at == 0 {
+      cursor == 0
+    } else {
+      states[at - 1].is_between_blocks(cursor) and cursor <= states[at - 1].position_of(key)
+    }
+
+    var stripe = copy state
+    :done(swept) =
+      stripe.sweep_at(0, cursor, Expiry { has_expired: is_below(_, _, limit) }) else continue
+    if swept.removed.any(entry => entry.slot.has_key(key, none)) { return proof_only(true) }
+    cursor = swept.next
+    if cursor == end_cursor { return proof_only(false) }
+  }
+
+  proof_only(true)
+}
+
 // An importer's proofs take in this package's at its own types. These show that they carry over to
 // a key with several parts or a refined one, and to values whose `==` isn't `identical`.
 pub data Seat { row: Int, name: Text }
@@ -131,16 +179,35 @@ pub type Player = Text where it.size > 0
 
 pub locked port Prices = Stripe<Seat, Map<Text, F64>>
 pub locked port Scores = Stripe<Player, F64>
+pub locked port Tokens = Stripe<Text, Int>
 
 fn raise(edit score: F64, by: F64) { score += by }
 
-pub fn use_other_types(seat: Seat, player: Player) -> Int {
+fn lower(edit score: F64, by: F64) -> Bool {
+  score -= by
+  score > 0.0
+}
+
+fn is_unsold(seat: Seat, prices: Map<Text, F64>) -> Bool { prices.size < seat.row }
+fn has_lost(_player: Player, score: F64) -> Bool { score < 0.0 }
+
+// This one may panic, as an importer's may.
+fn is_stale(token: Str, uses_left: Int, now: Int) -> Bool { uses_left + token.size < now }
+
+pub fn use_other_types(seat: Seat, player: Player, now: Int) -> Int {
   claim result >= 0
 
-  with Prices = stripedmap.new<Seat, Map<Text, F64>>(), Scores = stripedmap.new<Player, F64>() {
+  with Prices = stripedmap.new<Seat, Map<Text, F64>>(),
+      Scores = stripedmap.new<Player, F64>(),
+      Tokens = stripedmap.new<Text, Int>() {
     stripedmap.insert(Prices, seat, Map<Text, F64>())
     stripedmap.insert<Player, F64>(Scores, player, 1.0)
     _ = stripedmap.update<Player, F64>(Scores, player, raise(_, 1.0))
+    _ = stripedmap.check<Player, F64>(Scores, player, lower(_, 1.0))
+    var passes = [Pass.new(); 3]
+    _ = stripedmap.sweep(Prices, edit passes[0], 1, is_unsold)
+    _ = stripedmap.sweep<Player, F64>(Scores, edit passes[1], 1, has_lost)
+    _ = stripedmap.sweep(Tokens, edit passes[2], 1, is_stale(_, _, now))
     stripedmap.size(Prices) + stripedmap.size(Scores)
   }
 }

@@ -72,6 +72,8 @@ pub inline fn Slot.visit<K: Hashable, V: Copy + Owned, E>(
 }
 
 pub inline fn Slot.has_expired(self, expiry: Expiry<K, V>, edit scratch: K?) -> Bool {
+  claim result == expiry.applies_to(self)
+
   var verdict = false
   @visit(edit scratch, (key, value) => verdict = expiry.has_expired(key, value))
   verdict
@@ -88,6 +90,25 @@ pub fn Change.applied_to<V: Copy + Owned, R: Plain>(self, value: V) -> V {
 pub fn Change.answer_for<V: Copy + Owned, R: Plain>(self, value: V) -> R {
   var changed = copy value
   @apply(edit changed)
+}
+
+pub spec fn Expiry.applies_to<K: Hashable, V: Copy + Owned>(self, slot: Slot<K, V>) -> Bool {
+  @verdict_on(slot) is some(true)
+}
+
+// What a sweep's test says of the key and the value in a slot. It's optional so that a proof
+// needn't know that the test returns.
+pub fn Expiry.verdict_on<K: Hashable, V: Copy + Owned>(self, slot: Slot<K, V>) -> Bool? {
+  match slot {
+    :whole(key, value) => @has_expired(key, value)
+    :packed(packed, value) => {
+      var unpacked: K? = none
+      K.from_packed_key(packed, edit unpacked)
+      key = try unpacked
+      @has_expired(key, value)
+    }
+    :vacant => none
+  }
 }
 
 // What tells one entry from another.

@@ -298,6 +298,58 @@ internal fn Stripe.sweep_at(
   cursor: Cursor,
   expiry: Expiry<K, V>,
 ) -> Attempt<Swept<K, V>> {
+  claim @buckets.bucket_count == old @buckets.bucket_count
+
+  // Only a move of an entry that has expired gets in its way.
+  claim if result is :blocked(ticket) {
+    identical(self, old self)
+      and @leaving is some(leaving)
+      and leaving.ticket == ticket
+      and any entry in @buckets.entries {
+        entry.name() == leaving.name() and expiry.applies_to(entry.slot)
+      }
+  }
+
+  // It removes and returns just the expired entries in its range, once each.
+  claim if result is :done(swept) and (old self).is_between_blocks(cursor) {
+    cursor < swept.next
+      and @is_between_blocks(swept.next)
+      and @buckets.has_swept(old @buckets, cursor, swept.next, expiry, swept.removed)
+  }
+
+  // So no key in its range is passed over.
+  claim if result is :done(swept) and (old self).is_between_blocks(cursor) {
+    every key: K {
+      if (old self).value_of(key) is not none
+          and cursor <= (old self).position_of(key) < swept.next {
+        any entry in old @buckets.entries {
+          entry.name() == @name(key)
+            and identical(entry.value(), (old self).value_of(key))
+            and if expiry.applies_to(entry.slot) {
+              any other in swept.removed { identical(other, entry) }
+            }
+        }
+      }
+    }
+  }
+
+  // From any cursor, an entry is removed only for the value that it has now, and is then gone.
+  claim if result is :done(swept) {
+    every entry in swept.removed {
+      expiry.applies_to(entry.slot)
+        and identical(entry.value(), value_in(old @buckets.entries, entry.name()))
+        and value_in(@buckets.entries, entry.name()) is none
+    }
+  }
+
+  // No key loses its value, or gets another, unless it's returned.
+  claim if result is :done(swept) {
+    every key: K {
+      identical(@value_of(key), (old self).value_of(key))
+        or any entry in swept.removed { entry.name() == @name(key) }
+    }
+  }
+
   // A cursor from another map may be in the middle of a block.
   start = @buckets.block_start(cursor)
   if @leaving is some(leaving) and @buckets.is_in_block(start, leaving.hash) {
@@ -305,11 +357,11 @@ internal fn Stripe.sweep_at(
     if @buckets.has_expired(place, expiry) { return :blocked(leaving.ticket) }
   }
 
-  :done(Swept {
-    removed: @buckets.sweep_at(start, expiry),
-    buckets: @buckets.count_buckets_at(start),
-    next: @buckets.next_cursor(start),
-  })
+  spec before = @buckets
+  (buckets, next) = (@buckets.count_buckets_at(start), @buckets.next_cursor(start))
+  removed = @buckets.sweep_at(start, expiry)
+  proof sweeps_each_key(before, @buckets, start, next, expiry, removed)
+  :done(Swept { removed, buckets, next })
 }
 
 // Returns the entries that count toward growth. One that's leaving may already be gone.

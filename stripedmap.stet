@@ -13,7 +13,9 @@ pub module
 
 part stripe, moves
 
-import ./buckets { Buckets, Cursor, Policy, end_cursor, has_changed, lists_each_key_once, value_in }
+import ./buckets {
+  Buckets, Cursor, Policy, end_cursor, has_changed, lists_each_key_once, sweeps_each_key, value_in,
+}
 import ./chains { CacheLine, cache_line }
 import ./groups { Groups }
 import ./hashing { Secret, hash_of, route_of }

@@ -499,3 +499,161 @@ proof fn halves_make_range<K: Hashable, V: Copy + Owned>(table: Buckets<K, V>, c
     )
   }
 }
+
+// Sweeps.
+
+proof fn is_only_one_of_its_name<K: Hashable, V: Copy + Owned>(
+  entries: [Entry<K, V>],
+  own: Entry<K, V>,
+) {
+  require has_each_key_once(entries), entries.count_of(own) > 0
+  claim any entry in entries { identical(entry, own) }
+  claim every entry in entries {
+    if entry.name() == own.name() { identical(entry, own) }
+  }
+
+  count_of_identical(entries, own)
+}
+
+// A block has the groups from `start` up to `end`, which are none if it doesn't exist yet.
+proof fn block_has_groups<K: Hashable, V: Copy + Owned>(
+  table: Buckets<K, V>,
+  block: Size,
+  start: Int,
+  end: Int,
+) {
+  require end == min((block + 1) << table.block_bits, table.groups.contents.size)
+  require start == min(block << table.block_bits, end)
+  claim every hash: u32 {
+    group = group_for(hash, table.bucket_count, table.group_bits)
+    (start <= group < end) == (group >> table.block_bits == block)
+  } by {
+    mark_leads_to_bucket(hash, table.depth, table.bucket_count, table.group_bits)
+  }
+}
+
+// The items that weren't added to a list as it went from `earlier` to `out`.
+spec fn without_added<T: Exact>(items: [T], earlier: [T], out: [T]) -> [T] {
+  opaque
+  items.filter(item => out.count_of(item) == earlier.count_of(item))
+}
+
+proof fn sweeps_a_range<K: Hashable, V: Copy + Owned>(
+  entries: [Entry<K, V>],
+  before: [[Entry<K, V>]],
+  now: [[Entry<K, V>]],
+  earlier: [Entry<K, V>],
+  out: [Entry<K, V>],
+  count: Size,
+  bits: GroupBits,
+  start: Int,
+  end: Int,
+  expiry: Expiry<K, V>,
+) {
+  require is_laid_out(entries, before, count, bits), has_each_key_once(entries)
+  require 0 <= start <= end <= before.size, is_swept(before, now, start, end, expiry)
+  require every entry: Entry<K, V> {
+    out.count_of(entry)
+      == earlier.count_of(entry)
+        + if expiry.applies_to(entry.slot) { count_in(before[start..end], entry) } else { 0 }
+  }
+
+  spec after = without_added(entries, earlier, out)
+  claim is_laid_out(after, now, count, bits) and has_each_key_once(after)
+  claim after.size + out.size == entries.size + earlier.size
+  claim every entry: Entry<K, V> {
+    goes = start <= group_for(entry.hash, count, bits) < end and expiry.applies_to(entry.slot)
+    gone = if goes { entries.count_of(entry) } else { 0 }
+    after.count_of(entry) == entries.count_of(entry) - gone
+      and out.count_of(entry) == earlier.count_of(entry) + gone
+  }
+
+  prove every entry: Entry<K, V> {
+    goes = start <= group_for(entry.hash, count, bits) < end and expiry.applies_to(entry.slot)
+    out.count_of(entry) == earlier.count_of(entry) + if goes { entries.count_of(entry) } else { 0 }
+  } by {
+    range_has_its_entries(entries, before, count, bits, start, end, entry)
+  }
+
+  prove every entry: Entry<K, V> {
+    after.count_of(entry)
+      == if out.count_of(entry) == earlier.count_of(entry) { entries.count_of(entry) } else { 0 }
+  }
+
+  prove every entry: Entry<K, V> {
+    after.count_of(entry) + out.count_of(entry) == entries.count_of(entry) + earlier.count_of(entry)
+  }
+
+  permutation_size(after + out, entries + earlier)
+}
+
+// What a sweep has done to each key.
+pub proof fn sweeps_each_key<K: Hashable, V: Copy + Owned>(
+  before: Buckets<K, V>,
+  now: Buckets<K, V>,
+  start: Int,
+  end: Int,
+  expiry: Expiry<K, V>,
+  removed: [Entry<K, V>],
+) {
+  require now.has_swept(before, start, end, expiry, removed)
+  claim every entry in removed {
+    expiry.applies_to(entry.slot)
+      and start <= before.position_of(entry.hash) < end
+      and (any other in before.entries { identical(other, entry) })
+      and identical(entry.value(), value_in(before.entries, entry.name()))
+      and value_in(now.entries, entry.name()) is none
+  } by {
+    count_of_identical(removed, entry)
+    is_only_one_of_its_name(before.entries, entry)
+    value_is_of_its_entry(before.entries, entry.name())
+    value_is_of_its_entry(now.entries, entry.name())
+  }
+
+  claim every name: Name<K> {
+    identical(value_in(now.entries, name), value_in(before.entries, name))
+      or any entry in removed { entry.name() == name }
+  } by {
+    value_is_of_its_entry(before.entries, name)
+    value_is_of_its_entry(now.entries, name)
+  }
+
+  claim every name: Name<K> {
+    if value_in(before.entries, name) is not none and start <= before.position_of(name.hash) < end {
+      any entry in before.entries {
+        entry.name() == name
+          and identical(entry.value(), value_in(before.entries, name))
+          and if expiry.applies_to(entry.slot) {
+            any other in removed { identical(other, entry) }
+          }
+      }
+    }
+  } by {
+    value_is_of_its_entry(before.entries, name)
+  }
+
+  prove every entry in before.entries {
+    if start <= before.position_of(entry.hash) < end and expiry.applies_to(entry.slot) {
+      any other in removed { identical(other, entry) }
+    }
+  } by {
+    count_of_identical(before.entries, entry)
+    count_of_identical(removed, entry)
+  }
+
+  prove every entry in now.entries {
+    any other in before.entries { identical(other, entry) }
+  } by {
+    count_of_identical(now.entries, entry)
+    count_of_identical(before.entries, entry)
+  }
+
+  prove every entry in before.entries {
+    (any other in now.entries { identical(other, entry) })
+      or any other in removed { identical(other, entry) }
+  } by {
+    count_of_identical(before.entries, entry)
+    count_of_identical(now.entries, entry)
+    count_of_identical(removed, entry)
+  }
+}

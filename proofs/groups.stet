@@ -92,6 +92,69 @@ proof fn split_ends<K: Hashable, V: Copy + Owned>(
   claim is_split(before, now, low, high, leaves)
 }
 
+// Whether a sweep has dealt with all but the first `left` entries of a group. The group has gone
+// from `before` to `now`, and the list of removed entries from `earlier` to `out`.
+spec fn is_swept_from<K: Hashable, V: Copy + Owned>(
+  before: [Entry<K, V>],
+  now: [Entry<K, V>],
+  earlier: [Entry<K, V>],
+  out: [Entry<K, V>],
+  left: Int,
+  expiry: Expiry<K, V>,
+) -> Bool {
+  opaque
+  0 <= left <= now.size
+    and (every position in left..now.size { not expiry.applies_to(now[position].slot) })
+    and every entry: Entry<K, V> {
+      gone = out.count_of(entry) - earlier.count_of(entry)
+      now.count_of(entry) == before.count_of(entry) - gone
+        and (gone == 0 or expiry.applies_to(entry.slot))
+    }
+}
+
+proof fn sweep_goes_on<K: Hashable, V: Copy + Owned>(
+  before: [Entry<K, V>],
+  now: [Entry<K, V>],
+  earlier: [Entry<K, V>],
+  out: [Entry<K, V>],
+  position: Int,
+  expiry: Expiry<K, V>,
+) {
+  require 0 <= position < now.size, is_swept_from(before, now, earlier, out, position + 1, expiry)
+  claim if expiry.applies_to(now[position].slot) {
+    is_swept_from(
+      before,
+      swap_removed(now, position),
+      earlier,
+      out + [now[position]],
+      position,
+      expiry,
+    )
+  } else {
+    is_swept_from(before, now, earlier, out, position, expiry)
+  }
+
+  prove every entry: Entry<K, V> {
+    swap_removed(now, position).count_of(entry)
+      == now.count_of(entry) - Int(identical(entry, now[position]))
+  }
+}
+
+proof fn sweep_ends<K: Hashable, V: Copy + Owned>(
+  before: [Entry<K, V>],
+  now: [Entry<K, V>],
+  earlier: [Entry<K, V>],
+  out: [Entry<K, V>],
+  expiry: Expiry<K, V>,
+) {
+  require is_swept_from(before, now, earlier, out, 0, expiry)
+  claim every entry: Entry<K, V> {
+    gone = if expiry.applies_to(entry.slot) { before.count_of(entry) } else { 0 }
+    now.count_of(entry) == before.count_of(entry) - gone
+      and out.count_of(entry) == earlier.count_of(entry) + gone
+  }
+}
+
 spec fn Group.lane_entries(self) -> [Entry<K, V>] {
   opaque
 
