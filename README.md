@@ -25,7 +25,7 @@ fn main() {
 }
 ```
 
-demo/main.stet is a longer example, with a table of sessions. `stet run demo/main.stet` runs it.
+demo/main.stet is a longer example, with a table of sessions that expire. `stet run demo/main.stet` runs it.
 
 | Call | What it does |
 |-|-|
@@ -38,15 +38,52 @@ demo/main.stet is a longer example, with a table of sessions. `stet run demo/mai
 | `check(map, key, stays)` | Like `update`, but `stays` also says whether the entry stays, and if not it's removed at the same instant. Returns `:missing`, `:kept(copy)` or `:removed(value)`, with the value as changed. **A panic in `stays` ends the process.** |
 | `move(map, from, to)` | Moves a value to a free key atomically. Returns `:moved`, or else `:missing` or `:occupied` with nothing changed. |
 | `for_each(map, visit)` | Visits copies of the entries with no lock held, so `visit` may change the map. It isn't a snapshot, unless you put it inside `atomic Visits { … }`, which holds up every other caller. |
+| `sweep(map, edit pass, budget, has_expired)` | Takes the next slice of a pass, which `Pass.new()` starts, and removes the expired entries there. Returns their keys and values as `removed`, and `is_finished`. **A panic in `has_expired` ends the process.** |
 | `size(map)`, `stats(map)` | Count the entries, or each stripe's entries and buckets, one stripe at a time. |
 
-A key is an Int, a u64, a Text or a type of yours that's `Hashable`, as stripedmap.stet shows. Buckets are picked by SipHash with a random secret, so keys may come from outside. A key has to equal itself: a value that's stored or moved under a key with a NaN in it can't be looked up or removed. A value is anything that can be copied.
+A key is an Int, a u64, a Text or a type of yours that's `Hashable`, as stripedmap.stet shows. Buckets are picked by SipHash with a random secret, so keys may come from outside. A key has to equal itself: a value that's stored or moved under a key with a NaN in it can't be looked up, and only a sweep can remove it. A value is anything that can be copied.
+
+## Expiry
+Iterating and then removing would throw out a session that's refreshed in between. `check` and `sweep` test an entry and remove it at one instant, so they never do.
+
+```stet
+import local/stripedmap
+
+// Each session's value is the time when it expires.
+locked port Sessions = stripedmap.Stripe<Text, Moment>
+
+fn renew(edit expires: Moment, now: Moment) -> Bool {
+  if expires <= now { return false }
+  expires = now + 30m
+  true
+}
+
+fn resume_session(token: Str) -> Bool {
+  stripedmap.check(Sessions, token, renew(_, Clock.now())) is :kept(_)
+}
+
+fn has_expired(_token: Str, expires: Moment, now: Moment) -> Bool { expires <= now }
+
+fn expire_sessions() {
+  var pass = stripedmap.Pass.new()
+  loop {
+    slice = stripedmap.sweep(Sessions, edit pass, 1000, has_expired(_, _, Clock.now()))
+    for (_, expires) in slice.removed { Log.line("a session expired at {expires}") }
+    if slice.is_finished { return }
+  }
+}
+```
+
+- **A pass** is a small plain value that holds nothing of the map's. Between slices it may wait, go on in another thread or be dropped, and the budget and the test may change. Several may run at once, also beside an iteration or from its visitor. A pass is for one map, and on another it may miss entries.
+- **A finished pass** has removed every entry that was there and expired from its start, unless another call changed, moved or removed it first. One that's added or moved meanwhile may be left for the next pass. A further slice does nothing.
+- **The budget** is a number of buckets, empty or not, and is at least 1. A slice covers at least that many, unless it finishes the pass. **With the default options it goes over by at most 1,023 buckets.** With any options, it goes over by at most 102,400 / `max_load_percent`, or 1 if that's more, and never by more than 16,383. However large the budget, it holds a lock for only one block of buckets at a time.
+- **If a task is stopped in the middle of a slice,** as by a limit on its memory, the expired entries that the slice had removed are dropped with it. A small budget keeps those few.
 
 ## How it works
 - **Growth** (buckets.stet). A stripe doubles in place, by splitting its buckets in order. Its lists grow by segments (segmented.stet), so nothing large is ever copied, cleared or freed.
 - **A search** usually waits for one cache miss. Neighboring buckets share a group (groups.stet), which holds their first five entries itself, and only the rest are in a chain (chains.stet). A Text key of up to 32 bytes is stored there too (slots.stet), unless its type is a refined one.
-- **Iteration** goes through the hashes in an order that growth doesn't change.
-- **A move** (moves.stet) marks the old entry, stores a copy under the new key, and drops the old entry. Nobody who meets the mark waits for the mover, so a thread that's stopped halfway loses nothing and blocks nobody. If the copy has landed, they finish the move. If it hasn't, a reader uses the old entry and lets the move go on. A change to that entry, or another move from its stripe, calls the move off, and it starts again.
+- **Iteration and sweeps** go through the hashes a block at a time, in an order that growth doesn't change. So a pass only has to keep a stripe and a cursor.
+- **A move** (moves.stet) marks the old entry, stores a copy under the new key, and drops the old entry. Nobody who meets the mark waits for the mover, so a thread that's stopped halfway loses nothing and blocks nobody. If the copy has landed, they finish the move. If it hasn't, a reader uses the old entry and lets the move go on. A change to that entry, a check of it, a sweep that finds it expired or another move from its stripe calls the move off, and it starts again.
 
 ## What's proved
 A call is made of steps, each of which holds one stripe's lock. These are proved of every step, at any size and partway through any growth.
@@ -54,24 +91,30 @@ A call is made of steps, each of which holds one stripe's lock. These are proved
 - **The parts of a move.** Its first step marks the entry and copies its value. No step changes a marked entry until the move ends, and a step that returns its value says which move it's in. The copy lands only under a key that's free, and only once: after a try has landed, been refused or been called off, it can't land. Ending the move drops the old entry just if it's told that the copy landed, and ending it again changes nothing.
 - **Reads leave moves alone.** `get`, `for_each`, `size` and `stats` never take the step that calls a move off (proved.stet).
 - **Iteration.** A block has each entry in its range of hashes once, and nothing else. Following the cursor through a stripe meets a key that's there throughout exactly once, however the stripe changes between blocks (proved.stet).
+- **A check** keeps or removes an entry as its function says of the value that the key has in that step. It returns the changed value, and changes no other key.
+- **A sweep's step** removes just the entries in its block that the test finds expired in that step. It returns each of them once, and changes no other key. A cursor can't reach the end of a stripe and leave behind a key that's there and expired throughout, however the stripe changes between blocks (proved.stet).
+- **Sweeping migrates nothing,** and calls off a move only if it has found that entry expired (proved.stet).
 - **The load.** Growth starts only when the stripe holds more entries than the chosen load allows, not counting one that's on its way out.
 - **The quota.** A step migrates no more buckets than the quota, and no other bucket's entries leave their group. A whole call migrates in one step at most, whatever moves it meets, and `for_each`, `size` and `stats` in none (proved.stet).
 
 It's also proved that `new` gives each stripe the chosen load and quota, and a secret of 16 random bytes.
 
-The proofs cover the calls that return, so they don't rule out a panic or an endless loop. Nothing checks that your own `hash_into` treats equal keys alike. Those in proved.stet are for maps from Int to Int. The rest are also checked with Text, a record and a refined type as keys, and several types of value. If a claim of yours reaches the map, `stet prove` proves what that needs again for your own types.
+The proofs cover the calls that return, so they don't rule out a panic or an endless loop. Nothing checks that your own `hash_into` treats equal keys alike. Those in proved.stet are for maps from Int to Int, with a sweep for the values below any limit. The rest are also checked with Text, a record and a refined type as keys, several types of value, and the functions that this package's own programs pass. If a claim of yours reaches the map, `stet prove` proves what that needs again for your own types and functions.
 
 ## What's only tested
-The proofs stop where steps are put together into calls. That's tested against a plain Map, with overlapping callers in simulation (tests/), and on real threads (test/threads.stet).
+The proofs stop where steps are put together into calls. That's tested against a plain Map, with overlapping callers in simulation (tests/), and on real threads (test/threads.stet and test/expiry.stet).
 - A call goes to its key's stripe and takes effect at one instant, so no update is lost between threads.
 - The steps of a move are taken in the right order, so a value is never under both keys or neither, even if its mover stops halfway. A reader uses a marked entry only if its copy hasn't landed.
 - `for_each` follows the cursor through every stripe, and gives its visitor each entry that it reads. It ends however many keys its visitor adds: n keys and k more at each visit make at most n + kn visits, and its memory goes by the keys that are added.
-- The keys that `for_each` gives are the ones that were stored, and `size` and `stats` report the right counts.
+- `sweep` follows the cursor through every stripe, and returns all that its steps removed. A value that `sweep` or `check` removes goes to just one caller and is then under no key, even if it was being moved. A move that's refused or stopped shelters nothing.
+- A slice covers its budget, and goes over by no more than is said above. It doesn't copy the values that stay, and a pass from another map does no harm.
+- A panic in the function of an `update`, a `check` or a `sweep` ends the process (test/panics.sh).
+- The keys that `for_each` gives, and that `sweep` tests and returns, are the ones that were stored, and `size` and `stats` report the right counts.
 - Every call on a key helps a growth along, so the map does grow once it's past the load.
 - Which keys share a bucket depends on every byte of the secret.
 - No call copies a whole table. A segment has all its room from the start, and iteration's blocks stay short at a high load.
 
-Many indexes and counts are checked at run time. The time that a call takes is only measured, and there's no fixed limit on how often a call tries again when threads move values out of one stripe at once, or change a value that's being moved.
+Many indexes and counts are checked at run time. The time that a call takes is only measured, and there's no fixed limit on how often a call tries again when threads move values out of one stripe at once, or change or expire a value that's being moved.
 
 ## Speed
 These times are from four cores where a cache miss costs 150 ns.
@@ -95,5 +138,7 @@ bench/main.stet times each kind of call beside a `Map` behind one lock, with 4 m
 | One lock, 1 thread | 13.9 | 14.1 | 9.2 | 3.4 | 6.0 | 29 ms |
 
 So use it where several threads share a table, or where a pause for a rehash would hurt. With one thread, a plain `Map` is faster. Values are moved as the map grows, and a group has room for five even when it's empty, so keep a very large one in a `Frozen`.
+
+bench/expiry.stet times a pass over two million sessions with Int keys, while three threads refresh the live ones. It takes 25 ms if none has expired, and 60 ms if half have. With a budget of 1,000 or the largest one, the slowest refresh takes under 0.4 ms, or 1 ms if the map has one stripe.
 
 package.counts is a profile of the package's branches, which saves 2 to 6%. After changing the busiest code, take it again with `stet build bench/sessions.stet --profile --for-package -- sh -c 'tmp/sessions int; tmp/sessions text'`.
