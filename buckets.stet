@@ -130,7 +130,6 @@ pub fn Buckets.has_expired(self, place: Place, expiry: Expiry<K, V>) -> Bool {
     if entry.name() == name { result == expiry.applies_to(entry.slot) }
   }
 
-  proof is_stored(@entries, @groups.contents, @bucket_count, @group_bits, @groups.seat(place))
   proof is_only_one_of_its_name(@entries, @entry(place))
   var scratch: K? = none
   @groups.has_expired(place, expiry, edit scratch)

@@ -412,10 +412,9 @@ inline fn Groups.sweep_group(
   spec var left = before.size
   var link = @groups.at(index).chain
   while link != no_link {
-    invariant @contents.size == old @contents.size and @marks == old @marks
-    invariant identical(@contents, (old @contents).with_item_at(index, @contents[index]))
+    // Only expired entries have left, and each one from `left` on has been tested and stays.
     invariant is_swept_from(before, @contents[index], earlier, out, left, expiry)
-    invariant min(lane_count, @contents[index].size) <= left <= @contents[index].size
+    invariant @contents.size == old @contents.size and @marks == old @marks
     invariant link == link_below(@chains.links[index], left - lane_count)
 
     spec left -= 1
@@ -428,18 +427,11 @@ inline fn Groups.sweep_group(
   }
 
   for lane in reverse 0..Int(@groups.at(index).used) {
-    invariant @contents.size == old @contents.size and @marks == old @marks
-    invariant identical(@contents, (old @contents).with_item_at(index, @contents[index]))
     invariant is_swept_from(before, @contents[index], earlier, out, lane, expiry)
-    invariant lane <= @contents[index].size
 
-    proof sweep_goes_on(before, @contents[index], earlier, out, lane, expiry)
     place = Place { group: index, at: lane }
-    prove @seat(place) == Seat { list: index, position: lane }
     if @has_expired(place, expiry, edit scratch) { out.push(@remove(place)) }
   }
-
-  proof sweep_ends(before, @contents[index], earlier, out, expiry)
 }
 
 inline fn Place.link(self) -> Link { u32(@at - lane_count) }

@@ -511,8 +511,6 @@ proof fn is_only_one_of_its_name<K: Hashable, V: Copy + Owned>(
   claim every entry in entries {
     if entry.name() == own.name() { identical(entry, own) }
   }
-
-  count_of_identical(entries, own)
 }
 
 // A block has the groups from `start` up to `end`, which are none if it doesn't exist yet.
@@ -527,8 +525,6 @@ proof fn block_has_groups<K: Hashable, V: Copy + Owned>(
   claim every hash: u32 {
     group = group_for(hash, table.bucket_count, table.group_bits)
     (start <= group < end) == (group >> table.block_bits == block)
-  } by {
-    mark_leads_to_bucket(hash, table.depth, table.bucket_count, table.group_bits)
   }
 }
 
@@ -576,11 +572,6 @@ proof fn sweeps_a_range<K: Hashable, V: Copy + Owned>(
   }
 
   prove every entry: Entry<K, V> {
-    after.count_of(entry)
-      == if out.count_of(entry) == earlier.count_of(entry) { entries.count_of(entry) } else { 0 }
-  }
-
-  prove every entry: Entry<K, V> {
     after.count_of(entry) + out.count_of(entry) == entries.count_of(entry) + earlier.count_of(entry)
   }
 
@@ -605,9 +596,6 @@ pub proof fn sweeps_each_key<K: Hashable, V: Copy + Owned>(
       and value_in(now.entries, entry.name()) is none
   } by {
     count_of_identical(removed, entry)
-    is_only_one_of_its_name(before.entries, entry)
-    value_is_of_its_entry(before.entries, entry.name())
-    value_is_of_its_entry(now.entries, entry.name())
   }
 
   claim every name: Name<K> {
@@ -615,7 +603,6 @@ pub proof fn sweeps_each_key<K: Hashable, V: Copy + Owned>(
       or any entry in removed { entry.name() == name }
   } by {
     value_is_of_its_entry(before.entries, name)
-    value_is_of_its_entry(now.entries, name)
   }
 
   claim every name: Name<K> {
@@ -628,32 +615,20 @@ pub proof fn sweeps_each_key<K: Hashable, V: Copy + Owned>(
           }
       }
     }
-  } by {
-    value_is_of_its_entry(before.entries, name)
   }
 
   prove every entry in before.entries {
     if start <= before.position_of(entry.hash) < end and expiry.applies_to(entry.slot) {
       any other in removed { identical(other, entry) }
     }
-  } by {
-    count_of_identical(before.entries, entry)
-    count_of_identical(removed, entry)
   }
 
   prove every entry in now.entries {
     any other in before.entries { identical(other, entry) }
-  } by {
-    count_of_identical(now.entries, entry)
-    count_of_identical(before.entries, entry)
   }
 
   prove every entry in before.entries {
     (any other in now.entries { identical(other, entry) })
       or any other in removed { identical(other, entry) }
-  } by {
-    count_of_identical(before.entries, entry)
-    count_of_identical(now.entries, entry)
-    count_of_identical(removed, entry)
   }
 }

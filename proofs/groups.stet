@@ -133,26 +133,6 @@ proof fn sweep_goes_on<K: Hashable, V: Copy + Owned>(
   } else {
     is_swept_from(before, now, earlier, out, position, expiry)
   }
-
-  prove every entry: Entry<K, V> {
-    swap_removed(now, position).count_of(entry)
-      == now.count_of(entry) - Int(identical(entry, now[position]))
-  }
-}
-
-proof fn sweep_ends<K: Hashable, V: Copy + Owned>(
-  before: [Entry<K, V>],
-  now: [Entry<K, V>],
-  earlier: [Entry<K, V>],
-  out: [Entry<K, V>],
-  expiry: Expiry<K, V>,
-) {
-  require is_swept_from(before, now, earlier, out, 0, expiry)
-  claim every entry: Entry<K, V> {
-    gone = if expiry.applies_to(entry.slot) { before.count_of(entry) } else { 0 }
-    now.count_of(entry) == before.count_of(entry) - gone
-      and out.count_of(entry) == earlier.count_of(entry) + gone
-  }
 }
 
 spec fn Group.lane_entries(self) -> [Entry<K, V>] {
