@@ -113,6 +113,43 @@ fn move_while_sweeping(options: Options) {
   }
 }
 
+fn has_value(_key: Int, value: Int, wanted: Int) -> Bool { value == wanted }
+
+// Four threads each run a pass, and add keys between its first slices. Each pass looks for a value
+// of its own, so that it can't make up for what another one misses.
+fn grow_while_sweeping(options: Options) {
+  (threads, expired, rounds, added) = (4, 25_000, 100, 1000)
+  with Numbers = stripedmap.new<Int, Int>(options) {
+    for key in 0..threads * expired { stripedmap.insert(Numbers, key, key % threads) }
+    parts = on_threads(threads, thread => {
+      var pass = Pass.new(), part = Part {}
+      loop {
+        slice = stripedmap.sweep(Numbers, edit pass, 1, has_value(_, _, thread))
+        part.removed.extend(slice.removed)
+        part.slices += 1
+        if slice.is_finished { return part }
+        if part.slices > rounds { continue }
+        for _ in 0..added {
+          key = -1 - (part.added.size * threads + thread)
+          stripedmap.insert(Numbers, key, -1)
+          part.added.push(key)
+        }
+      }
+    })
+
+    check(parts.all(part => part.added.size == rounds * added), "the map grows during each pass")
+    check(
+      parts.flat_map(part => part.removed).sorted()
+        == List.filled_by(threads * expired, key => (key, key % threads)),
+      "a pass returns all that had expired, however the map grows",
+    )
+    check(
+      remaining().map(((key, _)) => key).sorted() == parts.flat_map(part => part.added).sorted(),
+      "a pass leaves all that was added",
+    )
+  }
+}
+
 // README.md gives this for the default options.
 const most_over_budget = 1023
 
@@ -132,5 +169,9 @@ fn sweep_emptied_map() {
 fn main() {
   for stripes in [1, 64] { refresh_while_sweeping(Options { stripes }) }
   for stripes in [1, 2, 8] { move_while_sweeping(Options { stripes }) }
+  for options in [Options {}, Options { stripes: 1 }, Options { stripes: 2, quota: 1 }] {
+    grow_while_sweeping(options)
+  }
+
   sweep_emptied_map()
 }
