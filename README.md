@@ -108,6 +108,7 @@ The proofs stop where steps are put together into calls. That's tested against a
 - `for_each` follows the cursor through every stripe, and gives its visitor each entry that it reads. It ends however many keys its visitor adds: n keys and k more at each visit make at most n + kn visits, and its memory goes by the keys that are added.
 - `sweep` follows the cursor through every stripe, and returns all that its steps removed. A value that `sweep` or `check` removes goes to just one caller and is then under no key, even if it was being moved. A move that's refused or stopped shelters nothing.
 - A slice covers its budget, and goes over by no more than is said above. It doesn't copy the values that stay, and a pass from another map does no harm.
+- A task that's stopped in the middle of a slice drops only expired entries, and its pass can be taken again from where that slice began.
 - A panic in the function of an `update`, a `check` or a `sweep` ends the process (test/panics.sh).
 - The keys that `for_each` gives, and that `sweep` tests and returns, are the ones that were stored, and `size` and `stats` report the right counts.
 - Every call on a key helps a growth along, so the map does grow once it's past the load.
