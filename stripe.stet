@@ -193,12 +193,24 @@ internal fn Stripe.remove(edit self, route: Int, key: K) -> Attempt<V?> {
     identical(removed, (old self).value_of(key)) and @has_set(old self, key, none)
   }
 
+  attempt = @take_out(route, key)
+  if attempt is :done(_) { @help_grow(route) }
+  attempt
+}
+
+// Removes a key and migrates nothing, for a call that has already helped a growth.
+internal inline fn Stripe.take_out(edit self, _route: Int, key: K) -> Attempt<V?> {
+  claim @buckets.bucket_count == old @buckets.bucket_count
+  claim (result is :blocked(_)) == (old self).is_leaving(key)
+  claim if result is :blocked(_) { identical(self, old self) }
+  claim if result is :done(removed) {
+    identical(removed, (old self).value_of(key)) and @has_set(old self, key, none)
+  }
+
   hash = hash_of(key, @secret)
   if @move_from(hash, key) is some(ticket) { return :blocked(ticket) }
   found = @buckets.find(hash, key)
-  removed = found.map(place => @buckets.remove(place))
-  @help_grow(route)
-  :done(removed)
+  :done(found.map(place => @buckets.remove(place)))
 }
 
 // Returns whether the key was there.

@@ -103,6 +103,29 @@ pub fn remove<K: Hashable, V: Copy + Owned>(map: port Stripe<K, V>, key: K) -> i
   until_done(map, () => map.remove(route_of(key), key))
 }
 
+// Removes each key in turn, and returns those that were there with their values, in the list's
+// order. Each goes at an instant of its own, so other calls may come between two keys, and a value
+// that's moved to a key that has had its turn stays. However long the list, this holds a lock for
+// one key at a time, and migrates at most one quota.
+pub fn remove_keys<K: Hashable, V: Copy + Owned>(
+  map: port Stripe<K, V>,
+  keys: [K],
+) -> ignorable List<(K, V)> {
+  var removed = List<(K, V)>()
+  for index, key in keys {
+    // The quota is for the whole call, so only the first key helps its stripe grow.
+    found = if index == 0 {
+      remove(map, key)
+    } else {
+      until_done(map, () => map.take_out(route_of(key), key))
+    }
+
+    if take found is some(value) { removed.push((key, value)) }
+  }
+
+  removed
+}
+
 // Changes a key's value in place, and returns whether the key was there. `change` is a named
 // function with any of its other arguments filled in, as in `add_visits(_, 3)`. It runs once, with
 // the stripe locked, so keep it short. A panic in it ends the process.

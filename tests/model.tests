@@ -62,6 +62,16 @@ pub fn call_model(edit model: Map<Int, Int>, request: Request) -> Reply {
   }
 }
 
+// Removes the keys one after another.
+pub fn remove_keys_from(edit model: Map<Int, Int>, keys: [Int]) -> List<(Int, Int)> {
+  var removed = List<(Int, Int)>()
+  for key in keys {
+    if model.swap_remove(key) is some(value) { removed.push((key, value)) }
+  }
+
+  removed
+}
+
 pub fn call_map(request: Request) -> Reply {
   match request {
     :get(key) => :value(stripedmap.get(Numbers, key))

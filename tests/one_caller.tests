@@ -202,6 +202,8 @@ test "keys and values can be a caller's own types" {
     expect stripedmap.update(Guests, seat, invite(_, "Bo"))
     expect not stripedmap.update(Guests, Seat { ..seat, row: 4 }, invite(_, "Cy"))
     expect stripedmap.remove(Guests, seat) == ["Ann", "Bo"]
+    stripedmap.insert(Guests, seat, ["Di"])
+    expect stripedmap.remove_keys(Guests, [Seat { ..seat, row: 4 }, seat]) == [(seat, ["Di"])]
   }
 }
 
@@ -258,5 +260,7 @@ test "a key can be of a refined type" {
       (name, value) => stripedmap.insert<Size, Int>(Sizes, name.size, value),
     )
     expect stripedmap.get<Size, Int>(Sizes, 3) == 1
+    expect stripedmap.remove_keys<Name, Int>(Names, ["Bo", "Ann"]) == [("Ann", 1)]
+    expect stripedmap.remove_keys<Size, Int>(Sizes, [2, 3]) == [(3, 1)]
   }
 }
