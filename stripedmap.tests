@@ -1,7 +1,7 @@
 // These play a mover by hand, so that it can stop between any two steps.
 import ./tests/model {
-  Numbers, Request, call_map, call_model, entries_of, fill_until_growing, is_below, total_buckets,
-  visited, whole_pass,
+  Numbers, Request, call_map, call_model, entries_of, fill_until_growing, is_below,
+  remove_keys_from, total_buckets, visited, whole_pass,
 }
 
 fn begin(from: Int, to: Int) -> (Ticket, Int) {
@@ -161,6 +161,36 @@ test "a sweep removes the neighbors of a live entry that's moving, and lets its 
     (ticket, value) = begin(from, 99)
     expect whole_pass(1, is_below(_, _, 1)).size == 31
     expect arrive(ticket, 99, value) == :done(:landed) and visited() == [(99, 1)]
+  }
+}
+
+test "a list takes a value whose mover has stopped just once, under the key that it has" (
+  keys: List<SmallKey>,
+) {
+  with Numbers = new<Int, Int>(Options { stripes: each(1, 3), quota: 1, max_load_percent: 1 }) {
+    var model = Map.of_pairs([(0, 70), (1, 71), (2, 72)])
+    for key, value in model { insert(Numbers, key, value) }
+    (to, has_arrived) = (each(1, 3), each(false, true))
+    (ticket, value) = begin(0, to)
+    has_landed = has_arrived and call_model(edit model, :move(0, to)) == :move(:moved)
+    if has_arrived {
+      expect arrive(ticket, to, value) == :done(if has_landed { :landed } else { :occupied })
+    }
+
+    listed = keys.map(key => Int(key))
+    expect remove_keys(Numbers, listed) == remove_keys_from(edit model, listed)
+    expect visited() == entries_of(model)
+
+    // The mover wakes up. It can't bring back a value that was taken, and otherwise goes on.
+    if not has_arrived {
+      expected: Arrival = match call_model(edit model, :move(0, to)) {
+        :move(:moved) => :landed
+        :move(:occupied) => :occupied
+        else => :called_off
+      }
+
+      expect arrive(ticket, to, value) == :done(expected) and visited() == entries_of(model)
+    }
   }
 }
 

@@ -196,3 +196,67 @@ test "passes and checks hand each expired value to one caller, while others refr
     expect left.sum(((_, value)) => value / 100) == parts.sum(part => part.updates)
   }
 }
+
+test "a move and a list have just two endings, or three if the new key comes first" (
+  stripes: Few,
+  is_reversed: Bool,
+  is_new_key_first: Bool,
+) {
+  (a, b) = if is_reversed { (2, 1) } else { (1, 2) }
+  keys = if is_new_key_first { [b, a] } else { [a, b] }
+  with Numbers = growing_map(stripes) {
+    stripedmap.insert(Numbers, a, 7)
+    parts = simulate(only: [], () => cores.map([0, 1], caller => {
+      if caller == 0 { return Part { moved: stripedmap.move(Numbers, a, b) } }
+      Part { removed: stripedmap.remove_keys(Numbers, keys) }
+    }))
+
+    (moved, removed, left) = (parts[0].moved, parts[1].removed, visited())
+    expect (moved == :missing and removed == [(a, 7)] and left.is_empty())
+      or (moved == :moved and removed == [(b, 7)] and left.is_empty())
+      or (is_new_key_first and moved == :moved and removed.is_empty() and left == [(b, 7)])
+  }
+}
+
+// A value is its first key, and 100 more for each update.
+test "lists hand each value to one caller with its updates, while others update and move them" (
+  stripes: Few,
+  seed: u64,
+) {
+  var rng = random.new(seed)
+  plans = List.filled_by(2, _ => List.filled_by(6, _ => (rng.below(2), rng.below(6), rng.below(6))))
+  lists = List.filled_by(2, _ => List.filled_by(4, _ => rng.below(5)))
+  with Numbers = growing_map(stripes) {
+    // Nobody touches 6.
+    first = [0, 1, 2, 3, 6]
+    for key in first { stripedmap.insert(Numbers, key, key) }
+    fill_until_growing(20)
+    before = total_buckets()
+    parts = simulate(only: [], () => cores.map([0, 1, 2, 3], caller => {
+      if caller < 2 {
+        return Part { removed: stripedmap.remove_keys(Numbers, lists[caller]) }
+      }
+
+      var part = Part {}
+      for (kind, key, other) in plans[caller - 2] {
+        match kind {
+          0 => part.updates += Int(stripedmap.update(Numbers, key, add(_, 100)))
+          else => _ = stripedmap.move(Numbers, key, other)
+        }
+      }
+
+      part
+    }))
+
+    for caller, list in lists {
+      expect parts[caller].removed.all(((key, _)) => list.has(key))
+    }
+
+    found = parts.flat_map(part => part.removed) + visited().filter(((key, _)) => key < 100)
+    expect found.map(((_, value)) => value % 100).sorted() == first[..]
+    expect found.sum(((_, value)) => value / 100) == parts.sum(part => part.updates)
+
+    // Each of the two lists and the twelve other calls migrated one quota.
+    expect total_buckets() == before + 14 and stripedmap.get(Numbers, 6) == 6
+  }
+}

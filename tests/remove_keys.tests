@@ -1,5 +1,7 @@
 import random
+import sim
 import stripedmap { Options }
+import tasks
 import ./model {
   Numbers, call_map, call_model, choose_request, entries_of, fill_until_growing, remove_keys_from,
   total_buckets, visited,
@@ -88,5 +90,40 @@ test "an iteration's visitor can remove a list" {
     expect removed.sorted() == List.filled_by(1000, key => (key, key))
     expect visits.filter(key => key < 500).sorted() == List.filled_by(500, key => key)
     expect stripedmap.size(Numbers) == 0
+  }
+}
+
+locked port Files = stripedmap.Stripe<Text, List<u8>>
+
+// As with `remove`, a value that's removed counts toward the memory of the task that gets it.
+test "a list takes room for what it returns, and not for a copy or for the missing keys" {
+  size = 1 << 20
+  names: List<Text> = List.filled_by(50_000, n => "{n}")
+  with Files = stripedmap.new<Text, List<u8>>() {
+    stripedmap.insert(Files, names[each(0, 1)], List.filled(size, u8(0)))
+    sizes = tasks.isolated(
+      limits: tasks.Limits { memory: size + size / 2 },
+      () => stripedmap.remove_keys(Files, names).map(((_, contents)) => contents.size),
+    )
+    expect sizes == [size]
+  }
+}
+
+test "a task that's stopped in a list drops only its first keys, and the list can be given again" {
+  (count, listed) = (40_000, 30_000)
+  keys = List.filled_by(listed, key => key)
+  with Numbers = stripedmap.new<Int, Int>(Options { stripes: each(64, 1) }) {
+    for key in 0..count { stripedmap.insert(Numbers, key, key) }
+
+    // This is too little memory for all that the list removes.
+    sim.allow_panics(1)
+    expect tasks.isolated(limits: tasks.Limits { memory: 64 << 10 }, () => {
+      stripedmap.remove_keys(Numbers, keys)
+    }) fails tasks.StopReport { reason: :memory, .. }
+
+    dropped = count - stripedmap.size(Numbers)
+    expect 0 < dropped < listed
+    expect stripedmap.remove_keys(Numbers, keys) == keys[dropped..].map(key => (key, key))
+    expect visited() == List.filled_by(count - listed, n => (listed + n, listed + n))
   }
 }
