@@ -1,45 +1,9 @@
 // Checks the rules of expiry on real threads and at a real size.
-import cores
 import random
 import stripedmap { Options, Pass }
+import ./support/harness { Numbers, Part, add, check, on_threads, remaining }
 
-locked port Numbers = stripedmap.Stripe<Int, Int>
-
-type Broken { rule: Text }
-
-Broken is Shown {
-  fn text(self) -> Text { "broken rule: {@rule}" }
-}
-
-fn check(is_kept: Bool, rule: Str) {
-  if not is_kept { fail Broken { rule } }
-}
-
-fn add(edit count: Int, more: Int) { count += more }
 fn is_below(_key: Int, value: Int, limit: Int) -> Bool { value < limit }
-
-// What one thread did.
-data Part {
-  added: List<Int> = [],
-  removed: List<(Int, Int)> = [],
-  slices: Int = 0,
-  updates: Int = 0,
-}
-
-locked port Parts = PartList { push, all }
-
-type PartList { parts: List<Part> = [] }
-
-fn PartList.push(edit self, take part: Part) { @parts.push(part) }
-fn PartList.all(self) -> List<Part> { @parts }
-
-// Unlike `cores.map`, this runs all the threads at once even if there are fewer cores.
-fn on_threads(count: Int, work: concurrent fn(Int) -> Part) -> List<Part> {
-  with Parts = PartList {} {
-    cores.each(count, thread => Parts.push(work(thread)))
-    Parts.all()
-  }
-}
 
 // Runs a whole pass, in which the values below `limit` have expired.
 fn run_pass(budget: stripedmap.Positive, limit: Int) -> Part {
@@ -50,12 +14,6 @@ fn run_pass(budget: stripedmap.Positive, limit: Int) -> Part {
     part.slices += 1
     if slice.is_finished { return part }
   }
-}
-
-fn remaining() -> List<(Int, Int)> {
-  var entries = List<(Int, Int)>()
-  stripedmap.for_each(Numbers, (key, value) => entries.push((key, value)))
-  entries
 }
 
 // Three threads refresh drawn keys, while two more each run a pass.
