@@ -1,0 +1,96 @@
+// Checks the rules of removing a list of keys, on real threads and at a real size.
+import random
+import stripedmap { Options }
+import ./support/harness { Numbers, Part, add, check, on_threads, remaining }
+
+fn remove_a_million() {
+  with Numbers = stripedmap.new<Int, Int>() {
+    for key in 0..10 { stripedmap.insert(Numbers, key, key) }
+    removed = stripedmap.remove_keys(Numbers, List.filled_by(1_000_000, n => 999_999 - n))
+    check(removed == List.filled_by(10, n => (9 - n, 9 - n)), "missing keys are passed over")
+    check(stripedmap.size(Numbers) == 0, "a list leaves none of its keys")
+  }
+}
+
+// Four threads list all but the last ten keys, two in rising order and two in falling order.
+fn race_lists(options: Options, listed: Size) {
+  entries = List.filled_by(listed + 10, key => (key, key))
+  rising = List.filled_by(listed, key => key)
+  lists = [rising, rising.reversed()]
+  with Numbers = stripedmap.new<Int, Int>(options) {
+    for (key, value) in entries { stripedmap.insert(Numbers, key, value) }
+    parts = on_threads(4, thread => {
+      removed = stripedmap.remove_keys(Numbers, lists[thread % 2])
+      Part { removed: if thread % 2 == 0 { removed } else { removed.reversed() } }
+    })
+
+    // The answers to the falling lists were turned round.
+    check(parts.all(part => part.removed.is_sorted()), "an answer is in its own list's order")
+    check(
+      parts.flat_map(part => part.removed).sorted() == entries[..listed],
+      "each listed key is returned to just one thread",
+    )
+    check(remaining().sorted() == entries[listed..], "a key that isn't listed stays")
+  }
+}
+
+// Three threads count on one key until it's missing, and a fourth removes it once it has got going.
+fn update_until_removed(head_start: Int) {
+  (a, z) = (1, 26)
+  with Numbers = stripedmap.new<Int, Int>() {
+    stripedmap.insert(Numbers, a, 0)
+    parts = on_threads(4, thread => {
+      if thread == 0 {
+        while stripedmap.get(Numbers, a) is some(count) and count < head_start {}
+        return Part { removed: stripedmap.remove_keys(Numbers, [z, a]) }
+      }
+
+      var updates = 0
+      while stripedmap.update(Numbers, a, add(_, 1)) { updates += 1 }
+      Part { updates }
+    })
+
+    check(
+      parts.flat_map(part => part.removed) == [(a, parts.sum(part => part.updates))],
+      "a value is returned with every update that was made to it",
+    )
+  }
+}
+
+// Two threads keep adding values and moving them among a few keys, while two more give lists.
+fn move_while_removing(options: Options) {
+  (rounds, key_count) = (50_000, 8)
+  with Numbers = stripedmap.new<Int, Int>(options) {
+    parts = on_threads(4, thread => {
+      var rng = random.new(u64(thread)), part = Part {}
+      for round in 0..rounds {
+        keys = List.filled_by(3, _ => rng.below(key_count))
+        if thread < 2 {
+          value = 2 * round + thread
+          if stripedmap.insert_new(Numbers, rng.below(key_count), value) { part.added.push(value) }
+          for key in keys { _ = stripedmap.move(Numbers, key, rng.below(key_count)) }
+        } else {
+          part.removed.extend(stripedmap.remove_keys(Numbers, keys))
+        }
+      }
+
+      part
+    })
+
+    found = (parts.flat_map(part => part.removed) + remaining()).map(((_, value)) => value)
+    check(
+      found.sorted() == parts.flat_map(part => part.added).sorted(),
+      "a value is returned once, or else remains, even if it was being moved",
+    )
+  }
+}
+
+fn main() {
+  remove_a_million()
+  for _ in 0..100 { race_lists(Options {}, 90) }
+
+  // These lists are long enough that the threads are sure to overlap.
+  for stripes in [1, 64] { race_lists(Options { stripes }, 200_000) }
+  for round in 0..100 { update_until_removed(100 * round) }
+  for stripes in [1, 2, 8] { move_while_removing(Options { stripes }) }
+}
