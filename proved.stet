@@ -2,6 +2,7 @@
 // make the real calls on one of their own. Nothing provides it, so they hold whatever each step
 // answers, and so whatever other threads do between the steps. Users can't import this file.
 import ./buckets { Cursor, end_cursor }
+import ./hashing { route_of }
 import ./slots { Expiry }
 import ./stripedmap { Pass, Positive, Stripe }
 
@@ -64,6 +65,35 @@ fn set(edit value: Int, to: Int) { value = to }
 fn spend(edit value: Int, cost: Int) -> Bool {
   value -= cost
   value > 0
+}
+
+pub fn remove_list(keys: [Int]) -> List<(Int, Int)> {
+  // However long the list, it migrates in one step at most, since only `remove` of these can.
+  claim before Steps.remove { not has_helped() }
+  claim never uses Steps except [Steps.remove, Steps.take_out, Steps.decide_move, Steps.end_move]
+
+  // It removes no key that isn't listed, and passes over none that is.
+  claim before Steps.remove(route, key) { keys.has(key) and route == route_of(key) }
+  claim before Steps.take_out(route, key) { keys.has(key) and route == route_of(key) }
+  claim every key in keys {
+    Steps.remove(key: key) returned :done(_) or Steps.take_out(key: key) returned :done(_)
+  }
+
+  // It returns each value that its steps removed, under its key, and nothing else.
+  claim every Steps.remove(_, key) returned answer {
+    if answer is :done(some(value)) { result.has((key, value)) }
+  }
+
+  claim every Steps.take_out(_, key) returned answer {
+    if answer is :done(some(value)) { result.has((key, value)) }
+  }
+
+  claim every (key, value) in result {
+    Steps.remove(key: key) returned :done(some(value))
+      or Steps.take_out(key: key) returned :done(some(value))
+  }
+
+  stripedmap.remove_keys(Steps, keys)
 }
 
 // Reading a key takes no step that can call a move off.
@@ -204,6 +234,9 @@ pub fn use_other_types(seat: Seat, player: Player, now: Int) -> Int {
     stripedmap.insert<Player, F64>(Scores, player, 1.0)
     _ = stripedmap.update<Player, F64>(Scores, player, raise(_, 1.0))
     _ = stripedmap.check<Player, F64>(Scores, player, lower(_, 1.0))
+    stripedmap.remove_keys(Prices, [seat])
+    stripedmap.remove_keys<Player, F64>(Scores, [player])
+    stripedmap.remove_keys(Tokens, ["a", "b"])
     var passes = [Pass.new(); 3]
     _ = stripedmap.sweep(Prices, edit passes[0], 1, is_unsold)
     _ = stripedmap.sweep<Player, F64>(Scores, edit passes[1], 1, has_lost)
