@@ -34,6 +34,7 @@ demo/main.stet is a longer example, with a table of sessions that expire. `stet 
 | `insert(map, key, value)` | Stores the value, and returns the one that it replaced. |
 | `insert_new(map, key, value)` | Stores it only if the key has none, and says whether it did. |
 | `remove(map, key)` | Takes the value out and returns it. |
+| `remove_keys(map, keys)` | Removes each key of a list in turn. Returns the keys that were there with their values, in the list's order. |
 | `update(map, key, change)` | Changes the value in place, and says whether the key was there. `change` is a named function, which runs with the stripe locked. **A panic in it ends the process.** |
 | `check(map, key, stays)` | Like `update`, but `stays` also says whether the entry stays, and if not it's removed at the same instant. Returns `:missing`, `:kept(copy)` or `:removed(value)`, with the value as changed. **A panic in `stays` ends the process.** |
 | `move(map, from, to)` | Moves a value to a free key atomically. Returns `:moved`, or else `:missing` or `:occupied` with nothing changed. |
@@ -42,6 +43,23 @@ demo/main.stet is a longer example, with a table of sessions that expire. `stet 
 | `size(map)`, `stats(map)` | Count the entries, or each stripe's entries and buckets, one stripe at a time. |
 
 A key is an Int, a u64, a Text or a type of yours that's `Hashable`, as stripedmap.stet shows. Buckets are picked by SipHash with a random secret, so keys may come from outside. A key has to equal itself: a value that's stored or moved under a key with a NaN in it can't be looked up, and only a sweep can remove it. A value is anything that can be copied.
+
+## Removing a list of keys
+```stet
+import local/stripedmap
+
+// Each session's value is the name of its device.
+locked port Devices = stripedmap.Stripe<Text, Text>
+
+fn sign_out_everywhere(tokens: [Text]) {
+  for (_, device) in stripedmap.remove_keys(Devices, tokens) { Log.line("signed out of {device}") }
+}
+```
+
+- **It gives the same values, and leaves the same entries,** as removing the keys one after another. A missing key is passed over, so one that's listed twice is returned once, unless it's stored again in between.
+- **Each key goes at an instant of its own,** so other calls may come between two keys. A value that's moved meanwhile to a key that has had its turn stays.
+- **The list may be of any length.** The call holds a lock for one key at a time, and migrates at most one quota in all. An iteration's visitor may call it.
+- **If a task is stopped in the middle of a list,** the entries that it had removed are dropped with it. The rest are still in the map.
 
 ## Expiry
 Iterating and then removing would throw out a session that's refreshed in between. `check` and `sweep` test an entry and remove it at one instant, so they never do.
@@ -94,19 +112,21 @@ A call is made of steps, each of which holds one stripe's lock. These are proved
 - **A check** keeps or removes an entry as its function says of the value that the key has in that step. It returns the changed value, and changes no other key.
 - **A sweep's step** removes just the entries in its block that the test finds expired in that step. It returns each of them once, and changes no other key. A cursor can't reach the end of a stripe and leave behind a key that's there and expired throughout, however the stripe changes between blocks (proved.stet).
 - **Sweeping migrates nothing,** and calls off a move only if it has found that entry expired (proved.stet).
+- **A list of keys.** `remove_keys` takes a step that removes a key for each key on its list, and for no other. It returns every value that those steps removed, with its key, and no other value (proved.stet).
 - **The load.** Growth starts only when the stripe holds more entries than the chosen load allows, not counting one that's on its way out.
-- **The quota.** A step migrates no more buckets than the quota, and no other bucket's entries leave their group. A whole call migrates in one step at most, whatever moves it meets, and `for_each`, `size` and `stats` in none (proved.stet).
+- **The quota.** A step migrates no more buckets than the quota, and no other bucket's entries leave their group. A whole call migrates in one step at most, whatever moves it meets and however long its list, and `for_each`, `size` and `stats` in none (proved.stet).
 
 It's also proved that `new` gives each stripe the chosen load and quota, and a secret of 16 random bytes.
 
 The proofs cover the calls that return, so they don't rule out a panic or an endless loop. Nothing checks that your own `hash_into` treats equal keys alike. Those in proved.stet are for maps from Int to Int, with a sweep for the values below any limit. The rest are also checked with Text, a record and a refined type as keys, several types of value, and the functions that this package's own programs pass. If a claim of yours reaches the map, `stet prove` proves what that needs again for your own types and functions.
 
 ## What's only tested
-The proofs stop where steps are put together into calls. That's tested against a plain Map, with overlapping callers in simulation (tests/), and on real threads (test/threads.stet and test/expiry.stet).
+The proofs stop where steps are put together into calls. That's tested against a plain Map, with overlapping callers in simulation (tests/), and on real threads (test/).
 - A call goes to its key's stripe and takes effect at one instant, so no update is lost between threads.
 - The steps of a move are taken in the right order, so a value is never under both keys or neither, even if its mover stops halfway. A reader uses a marked entry only if its copy hasn't landed.
 - `for_each` follows the cursor through every stripe, and gives its visitor each entry that it reads. It ends however many keys its visitor adds: n keys and k more at each visit make at most n + kn visits, and its memory goes by the keys that are added.
 - `sweep` follows the cursor through every stripe, and returns all that its steps removed. A value that `sweep` or `check` removes goes to just one caller and is then under no key, even if it was being moved. A move that's refused or stopped shelters nothing.
+- `remove_keys` answers in its list's order. Each value goes to just one caller, once, with every update, and is then under no key, even if it was being moved. It doesn't copy the values, and a task that's stopped in it drops only listed entries.
 - A slice covers its budget, and goes over by no more than is said above. It doesn't copy the values that stay, and a pass from another map does no harm.
 - A task that's stopped in the middle of a slice drops only expired entries, and its pass can be taken again from where that slice began.
 - A panic in the function of an `update`, a `check` or a `sweep` ends the process (test/panics.sh).
@@ -140,6 +160,6 @@ bench/main.stet times each kind of call beside a `Map` behind one lock, with 4 m
 
 So use it where several threads share a table, or where a pause for a rehash would hurt. With one thread, a plain `Map` is faster. Values are moved as the map grows, and a group has room for five even when it's empty, so keep a very large one in a `Frozen`.
 
-bench/expiry.stet times a pass over two million sessions with Int keys, while three threads refresh the live ones. It takes 25 ms if none has expired, and 60 ms if half have. With a budget of 1,000 or the largest one, the slowest refresh takes under 0.4 ms, or 1 ms if the map has one stripe.
+bench/expiry.stet times a pass over two million sessions with Int keys, while three threads refresh the live ones. It takes 25 ms if none has expired, and 60 ms if half have. With a budget of 1,000 or the largest one, the slowest refresh takes under 0.4 ms, or 1 ms if the map has one stripe. It also times a list of a million of those keys, which takes 0.5 s, or 0.8 s with one stripe. The slowest refresh meanwhile takes 1 to 4 ms.
 
 package.counts is a profile of the package's branches, which saves 2 to 6%. After changing the busiest code, take it again with `stet build bench/sessions.stet --profile --for-package -- sh -c 'tmp/sessions int; tmp/sessions text'`.
