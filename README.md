@@ -104,29 +104,34 @@ fn expire_sessions() {
 - **A move** (moves.stet) marks the old entry, stores a copy under the new key, and drops the old entry. Nobody who meets the mark waits for the mover, so a thread that's stopped halfway loses nothing and blocks nobody. If the copy has landed, they finish the move. If it hasn't, a reader uses the old entry and lets the move go on. A change to that entry, a check of it, a sweep that finds it expired or another move from its stripe calls the move off, and it starts again.
 
 ## What's proved
-A call is made of steps, each of which holds one stripe's lock. These are proved of every step, at any size and partway through any growth.
-- **No entry is lost.** A step that gets, inserts, updates or removes a key answers as a plain map would, and changes no other key. Migration changes no entry, and a forwarding mark always leads to the key's bucket.
+A call is made of steps, each of which holds one stripe's lock. The rules below are proved at any size and partway through any growth. Most are about a single step. A sentence marked proved.stet is about several, whatever other threads do in between.
+- **No step loses an entry.** A step that gets, inserts, updates or removes a key answers as a plain map would, and changes no other key. Migration changes no entry, and a forwarding mark always leads to the key's bucket.
 - **The parts of a move.** Its first step marks the entry and copies its value. No step changes a marked entry until the move ends, and a step that returns its value says which move it's in. The copy lands only under a key that's free, and only once: after a try has landed, been refused or been called off, it can't land. Ending the move drops the old entry just if it's told that the copy landed, and ending it again changes nothing.
-- **Reads leave moves alone.** `get`, `for_each`, `size` and `stats` never take the step that calls a move off (proved.stet).
-- **Iteration.** A block has each entry in its range of hashes once, and nothing else. Following the cursor through a stripe meets a key that's there throughout exactly once, however the stripe changes between blocks (proved.stet).
+- **Reads.** `get`, `for_each`, `size` and `stats` never take the step that calls a move off (proved.stet).
+- **Iteration's step** reads one block of a stripe, and gets each entry there once, and nothing else. Reading a stripe's blocks in order meets a key that's there throughout exactly once, however the stripe changes between blocks (proved.stet).
 - **A check** keeps or removes an entry as its function says of the value that the key has in that step. It returns the changed value, and changes no other key.
-- **A sweep's step** removes just the entries in its block that the test finds expired in that step. It returns each of them once, and changes no other key. A cursor can't reach the end of a stripe and leave behind a key that's there and expired throughout, however the stripe changes between blocks (proved.stet).
+- **A sweep's step** removes just the entries in its block that the test finds expired in that step. It returns each of them once, and changes no other key. Sweeping all of a stripe's blocks in order can't leave behind a key that's there and expired throughout, however the stripe changes between blocks (proved.stet).
 - **Sweeping migrates nothing,** and calls off a move only if it has found that entry expired (proved.stet).
-- **A list of keys.** `remove_keys` takes a step that removes a key for each key on its list, and for no other. It returns every value that those steps removed, with its key, and no other value (proved.stet).
+- **A list of keys.** `remove_keys` tries to remove every key on its list, and no other key. Its answer has each value that it removed, with its key, and no other value (proved.stet).
 - **The load.** Growth starts only when the stripe holds more entries than the chosen load allows, not counting one that's on its way out.
 - **The quota.** A step migrates no more buckets than the quota, and no other bucket's entries leave their group. A whole call migrates in one step at most, whatever moves it meets and however long its list, and `for_each`, `size` and `stats` in none (proved.stet).
 
 It's also proved that `new` gives each stripe the chosen load and quota, and a secret of 16 random bytes.
 
-The proofs cover the calls that return, so they don't rule out a panic or an endless loop. Nothing checks that your own `hash_into` treats equal keys alike. Those in proved.stet are for maps from Int to Int, with a sweep for the values below any limit. The rest are also checked with Text, a record and a refined type as keys, several types of value, and the functions that this package's own programs pass. If a claim of yours reaches the map, `stet prove` proves what that needs again for your own types and functions.
+The proofs have these limits.
+- They cover the calls that return, so they don't rule out a panic or an endless loop.
+- They're for the types and functions that this package's own programs use. The sentences marked proved.stet are for maps from Int to Int, with a sweep for the values below any limit. The rest also cover Text, a record and a refined type as keys, and several types of value.
+- They don't cover a key with a NaN in it, and nothing checks that your own `hash_into` treats equal keys alike.
+
+Your own `stet release` repeats some of the proofs for your types and functions, even if you have no claims. It repeats only those that it needs, so it doesn't prove all of these rules for your map. **At present it fails if you sweep a map whose key type can hold a NaN** (REVIEWS.md). To avoid that, rule NaN out in the type, as in `data Spot { x: F64 } where x.is_finite()`.
 
 ## What's only tested
-The proofs stop where steps are put together into calls. That's tested against a plain Map, with overlapping callers in simulation (tests/), and on real threads (test/).
+Apart from the rules above, nothing is proved of how steps are put together into calls. That's tested against a plain Map, with overlapping callers in simulation (tests/), and on real threads (test/).
 - A call goes to its key's stripe and takes effect at one instant, so no update is lost between threads.
-- The steps of a move are taken in the right order, so a value is never under both keys or neither, even if its mover stops halfway. A reader uses a marked entry only if its copy hasn't landed.
-- `for_each` follows the cursor through every stripe, and gives its visitor each entry that it reads. It ends however many keys its visitor adds: n keys and k more at each visit make at most n + kn visits, and its memory goes by the keys that are added.
-- `sweep` follows the cursor through every stripe, and returns all that its steps removed. A value that `sweep` or `check` removes goes to just one caller and is then under no key, even if it was being moved. A move that's refused or stopped shelters nothing.
-- `remove_keys` answers in its list's order. Each value goes to just one caller, once, with every update, and is then under no key, even if it was being moved. It doesn't copy the values, and a task that's stopped in it drops only listed entries.
+- The steps of a move are taken in the right order, so a value is never under both keys or neither, even if its mover stops halfway. Whoever ends a move says rightly whether its copy landed. A reader uses a marked entry only if its copy hasn't landed, and lets that move go on.
+- `for_each` reads every block of every stripe in order, and gives its visitor each entry that it reads. It ends however many keys its visitor adds: n keys and k more at each visit make at most n + kn visits, and its memory goes by the keys that are added.
+- A pass of `sweep` goes through every block of every stripe in order, and returns all that its steps removed. A value that `sweep` or `check` removes goes to just one caller and is then under no key, even if it was being moved. A move that's refused or stopped shelters nothing.
+- `remove_keys` removes and answers in its list's order. Each value goes to just one caller, once, with every update, and is then under no key, even if it was being moved. It doesn't copy the values, and a task that's stopped in it drops only listed entries.
 - A slice covers its budget, and goes over by no more than is said above. It doesn't copy the values that stay, and a pass from another map does no harm.
 - A task that's stopped in the middle of a slice drops only expired entries, and its pass can be taken again from where that slice began.
 - A panic in the function of an `update`, a `check` or a `sweep` ends the process (test/panics.sh).
