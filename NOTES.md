@@ -14,6 +14,7 @@ None.
 8. Each value that `check`, `sweep` or `remove_keys` removes is handed to exactly one caller, with every update that was made to it, and is then under no key, even if it was being moved. That's about calls that return: a task that's stopped in the middle of a slice or a list drops the entries that the call had removed.
 9. A finished pass has removed every entry that was there and expired from its start, unless another call changed, moved or removed it first, however the map grew.
 10. `remove_keys` removes no entry whose key isn't on its list.
+11. Whether a program can be released doesn't depend on which allowed key, value or test it sweeps with.
 
 ## Other rules
 - The load is judged for each stripe, so the first one starts to grow before the whole map is past the load.

@@ -123,7 +123,7 @@ The proofs have these limits.
 - They're for the types and functions that this package's own programs use. The sentences marked proved.stet are for maps from Int to Int, with a sweep for the values below any limit. The rest also cover Text, a record and a refined type as keys, and several types of value.
 - They don't cover a key with a NaN in it, and nothing checks that your own `hash_into` treats equal keys alike.
 
-Your own `stet release` repeats some of the proofs for your types and functions, even if you have no claims. It repeats only those that it needs, so it doesn't prove all of these rules for your map. **At present it fails if you sweep a map whose key type can hold a NaN** (REVIEWS.md). To avoid that, rule NaN out in the type, as in `data Spot { x: F64 } where x.is_finite()`.
+If your program has no claims, its `stet release` repeats none of these proofs, whatever its types and functions. If it has any, its release repeats those about how the table is laid out, so it doesn't prove all of these rules for your map.
 
 ## What's only tested
 Apart from the rules above, nothing is proved of how steps are put together into calls. That's tested against a plain Map, with overlapping callers in simulation (tests/), and on real threads (test/).
@@ -138,6 +138,7 @@ Apart from the rules above, nothing is proved of how steps are put together into
 - The keys that `for_each` gives, and that `sweep` tests and returns, are the ones that were stored, and `size` and `stats` report the right counts.
 - Every call on a key helps a growth along, so the map does grow once it's past the load.
 - Which keys share a bucket depends on every byte of the secret.
+- A program that imports the package is released, whatever it sweeps with (test/releases.sh).
 - No call copies a whole table. A segment has all its room from the start, and iteration's blocks stay short at a high load.
 
 Many indexes and counts are checked at run time. The time that a call takes is only measured, and there's no fixed limit on how often a call tries again when threads move values out of one stripe at once, or change or expire a value that's being moved.

@@ -5,6 +5,9 @@
 // The table doubles in place, a run of buckets at a time. With n buckets, bucket i is migrated by
 // moving the keys whose next bit of hash is set to a new bucket i + n, and leaving a forwarding
 // mark in i's group. So there's never a large table to clear or an old one to free.
+//
+// A function with a `proved require` is `internal`. If it were `pub`, every importer's release
+// would have to prove that again, for its own types and functions.
 
 part proofs/buckets
 
@@ -116,14 +119,14 @@ pub inline fn Buckets.find(self, hash: u32, key: K) -> Place? {
 }
 
 // Returns a copy of an entry's value.
-pub inline fn Buckets.value(self, place: Place) -> V {
+internal inline fn Buckets.value(self, place: Place) -> V {
   proved require @has_place(place)
   claim identical(some(result), @entry(place).value())
 
   @groups.value(place)
 }
 
-pub fn Buckets.has_expired(self, place: Place, expiry: Expiry<K, V>) -> Bool {
+internal fn Buckets.has_expired(self, place: Place, expiry: Expiry<K, V>) -> Bool {
   proved require @has_place(place)
   spec name = @entry(place).name()
   claim (any entry in @entries { entry.name() == name }) and every entry in @entries {
@@ -136,7 +139,7 @@ pub fn Buckets.has_expired(self, place: Place, expiry: Expiry<K, V>) -> Bool {
 }
 
 // Stores a value in an entry, and returns the one that was there.
-pub inline fn Buckets.replace_value(edit self, place: Place, take value: V) -> V {
+internal inline fn Buckets.replace_value(edit self, place: Place, take value: V) -> V {
   proved require @has_place(place)
   spec was = (old self).entry(place)
   claim identical(some(result), was.value())
@@ -157,7 +160,7 @@ pub inline fn Buckets.replace_value(edit self, place: Place, take value: V) -> V
 }
 
 // Changes an entry's value in place, and returns what `change` does.
-pub inline fn Buckets.update<K: Hashable, V: Copy + Owned, R: Plain>(
+internal inline fn Buckets.update<K: Hashable, V: Copy + Owned, R: Plain>(
   edit self,
   place: Place,
   change: Change<V, R>,
@@ -177,7 +180,7 @@ pub inline fn Buckets.update<K: Hashable, V: Copy + Owned, R: Plain>(
 }
 
 // Adds a key that `find` didn't find.
-pub fn Buckets.add(edit self, hash: u32, key: K, take value: V) {
+internal fn Buckets.add(edit self, hash: u32, key: K, take value: V) {
   proved require value_in(@entries, name_of(hash, key)) is none
   claim @bucket_count == old @bucket_count and @size == old @size + 1
   claim has_changed(old @entries, @entries, name_of(hash, key), value)
@@ -191,7 +194,7 @@ pub fn Buckets.add(edit self, hash: u32, key: K, take value: V) {
 }
 
 // Removes an entry, and returns its value.
-pub fn Buckets.remove(edit self, place: Place) -> V {
+internal fn Buckets.remove(edit self, place: Place) -> V {
   proved require @has_place(place)
   spec was = (old self).entry(place)
   claim identical(some(result), was.value())
@@ -273,7 +276,7 @@ inline fn Buckets.copy_block(self, block: Size, edit out: List<Entry<K, V>>) {
 }
 
 // Removes the expired entries in the block at `cursor`, and returns them.
-pub fn Buckets.sweep_at(edit self, cursor: Cursor, expiry: Expiry<K, V>) -> List<Entry<K, V>> {
+internal fn Buckets.sweep_at(edit self, cursor: Cursor, expiry: Expiry<K, V>) -> List<Entry<K, V>> {
   proved require @is_between_blocks(cursor)
   spec end = cursor + (end_cursor >> (old self).block_depth())
   claim @has_swept(old self, cursor, end, expiry, result)

@@ -1,5 +1,8 @@
 // Numbered chains of entries, which share one list of nodes. The caller keeps each chain's first
 // link. Only proofs need a chain's number.
+//
+// A function with a `proved require` is `internal`. If it were `pub`, every importer's release
+// would have to prove that again, for its own types and functions.
 
 part proofs/chains
 
@@ -74,7 +77,7 @@ pub inline fn Chains.add_chain(edit self) {
 }
 
 // `packed_key` is `key.to_packed_key()`.
-pub inline fn Chains.find(
+internal inline fn Chains.find(
   self,
   first: Link,
   hash: u32,
@@ -109,14 +112,19 @@ pub inline fn Chains.find(
 
 pub inline fn Chains.prefetch(self, link: Link) { @nodes.prefetch(link) }
 
-pub inline fn Chains.value(self, link: Link) -> V {
+internal inline fn Chains.value(self, link: Link) -> V {
   proved require @is_in_use(link)
   claim identical(some(result), @entry(link).value())
 
   @nodes.at(link).slot.value()
 }
 
-pub inline fn Chains.has_expired(self, link: Link, expiry: Expiry<K, V>, edit scratch: K?) -> Bool {
+internal inline fn Chains.has_expired(
+  self,
+  link: Link,
+  expiry: Expiry<K, V>,
+  edit scratch: K?,
+) -> Bool {
   proved require @is_in_use(link)
   claim result == expiry.applies_to(@entry(link).slot)
 
@@ -124,7 +132,7 @@ pub inline fn Chains.has_expired(self, link: Link, expiry: Expiry<K, V>, edit sc
 }
 
 // Returns a node's hash, and the link that follows it.
-pub inline fn Chains.step(self, link: Link) -> (u32, Link) {
+internal inline fn Chains.step(self, link: Link) -> (u32, Link) {
   proved require @is_in_use(link)
   spec seat = @seats[link]
   claim result == (@entry(link).hash, link_below(@links[seat.list], seat.position))
@@ -133,7 +141,7 @@ pub inline fn Chains.step(self, link: Link) -> (u32, Link) {
   (node.hash, node.next)
 }
 
-pub inline fn Chains.replace_value(edit self, link: Link, take value: V) -> V {
+internal inline fn Chains.replace_value(edit self, link: Link, take value: V) -> V {
   proved require @is_in_use(link)
   spec was = (old self).entry(link)
   claim identical(some(result), was.value()) and @links == old @links
@@ -143,7 +151,7 @@ pub inline fn Chains.replace_value(edit self, link: Link, take value: V) -> V {
   @nodes.give_to(link, value, (edit node, take given) => replace(edit node.slot.value(), given))
 }
 
-pub inline fn Chains.update<K: Hashable, V: Copy + Owned, R: Plain>(
+internal inline fn Chains.update<K: Hashable, V: Copy + Owned, R: Plain>(
   edit self,
   link: Link,
   change: Change<V, R>,
@@ -159,7 +167,7 @@ pub inline fn Chains.update<K: Hashable, V: Copy + Owned, R: Plain>(
 }
 
 // Stores an entry in a node, and returns the one that was there.
-pub inline fn Chains.exchange(edit self, link: Link, take entry: Entry<K, V>) -> Entry<K, V> {
+internal inline fn Chains.exchange(edit self, link: Link, take entry: Entry<K, V>) -> Entry<K, V> {
   proved require @is_in_use(link)
   claim @links == old @links
   claim identical(@entries, with_item(old @entries, (old @seats)[link], entry))
@@ -172,7 +180,12 @@ pub inline fn Chains.exchange(edit self, link: Link, take entry: Entry<K, V>) ->
 }
 
 // Adds an entry at the start of a chain, and returns the chain's new first link.
-pub inline fn Chains.push(edit self, first: Link, take entry: Entry<K, V>, chain: Size) -> Link {
+internal inline fn Chains.push(
+  edit self,
+  first: Link,
+  take entry: Entry<K, V>,
+  chain: Size,
+) -> Link {
   proved require @starts_at(first, chain)
   claim @links == (old @links).with_item_at(chain, (old @links)[chain] + [result])
   claim identical(@entries, (old @entries).with_item_at(chain, (old @entries)[chain] + [entry]))
@@ -197,7 +210,7 @@ pub inline fn Chains.push(edit self, first: Link, take entry: Entry<K, V>, chain
 }
 
 // Takes out a chain's first entry, and returns it with the chain's new first link.
-pub inline fn Chains.pop(edit self, first: Link, chain: Size) -> (Entry<K, V>, Link) {
+internal inline fn Chains.pop(edit self, first: Link, chain: Size) -> (Entry<K, V>, Link) {
   proved require @starts_at(first, chain), first != no_link
   spec top = (old @links)[chain].size - 1
   claim @links == (old @links).with_item_at(chain, (old @links)[chain][..top])
@@ -225,7 +238,7 @@ pub inline fn Chains.enqueue(self, edit queue: List<Link>, link: Link) {
 
 // Copies the entries of several chains. They're followed side by side, so that their cache misses
 // overlap.
-pub inline fn Chains.copy_entries(self, take firsts: List<Link>, edit out: List<Entry<K, V>>) {
+internal inline fn Chains.copy_entries(self, take firsts: List<Link>, edit out: List<Entry<K, V>>) {
   proved require every link in firsts { @is_in_use(link) }
   claim every entry: Entry<K, V> {
     out.count_of(entry) == (old out).count_of(entry) + @count_in(firsts, entry)

@@ -2,6 +2,9 @@
 //
 // A group holds its first few entries itself. A search can therefore ask for all the memory that
 // it's likely to need at once, and waits for one cache miss. The rest go in a chain.
+//
+// A function with a `proved require` is `internal`. If it were `pub`, every importer's release
+// would have to prove that again, for its own types and functions.
 
 part proofs/groups
 
@@ -85,7 +88,7 @@ pub inline fn Groups.mark(self, index: Size) -> Mark {
   @groups.at(index).mark
 }
 
-pub inline fn Groups.set_mark(edit self, index: Size, mark: Mark) {
+internal inline fn Groups.set_mark(edit self, index: Size, mark: Mark) {
   proved require index < @contents.size
   claim identical(@contents, old @contents) and @marks == (old @marks).with_item_at(index, mark)
 
@@ -98,7 +101,7 @@ pub inline fn Groups.prefetch(self, index: Size) { @groups.prefetch(index) }
 
 pub inline fn Groups.prefetch_chain(self, index: Size) { @chains.prefetch(@groups.at(index).chain) }
 
-pub inline fn Groups.find(self, index: Size, hash: u32, key: K) -> Place? {
+internal inline fn Groups.find(self, index: Size, hash: u32, key: K) -> Place? {
   proved require index < @contents.size
   claim if result is some(place) {
     place.group == index and @has_place(place) and @entry(place).is_for(hash, key)
@@ -133,7 +136,7 @@ pub inline fn Groups.find(self, index: Size, hash: u32, key: K) -> Place? {
   Place { group: index, at: lane_count + Int(link) }
 }
 
-pub inline fn Groups.value(self, place: Place) -> V {
+internal inline fn Groups.value(self, place: Place) -> V {
   proved require @has_place(place)
   claim identical(some(result), @entry(place).value())
 
@@ -144,7 +147,7 @@ pub inline fn Groups.value(self, place: Place) -> V {
   }
 }
 
-pub inline fn Groups.has_expired(
+internal inline fn Groups.has_expired(
   self,
   place: Place,
   expiry: Expiry<K, V>,
@@ -160,7 +163,7 @@ pub inline fn Groups.has_expired(
   }
 }
 
-pub inline fn Groups.replace_value(edit self, place: Place, take value: V) -> V {
+internal inline fn Groups.replace_value(edit self, place: Place, take value: V) -> V {
   proved require @has_place(place)
   spec was = (old self).entry(place)
   spec after = with_item(old @contents, (old self).seat(place), was.with_value(old value))
@@ -176,7 +179,7 @@ pub inline fn Groups.replace_value(edit self, place: Place, take value: V) -> V 
   )
 }
 
-pub inline fn Groups.update<K: Hashable, V: Copy + Owned, R: Plain>(
+internal inline fn Groups.update<K: Hashable, V: Copy + Owned, R: Plain>(
   edit self,
   place: Place,
   change: Change<V, R>,
@@ -201,7 +204,7 @@ pub inline fn Groups.update<K: Hashable, V: Copy + Owned, R: Plain>(
 }
 
 // Stores an entry in a group's next lane, or else in its chain.
-pub inline fn Groups.put(edit self, index: Size, take entry: Entry<K, V>) {
+internal inline fn Groups.put(edit self, index: Size, take entry: Entry<K, V>) {
   proved require index < @contents.size
   claim identical(@contents, (old @contents).with_item_at(index, (old @contents)[index] + [entry]))
   claim @marks == old @marks
@@ -222,7 +225,7 @@ pub inline fn Groups.put(edit self, index: Size, take entry: Entry<K, V>) {
 }
 
 // Takes an entry out, and closes the gap with the chain's first entry, or else the last lane's.
-pub fn Groups.remove(edit self, place: Place) -> Entry<K, V> {
+internal fn Groups.remove(edit self, place: Place) -> Entry<K, V> {
   proved require @has_place(place)
   spec rest = swap_removed((old @contents)[place.group], (old self).seat(place).position)
   claim identical(result, (old self).entry(place))
@@ -252,7 +255,7 @@ pub fn Groups.remove(edit self, place: Place) -> Entry<K, V> {
 }
 
 // Moves the entries of group `low` whose hashes pass a test to group `high`.
-pub inline fn Groups.split(edit self, low: Size, high: Size, leaves: pure fn(u32) -> Bool) {
+internal inline fn Groups.split(edit self, low: Size, high: Size, leaves: pure fn(u32) -> Bool) {
   proved require low < high < @contents.size
   claim is_split(old @contents, @contents, low, high, leaves) and @marks == old @marks
 
@@ -324,7 +327,7 @@ inline fn Groups.set_filter(edit self, index: Size, filter: u32) {
 }
 
 // Copies the entries of the groups from `start` up to `end`.
-pub fn Groups.copy_entries(self, start: Size, end: Size, edit out: List<Entry<K, V>>) {
+internal fn Groups.copy_entries(self, start: Size, end: Size, edit out: List<Entry<K, V>>) {
   proved require start <= end <= @contents.size
   claim every entry: Entry<K, V> {
     out.count_of(entry) == (old out).count_of(entry) + count_in(@contents[start..end], entry)
@@ -351,7 +354,7 @@ pub fn Groups.copy_entries(self, start: Size, end: Size, edit out: List<Entry<K,
 }
 
 // Moves the expired entries of the groups from `start` up to `end` to a list.
-pub fn Groups.sweep(
+internal fn Groups.sweep(
   edit self,
   start: Size,
   end: Size,
