@@ -36,6 +36,8 @@ internal fn Stripe.begin_move(
   key: K,
   destination: Int,
 ) -> Attempt<(Ticket, V)?> {
+  // Only a move of the same key gets in its way.
+  claim if result is :blocked(_) { (old self).is_leaving(key) }
   claim if result is not :done(none) { identical(@buckets, old @buckets) }
   claim identical(@buckets.entries, old @buckets.entries)
   claim (result is :done(none)) == (@value_of(key) is none)

@@ -5,9 +5,8 @@ import ./tests/model {
 }
 
 fn begin(from: Int, to: Int) -> (Ticket, Int) {
-  :done(some(begun)) =
-    Numbers.begin_move(route_of(from), from, route_of(to)) else panic("it can leave")
-  begun
+  until_done(Numbers, () => Numbers.begin_move(route_of(from), from, route_of(to)))
+    else panic("the key is there")
 }
 
 fn arrive(ticket: Ticket, to: Int, value: Int) -> Attempt<Arrival> {
@@ -119,6 +118,80 @@ test "a move is decided at its first try whatever is read meanwhile, and each re
     expect arrive(ticket, to, value) == :done(if is_free { :landed } else { :occupied })
     expect_reads(late, model)
   }
+}
+
+// `arrive` and `end` take a step for one of the moves that have begun, and a move may get no more.
+type Step =
+  | begin(SmallKey, SmallKey)
+  | arrive(u8)
+  | end(u8)
+  | insert(SmallKey, u8)
+  | remove(SmallKey)
+  | move(SmallKey, SmallKey)
+  | look(Read)
+
+data Mover {
+  from: Int,
+  to: Int,
+  ticket: Ticket,
+  value: Int,
+  is_disturbed: Bool = false,
+  arrival: Arrival? = none,
+}
+
+fn disturb(edit movers: List<Mover>, keys: [Int]) {
+  for edit mover in movers {
+    if keys.has(mover.from) { mover.is_disturbed = true }
+  }
+}
+
+test "however many moves are under way, only a call on its own key makes one start again" (
+  steps: List<Step>,
+) {
+  with Numbers = new<Int, Int>(Options { stripes: each(1, 2), quota: 1, max_load_percent: 1 }) {
+    var model = Map.of_pairs([(0, 70), (1, 71), (2, 72), (3, 73)]), movers = List<Mover>()
+    for key, value in model { insert(Numbers, key, value) }
+
+    // The first two steps make sure that there's a crowd.
+    for step in [Step.begin(0, 4), Step.begin(1, 5)] + steps {
+      match step {
+        :begin(from, to) => if from != to and model.has(from) {
+          disturb(edit movers, [from])
+          (ticket, value) = begin(from, to)
+          movers.push(Mover { from, to, ticket, value })
+        }
+        :arrive(which) => if movers[which % movers.size].arrival is none {
+          edit mover = movers[which % movers.size]
+          arrival = until_done(Numbers, () => arrive(mover.ticket, mover.to, mover.value))
+          mover.arrival = arrival
+          if arrival == :called_off {
+            expect mover.is_disturbed
+          } else {
+            expect call_model(edit model, :move(mover.from, mover.to))
+              == :move(if arrival == :landed { :moved } else { :occupied })
+            disturb(edit movers, [mover.to])
+          }
+        }
+        :end(which) => {
+          mover = movers[which % movers.size]
+          if mover.arrival is some(arrival) {
+            Numbers.end_move(mover.ticket.source, mover.ticket, arrival == :landed)
+          }
+        }
+        :insert(key, value) => expect_call(edit model, edit movers, :insert(key, value), [key])
+        :remove(key) => expect_call(edit model, edit movers, :remove(key), [key])
+        :move(from, to) => expect_call(edit model, edit movers, :move(from, to), [from, to])
+        :look(what) => expect_reads([what], model)
+      }
+    }
+
+    expect visited() == entries_of(model)
+  }
+}
+
+fn expect_call(edit model: Map<Int, Int>, edit movers: List<Mover>, request: Request, keys: [Int]) {
+  expect call_map(request) == call_model(edit model, request)
+  disturb(edit movers, keys)
 }
 
 test "a stopped move doesn't shelter an expired entry, which is returned under just one key" {
