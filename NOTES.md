@@ -14,17 +14,19 @@ None.
 8. Each value that `check`, `sweep` or `remove_keys` removes is handed to exactly one caller, with every update that was made to it, and is then under no key, even if it was being moved. That's about calls that return: a task that's stopped in the middle of a slice or a list drops the entries that the call had removed.
 9. A finished pass has removed every entry that was there and expired from its start, unless another call changed, moved or removed it first, however the map grew.
 10. `remove_keys` removes no entry whose key isn't on its list.
-11. Whether a program can be released doesn't depend on which allowed key, value or test it sweeps with.
+11. A move whose two keys nobody else touches takes one try, however many others are moving in its stripe.
+12. Whether a program can be released doesn't depend on which allowed key, value or test it sweeps with.
 
 ## Other rules
 - The load is judged for each stripe, so the first one starts to grow before the whole map is past the load.
 - A move onto a key that's in use, or onto itself, is refused and changes nothing.
-- A move may try again without limit, since nobody waits for a mover.
+- A move whose keys are fought over may try again without limit, since nobody waits for a mover.
 - Iteration and `size` aren't snapshots. They can count a value that's moved meanwhile twice or not at all, unless they're inside `atomic`.
 - A panic in the function of an `update` or a `check`, or in a sweep's test, ends the process.
 - Every call on a key helps its stripe grow, even a `get` or a call that finds nothing. A move helps the stripe of its new key, or of its old key if that's missing. `remove_keys` helps the stripe of its first key, and no other, so an empty list migrates nothing. `sweep`, `for_each`, `size` and `stats` migrate nothing.
-- `get`, `for_each`, `size` and `stats` never make a move start again. A change to the moving key can, and so can a `check` of it, a sweep that finds it expired, or another move from its stripe.
+- `get`, `for_each`, `size` and `stats` never make a move start again. A change to the moving key can, and so can a `check` of it, a sweep that finds it expired, or another move from or onto it.
 - `remove_keys` gives the same values, and leaves the same entries, as removing its keys one after another. Each key goes at an instant of its own, so a value that's moved meanwhile to a key that has had its turn stays.
+- An entry whose mover was stopped halfway doesn't count toward the load until a call changes it, or finds it expired. `size`, `stats`, `for_each` and `sweep` take longer the more of those there are, but a call on a key doesn't.
 - A stripe that no call reaches stays half grown, and works as usual.
 - If both keys of a move are wrong, the result is `:missing` and not `:occupied`.
 - Iteration may visit keys that are added meanwhile, but it doesn't follow them without end. If the map had n entries at the start, it makes at most n visits before it has read every block. Should it find more entries than that, it copies the rest, a block at a time, and only then visits them. So a visitor that adds k keys at each visit gets at most n + kn visits. Those copies are at most one block, and one entry for each key that was added meanwhile.

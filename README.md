@@ -101,7 +101,7 @@ fn expire_sessions() {
 - **Growth** (buckets.stet). A stripe doubles in place, by splitting its buckets in order. Its lists grow by segments (segmented.stet), so nothing large is ever copied, cleared or freed.
 - **A search** usually waits for one cache miss. Neighboring buckets share a group (groups.stet), which holds their first five entries itself, and only the rest are in a chain (chains.stet). A Text key of up to 32 bytes is stored there too (slots.stet), unless its type is a refined one.
 - **Iteration and sweeps** go through the hashes a block at a time, in an order that growth doesn't change. So a pass only has to keep a stripe and a cursor.
-- **A move** (moves.stet) marks the old entry, stores a copy under the new key, and drops the old entry. Nobody who meets the mark waits for the mover, so a thread that's stopped halfway loses nothing and blocks nobody. If the copy has landed, they finish the move. If it hasn't, a reader uses the old entry and lets the move go on. A change to that entry, a check of it, a sweep that finds it expired or another move from its stripe calls the move off, and it starts again.
+- **A move** (moves.stet) marks the old entry, stores a copy under the new key, and drops the old entry. Nobody who meets the mark waits for the mover, so a thread that's stopped halfway loses nothing and blocks nobody. If the copy has landed, they finish the move. If it hasn't, a reader uses the old entry and lets the move go on. A change to that entry, a check of it, a sweep that finds it expired or another move from or onto its key calls the move off, and it starts again. Any number of entries may be leaving a stripe at once (departures.stet), so a move whose two keys nobody else touches takes one try.
 
 ## What's proved
 A call is made of steps, each of which holds one stripe's lock. The rules below are proved at any size and partway through any growth. Most are about a single step. A sentence marked proved.stet is about several, whatever other threads do in between.
@@ -113,7 +113,7 @@ A call is made of steps, each of which holds one stripe's lock. The rules below 
 - **A sweep's step** removes just the entries in its block that the test finds expired in that step. It returns each of them once, and changes no other key. Sweeping all of a stripe's blocks in order can't leave behind a key that's there and expired throughout, however the stripe changes between blocks (proved.stet).
 - **Sweeping migrates nothing,** and calls off a move only if it has found that entry expired (proved.stet).
 - **A list of keys.** `remove_keys` tries to remove every key on its list, and no other key. Its answer has each value that it removed, with its key, and no other value (proved.stet).
-- **The load.** Growth starts only when the stripe holds more entries than the chosen load allows, not counting one that's on its way out.
+- **The load.** Growth starts only when the stripe holds more entries than the chosen load allows, not counting any that are on their way out.
 - **The quota.** A step migrates no more buckets than the quota, and no other bucket's entries leave their group. A whole call migrates in one step at most, whatever moves it meets and however long its list, and `for_each`, `size` and `stats` in none (proved.stet).
 
 It's also proved that `new` gives each stripe the chosen load and quota, and a secret of 16 random bytes.
@@ -128,7 +128,7 @@ If your program has no claims, its `stet release` repeats none of these proofs, 
 ## What's only tested
 Apart from the rules above, nothing is proved of how steps are put together into calls. That's tested against a plain Map, with overlapping callers in simulation (tests/), and on real threads (test/).
 - A call goes to its key's stripe and takes effect at one instant, so no update is lost between threads.
-- The steps of a move are taken in the right order, so a value is never under both keys or neither, even if its mover stops halfway. Whoever ends a move says rightly whether its copy landed. A reader uses a marked entry only if its copy hasn't landed, and lets that move go on.
+- The steps of a move are taken in the right order, so a value is never under both keys or neither, even if its mover stops halfway. Whoever ends a move says rightly whether its copy landed. A reader uses a marked entry only if it was still there at some point in the call, and lets that move go on.
 - `for_each` reads every block of every stripe in order, and gives its visitor each entry that it reads. It ends however many keys its visitor adds: n keys and k more at each visit make at most n + kn visits, and its memory goes by the keys that are added.
 - A pass of `sweep` goes through every block of every stripe in order, and returns all that its steps removed. A value that `sweep` or `check` removes goes to just one caller and is then under no key, even if it was being moved. A move that's refused or stopped shelters nothing.
 - `remove_keys` removes and answers in its list's order. Each value goes to just one caller, once, with every update, and is then under no key, even if it was being moved. It doesn't copy the values, and a task that's stopped in it drops only listed entries.
@@ -141,7 +141,7 @@ Apart from the rules above, nothing is proved of how steps are put together into
 - A program that imports the package is released, whatever it sweeps with (test/releases.sh).
 - No call copies a whole table. A segment has all its room from the start, and iteration's blocks stay short at a high load.
 
-Many indexes and counts are checked at run time. The time that a call takes is only measured, and there's no fixed limit on how often a call tries again when threads move values out of one stripe at once, or change or expire a value that's being moved.
+Many indexes and counts are checked at run time. The time that a call takes is only measured, and there's no fixed limit on how often a call tries again when threads fight over a key that's being moved, by changing, moving or expiring it.
 
 ## Speed
 These times are from four cores where a cache miss costs 150 ns.

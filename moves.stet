@@ -11,21 +11,24 @@
 // waits for a mover, even one that's been stopped for good, and a mover that's been called off
 // starts again.
 //
-// A stripe has one entry leaving at most. That's why only the latest receipt from each source has
-// to be kept: any earlier move from there has ended.
+// Any number of entries may be leaving a stripe, each by a gate of its own (departures.stet), so
+// moves of different keys never meet. Only the latest receipt from each gate has to be kept, since
+// any earlier move through it has ended.
 
 part of stripedmap
 
-// Names one try at a move. `source` is a stripe's index, `serial` counts the moves begun there, and
-// `destination` is the new key's route.
-internal data Ticket { source: Size, serial: Size, destination: Int }
-
-type Leaving<K> { hash: u32, key: K, ticket: Ticket }
-
-spec fn Leaving.name<K: Hashable>(self) -> Name<K> { name_of(@hash, @key) }
-
-// How the latest move from one stripe was decided. Serials start at 1.
+// How the latest move through one gate was decided. Serials start at 1.
 type Receipt { serial: Size = 0, landed: Bool = false }
+
+spec fn Stripe.receipt(self, source: Size, gate: Size) -> Receipt {
+  if source < @receipts.size and gate < @receipts[source].size {
+    @receipts[source][gate]
+  } else {
+    Receipt {}
+  }
+}
+
+spec fn Stripe.receipt_for(self, ticket: Ticket) -> Receipt { @receipt(ticket.source, ticket.gate) }
 
 internal type Arrival = landed | occupied | called_off
 
@@ -42,11 +45,13 @@ internal fn Stripe.begin_move(
   claim identical(@buckets.entries, old @buckets.entries)
   claim (result is :done(none)) == (@value_of(key) is none)
   claim if result is :done(some((ticket, value))) {
-    old @leaving is none
+    not (old self).is_leaving(key)
+      and (old @leaving).at(ticket.gate) is none
       and identical(some(value), @value_of(key))
-      and @is_leaving(key)
-      and @leaving?.ticket == ticket
-      and ticket == Ticket { source: @index, serial: old @moves_begun + 1, destination }
+      and @leaving.is_taking(ticket, @name(key))
+      and @leaving.has_set(old @leaving, ticket.gate, @leaving.leaving_by(ticket))
+      and ticket
+        == Ticket { source: @index, gate: ticket.gate, serial: old @moves_begun + 1, destination }
       and @moves_begun == ticket.serial
   } else {
     identical(@leaving, old @leaving)
@@ -58,10 +63,9 @@ internal fn Stripe.begin_move(
     return :done(none)
   }
 
-  if @leaving is some(other) { return :blocked(other.ticket) }
+  if @leaving.find(hash, key) is some(other) { return :blocked(other) }
   @moves_begun += 1
-  ticket = Ticket { source: @index, serial: @moves_begun, destination }
-  @leaving = Leaving { hash, key, ticket }
+  ticket = @leaving.add(hash, key, @index, @moves_begun, destination)
   :done((ticket, @buckets.value(place)))
 }
 
@@ -74,11 +78,11 @@ internal fn Stripe.arrive(
   key: K,
   edit parcel: V?,
 ) -> Attempt<Arrival> {
-  spec was_decided = (old @receipts)[ticket.source].serial >= ticket.serial
+  spec was_decided = (old self).receipt_for(ticket).serial >= ticket.serial
 
   claim (result is :done(:called_off)) == was_decided
   claim if result is :done(:landed | :occupied) {
-    @receipts[ticket.source] == Receipt { serial: ticket.serial, landed: result is :done(:landed) }
+    @receipt_for(ticket) == Receipt { serial: ticket.serial, landed: result is :done(:landed) }
   } else {
     identical(self, old self) and identical(parcel, old parcel)
   }
@@ -92,48 +96,54 @@ internal fn Stripe.arrive(
     (old self).value_of(key) is some(value) and @has_set(old self, key, value)
   }
 
-  if @receipts[ticket.source].serial >= ticket.serial { return :done(:called_off) }
+  if @outcome_of(route, ticket) is not none { return :done(:called_off) }
   landed = match @insert_new(route, key, edit parcel) {
     :done(is_new) => is_new
     :blocked(other) => return :blocked(other)
   }
 
-  @receipts[ticket.source] = Receipt { serial: ticket.serial, landed }
+  write_receipt(edit @receipts, ticket, landed)
   :done(if landed { :landed } else { :occupied })
 }
 
 // Returns whether a move has landed, or none if it still may. As with `decide_move`, the answer
 // means nothing for a move that has ended, but it's never none.
 internal fn Stripe.outcome_of(self, _route: Int, ticket: Ticket) -> Bool? {
-  claim (result is none) == (@receipts[ticket.source].serial < ticket.serial)
-  claim if result is some(landed) { landed == @receipts[ticket.source].landed }
+  claim (result is none) == (@receipt_for(ticket).serial < ticket.serial)
+  claim if result is some(landed) { landed == @receipt_for(ticket).landed }
 
-  receipt = @receipts[ticket.source]
+  receipt = @receipts[ticket.source].get(ticket.gate) else Receipt {}
   if receipt.serial < ticket.serial { none } else { receipt.landed }
 }
 
 // Returns whether a move has landed, and if not, makes sure that it never will. The answer means
 // nothing for a move that has ended, and `end_move` then ignores it.
-internal fn Stripe.decide_move(edit self, _route: Int, ticket: Ticket) -> Bool {
-  spec before = (old @receipts)[ticket.source]
+internal fn Stripe.decide_move(edit self, route: Int, ticket: Ticket) -> Bool {
+  spec before = (old self).receipt_for(ticket)
 
-  claim @receipts[ticket.source].serial >= ticket.serial
+  claim @receipt_for(ticket).serial >= ticket.serial
   claim if before.serial <= ticket.serial {
     result == (before.serial == ticket.serial and before.landed)
   }
 
-  claim result == @receipts[ticket.source].landed
+  claim result == @receipt_for(ticket).landed
   claim identical(@buckets, old @buckets)
 
-  edit receipt = @receipts[ticket.source]
-  if receipt.serial < ticket.serial { receipt = Receipt { serial: ticket.serial, landed: false } }
-  receipt.landed
+  if @outcome_of(route, ticket) is some(landed) { return landed }
+  write_receipt(edit @receipts, ticket, false)
+  false
+}
+
+inline fn write_receipt(edit receipts: List<List<Receipt>>, ticket: Ticket, landed: Bool) {
+  edit by_gate = receipts[ticket.source]
+  if ticket.gate >= by_gate.size { by_gate.grow_to(ticket.gate + 1, Receipt {}) }
+  by_gate[ticket.gate] = Receipt { serial: ticket.serial, landed }
 }
 
 // Several callers may try to end one move, and only the first has any effect.
 internal fn Stripe.end_move(edit self, _route: Int, ticket: Ticket, landed: Bool) {
-  claim if old @leaving is some(was) and was.ticket == ticket {
-    @leaving is none
+  claim if (old @leaving).leaving_by(ticket) is some(was) {
+    @leaving.has_set(old @leaving, ticket.gate, none)
       and @buckets.size == old @buckets.size - Int(landed)
       and if landed {
         has_changed(old @buckets.entries, @buckets.entries, was.name(), none)
@@ -144,27 +154,13 @@ internal fn Stripe.end_move(edit self, _route: Int, ticket: Ticket, landed: Bool
     identical(self, old self)
   }
 
+  claim @keeps_leaving(old self, ticket)
   claim @buckets.bucket_count == old @buckets.bucket_count
 
-  leaving = @leaving else return
-  if leaving.ticket != ticket { return }
+  leaving = @leaving.remove(ticket) else return
   if landed {
     _ = @buckets.remove(@buckets.find(leaving.hash, leaving.key) else panic("it was frozen"))
   }
-
-  @leaving = none
-}
-
-// Returns the move that's taking a key's entry away, if there is one.
-inline fn Stripe.move_from(self, hash: u32, key: K) -> Ticket? {
-  claim result
-    == if @leaving is some(own) and own.name() == name_of(hash, key) { own.ticket } else { none }
-
-  leaving = try @leaving
-
-  // Comparing the keys is as good as comparing their names.
-  proof names_tell_keys_apart(leaving.hash, leaving.key, hash, key)
-  if leaving.hash == hash and leaving.key == key { leaving.ticket } else { none }
 }
 
 // Repeats a step until it isn't blocked, and ends each move that's in its way.
@@ -181,16 +177,33 @@ inline fn until_done<K: Hashable, V: Copy + Owned, T: Owned>(
   }
 }
 
-// Repeats a step that reads until its answer is sure. A move that's still undecided afterward can't
-// have landed before, so it's left to go on.
-inline fn until_sure<K: Hashable, V: Copy + Owned, T: Owned>(
+// Takes a step that reads, and takes it again if a move that it relied on has been decided. One
+// that's still undecided can't have landed before, so it's left to go on. Twice is enough however
+// many are moving, since an entry that's marked the second time was there at some point in this
+// call.
+inline fn read_past_moves<K: Hashable, V: Copy + Owned, T: Owned>(
   map: port Stripe<K, V>,
   step: fn() -> Reading<T>,
 ) -> T {
+  var is_second = false
   loop {
     Reading { answer, unless_landed } = step()
-    ticket = unless_landed else return answer
-    landed = map.outcome_of(ticket.destination, ticket) else return answer
-    map.end_move(ticket.source, ticket, landed)
+    if unless_landed.is_empty() or is_second or not end_decided(map, unless_landed) {
+      return answer
+    }
+
+    is_second = true
   }
+}
+
+// Ends those of some moves that have been decided, and returns whether there were any.
+fn end_decided<K: Hashable, V: Copy + Owned>(map: port Stripe<K, V>, tickets: [Ticket]) -> Bool {
+  var has_ended_any = false
+  for ticket in tickets {
+    landed = map.outcome_of(ticket.destination, ticket) else continue
+    map.end_move(ticket.source, ticket, landed)
+    has_ended_any = true
+  }
+
+  has_ended_any
 }

@@ -10,10 +10,10 @@ pub port type Stripe<K: Hashable, V: Copy + Owned> {
   policy: Policy,
   buckets: Buckets<K, V>,
 
-  // moves.stet explains these. There's a receipt for each stripe of the map.
-  leaving: Leaving<K>? = none,
+  // moves.stet explains these. There's a list of receipts for each stripe of the map, by its gates.
+  leaving: Departures<K>,
   moves_begun: Size = 0,
-  receipts: List<Receipt>,
+  receipts: List<List<Receipt>>,
 
   // The next stripe's first fields are read by every call on it.
   gap: CacheLine = cache_line,
@@ -28,32 +28,27 @@ pub port type Stripe<K: Hashable, V: Copy + Owned> {
       and Groups.split.calls.size <= @policy.quota
   }
 
-  // Growth starts only past the load, not counting an entry that's on its way out.
+  // Growth starts only past the load, not counting the entries that are on their way out.
   claim every method {
     if not (old self).buckets.is_growing()
         and @buckets.bucket_count != (old self).buckets.bucket_count {
-      (@buckets.size - Int(@leaving is not none)) * 100
+      (@buckets.size - @leaving.count) * 100
         > @policy.max_load_percent * (old self).buckets.bucket_count
     }
   }
 
   // Once a move is decided, nothing changes the decision or opens it again.
   claim every method {
-    @receipts.size == old @receipts.size and every source, was in old @receipts {
-      @receipts[source] == was or @receipts[source].serial > was.serial
+    @receipts.size == old @receipts.size and every source: Size {
+      every gate: Size {
+        (was, now) = ((old self).receipt(source, gate), @receipt(source, gate))
+        now == was or now.serial > was.serial
+      }
     }
   }
 
   // An entry that's leaving stays marked, and keeps its value, until its move ends.
-  claim every method except [end_move] {
-    if old @leaving is some(was) {
-      identical(@leaving, old @leaving)
-        and identical(
-          value_in(@buckets.entries, was.name()),
-          value_in(old @buckets.entries, was.name()),
-        )
-    }
-  }
+  claim every method except [end_move] { @keeps_leaving(old self, none) }
 
 internal spec fn Stripe.name(self, key: K) -> Name<K> { name_of(hash_of(key, @secret), key) }
 
@@ -69,8 +64,19 @@ spec fn Stripe.has_set(self, before: Stripe<K, V>, key: K, value: V?) -> Bool {
     }
 }
 
-spec fn Stripe.is_leaving(self, key: K) -> Bool {
-  @leaving is some(leaving) and leaving.name() == @name(key)
+spec fn Stripe.is_leaving(self, key: K) -> Bool { @leaving.has(@name(key)) }
+
+// Whether each entry that was leaving still is, with the same value, unless its move is `ended`.
+spec fn Stripe.keeps_leaving(self, before: Stripe<K, V>, ended: Ticket?) -> Bool {
+  every gate, held in before.leaving.gates {
+    if held is some(was) and ended != was.ticket {
+      identical(@leaving.at(gate), held)
+        and identical(
+          value_in(@buckets.entries, was.name()),
+          value_in(before.buckets.entries, was.name()),
+        )
+    }
+  }
 }
 
 // Where iteration meets a key.
@@ -89,8 +95,8 @@ internal spec fn Stripe.can_follow(self, before: Stripe<K, V>) -> Bool {
 // met.
 internal type Attempt<T> = done(T) | blocked(Ticket)
 
-// A step that only reads takes such an entry to be still here, and says which move that relies on.
-internal data Reading<T> { answer: T, unless_landed: Ticket? }
+// A step that only reads takes such an entry to be still here, and says which moves that relies on.
+internal data Reading<T> { answer: T, unless_landed: List<Ticket> }
 
 // Readers share the lock and so can't migrate. They're told when to come back and help.
 internal data Lookup<V> { value: V?, needs_help: Bool }
@@ -121,13 +127,14 @@ internal fn Stripe.stats(self, _route: Int) -> Reading<Stats> {
       buckets: @buckets.bucket_count,
       is_growing: @buckets.is_growing(),
     },
-    unless_landed: @leaving?.ticket,
+    unless_landed: @leaving.tickets_where(_ => true),
   }
 }
 
 internal fn Stripe.get(self, _route: Int, key: K) -> Reading<Lookup<V>> {
   claim identical(result.answer.value, @value_of(key))
-  claim result.unless_landed == if @is_leaving(key) { @leaving?.ticket } else { none }
+  claim result.unless_landed.size == Int(@is_leaving(key))
+  claim every ticket in result.unless_landed { @leaving.is_taking(ticket, @name(key)) }
 
   hash = hash_of(key, @secret)
   found = @buckets.find(hash, key)
@@ -136,7 +143,7 @@ internal fn Stripe.get(self, _route: Int, key: K) -> Reading<Lookup<V>> {
       value: found.map(place => @buckets.value(place)),
       needs_help: @buckets.needs_help(@policy, @load()),
     },
-    unless_landed: @move_from(hash, key),
+    unless_landed: if @leaving.find(hash, key) is some(ticket) { [ticket] } else { [] },
   }
 }
 
@@ -156,7 +163,7 @@ internal fn Stripe.insert(edit self, route: Int, key: K, edit parcel: V?) -> Att
   }
 
   hash = hash_of(key, @secret)
-  if @move_from(hash, key) is some(ticket) { return :blocked(ticket) }
+  if @leaving.find(hash, key) is some(ticket) { return :blocked(ticket) }
   previous: V? = match @buckets.find(hash, key) {
     some(place) => @buckets.replace_value(place, unpack(edit parcel))
     none => {
@@ -179,7 +186,7 @@ internal fn Stripe.insert_new(edit self, route: Int, key: K, edit parcel: V?) ->
   }
 
   hash = hash_of(key, @secret)
-  if @move_from(hash, key) is some(ticket) { return :blocked(ticket) }
+  if @leaving.find(hash, key) is some(ticket) { return :blocked(ticket) }
   found = @buckets.find(hash, key)
   if found is none { @buckets.add(hash, key, unpack(edit parcel)) }
   @help_grow(route)
@@ -208,7 +215,7 @@ internal inline fn Stripe.take_out(edit self, _route: Int, key: K) -> Attempt<V?
   }
 
   hash = hash_of(key, @secret)
-  if @move_from(hash, key) is some(ticket) { return :blocked(ticket) }
+  if @leaving.find(hash, key) is some(ticket) { return :blocked(ticket) }
   found = @buckets.find(hash, key)
   :done(found.map(place => @buckets.remove(place)))
 }
@@ -224,7 +231,7 @@ internal fn Stripe.update(edit self, route: Int, key: K, change: Change<V, ()>) 
   }
 
   hash = hash_of(key, @secret)
-  if @move_from(hash, key) is some(ticket) { return :blocked(ticket) }
+  if @leaving.find(hash, key) is some(ticket) { return :blocked(ticket) }
   found = @buckets.find(hash, key)
   if found is some(place) { @buckets.update(place, change) }
   @help_grow(route)
@@ -254,7 +261,7 @@ internal fn Stripe.check(
   }
 
   hash = hash_of(key, @secret)
-  if @move_from(hash, key) is some(ticket) { return :blocked(ticket) }
+  if @leaving.find(hash, key) is some(ticket) { return :blocked(ticket) }
   checked: CheckResult<V> = match @buckets.find(hash, key) {
     some(place) => if @buckets.update(place, stays) {
       :kept(@buckets.value(place))
@@ -287,18 +294,19 @@ internal fn Stripe.batch_at(self, _route: Int, cursor: Cursor) -> Reading<Batch<
   claim if @is_between_blocks(cursor) {
     every entry in batch.entries {
       identical(entry.value(), value_in(@buckets.entries, entry.name()))
-        and if @leaving is some(leaving) and leaving.name() == entry.name() {
-          result.unless_landed == leaving.ticket
+        and every held in @leaving.gates {
+          if held is some(leaving) and leaving.name() == entry.name() {
+            result.unless_landed.has(leaving.ticket)
+          }
         }
     }
   }
 
   (entries, next) = (@buckets.entries_at(cursor), @buckets.next_cursor(cursor))
   proof if @is_between_blocks(cursor) { lists_each_key_once(@buckets, cursor, next, entries) }
-  is_marked = @leaving is some(leaving) and @buckets.is_in_block(cursor, leaving.hash)
   Reading {
     answer: Batch { entries, next },
-    unless_landed: if is_marked { @leaving?.ticket } else { none },
+    unless_landed: @leaving.tickets_where(leaving => @buckets.is_in_block(cursor, leaving.hash)),
   }
 }
 
@@ -315,8 +323,7 @@ internal fn Stripe.sweep_at(
   // Only a move of an entry that has expired gets in its way.
   claim if result is :blocked(ticket) {
     identical(self, old self)
-      and @leaving is some(leaving)
-      and leaving.ticket == ticket
+      and @leaving.leaving_by(ticket) is some(leaving)
       and any entry in @buckets.entries {
         entry.name() == leaving.name() and expiry.applies_to(entry.slot)
       }
@@ -364,10 +371,7 @@ internal fn Stripe.sweep_at(
 
   // A cursor from another map may be in the middle of a block.
   start = @buckets.block_start(cursor)
-  if @leaving is some(leaving) and @buckets.is_in_block(start, leaving.hash) {
-    place = @buckets.find(leaving.hash, leaving.key) else panic("it was frozen")
-    if @buckets.has_expired(place, expiry) { return :blocked(leaving.ticket) }
-  }
+  if @expired_move_at(start, expiry) is some(ticket) { return :blocked(ticket) }
 
   spec before = @buckets
   (buckets, next) = (@buckets.count_buckets_at(start), @buckets.next_cursor(start))
@@ -376,7 +380,34 @@ internal fn Stripe.sweep_at(
   :done(Swept { removed, buckets, next })
 }
 
+// Returns the move of an expired entry in the block at `start`, if there is one.
+fn Stripe.expired_move_at(self, start: Cursor, expiry: Expiry<K, V>) -> Ticket? {
+  claim if result is some(ticket) {
+    @leaving.leaving_by(ticket) is some(leaving) and any entry in @buckets.entries {
+      entry.name() == leaving.name() and expiry.applies_to(entry.slot)
+    }
+  } else {
+    every held in @leaving.gates {
+      if held is some(leaving) and @buckets.is_in_block(start, leaving.hash) {
+        every entry in @buckets.entries {
+          if entry.name() == leaving.name() { not expiry.applies_to(entry.slot) }
+        }
+      }
+    }
+  }
+
+  if @leaving.count == 0 { return none }
+  for held in @leaving.gates {
+    if held is some(leaving) and @buckets.is_in_block(start, leaving.hash) {
+      place = @buckets.find(leaving.hash, leaving.key) else panic("it was frozen")
+      if @buckets.has_expired(place, expiry) { return leaving.ticket }
+    }
+  }
+
+  none
+}
+
 // Returns the entries that count toward growth. One that's leaving may already be gone.
-fn Stripe.load(self) -> Size { @buckets.size - Int(@leaving is not none) }
+fn Stripe.load(self) -> Size { @buckets.size - @leaving.count }
 
 fn unpack<V: Owned>(edit parcel: V?) -> V { parcel.take() else panic("a value is stored once") }

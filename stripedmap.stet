@@ -17,9 +17,10 @@ import ./buckets {
   Buckets, Cursor, Policy, end_cursor, has_changed, lists_each_key_once, sweeps_each_key, value_in,
 }
 import ./chains { CacheLine, cache_line }
+import ./departures { Departures, Ticket }
 import ./groups { Groups }
 import ./hashing { Secret, hash_of, route_of }
-import ./slots { Change, Entry, Expiry, Name, name_of, names_tell_keys_apart }
+import ./slots { Change, Entry, Expiry, Name, name_of }
 
 // Int, u64 and Text are keys already. For a type of your own, add each part that `==` compares:
 //
@@ -65,7 +66,8 @@ pub fn new<K: Hashable, V: Copy + Owned>(options: Options = Options {}) -> List<
     secret,
     policy,
     buckets: Buckets.new(policy),
-    receipts: List.filled(options.stripes, Receipt {}),
+    leaving: Departures.new(),
+    receipts: List.filled(options.stripes, [Receipt {}]),
   })
 }
 
@@ -73,7 +75,7 @@ pub fn new<K: Hashable, V: Copy + Owned>(options: Options = Options {}) -> List<
 // get in between a `get` and an `insert`.
 pub fn get<K: Hashable, V: Copy + Owned>(map: port Stripe<K, V>, key: K) -> V? {
   route = route_of(key)
-  lookup = until_sure(map, () => map.get(route, key))
+  lookup = read_past_moves(map, () => map.get(route, key))
   if lookup.needs_help { map.help_grow(route) }
   lookup.value
 }
@@ -199,7 +201,7 @@ pub fn for_each<K: Hashable, V: Copy + Owned, E>(map: port Stripe<K, V>, visit: 
   for stripe in 0..stripe_count {
     var cursor: Cursor = 0
     while cursor < end_cursor {
-      Batch { entries, next } = until_sure(map, () => map.batch_at(stripe, cursor))
+      Batch { entries, next } = read_past_moves(map, () => map.batch_at(stripe, cursor))
       cursor = next
       expected -= entries.size
       if expected < 0 {
@@ -263,7 +265,7 @@ fn Pass.go_on_from(edit self, next: Cursor, stripe_count: Size) {
 
 // Returns how full each stripe is. It looks at one stripe at a time, and migrates nothing.
 pub fn stats<K: Hashable, V: Copy + Owned>(map: port Stripe<K, V>) -> List<Stats> {
-  List.filled_by(map.count_stripes(0), index => until_sure(map, () => map.stats(index)))
+  List.filled_by(map.count_stripes(0), index => read_past_moves(map, () => map.stats(index)))
 }
 
 // Returns the number of entries. That's exact unless other threads change the map meanwhile.

@@ -1,4 +1,5 @@
 // These play a mover by hand, so that it can stop between any two steps.
+import cores
 import ./tests/model {
   Numbers, Request, call_map, call_model, entries_of, fill_until_growing, is_below,
   remove_keys_from, total_buckets, visited, whole_pass,
@@ -283,6 +284,58 @@ test "a value can move between two keys that have the same hash" {
     expect move(Twins, from, Twin { number: 9 }) == :moved
     expect get(Twins, from) is none and get(Twins, Twin { number: 9 }) == from.number
     expect size(Twins) == 9
+  }
+}
+
+test "stopped moves of keys with the same hash are told apart, and their gates are used again" {
+  with Twins = new<Twin, Int>() {
+    route = route_of(Twin { number: 0 })
+    for _ in 0..3 {
+      var tickets = List<Ticket>()
+      for number in 0..5 {
+        insert(Twins, Twin { number }, number)
+        :done(some((ticket, _))) =
+          Twins.begin_move(route, Twin { number }, route) else panic("nothing is in its way")
+        tickets.push(ticket)
+      }
+
+      expect tickets.map(ticket => ticket.gate).sorted() == [0, 1, 2, 3, 4]
+      for number in [3, 0, 4, 1, 2] {
+        expect Twins.outcome_of(route, tickets[number]) is none
+        expect remove(Twins, Twin { number }) == number
+        expect Twins.outcome_of(route, tickets[number]) == false
+      }
+    }
+  }
+}
+
+test "movers that overlap each take one try, if they have their keys to themselves" {
+  with Numbers = new<Int, Int>(Options { stripes: each(1, 2), quota: 1, max_load_percent: 1 }) {
+    for key in [-1, 0, 10, 20] { insert(Numbers, key, key) }
+    _ = begin(-1, -2)
+    _ = simulate(only: [], () => cores.map([0, 10, 20], first => {
+      for key in first..first + 4 { expect move(Numbers, key, key + 1) == :moved }
+      first
+    }))
+
+    expect Numbers.decide_move never called
+    expect visited() == [(-1, -1), (4, 0), (14, 10), (24, 20)]
+  }
+}
+
+test "a read ends all the landed moves that it meets at once, and then reads again" {
+  with Numbers = new<Int, Int>(Options { stripes: 1 }) {
+    for key in 0..40 { insert(Numbers, key, key) }
+    for key, (ticket, value) in List.filled_by(40, key => begin(key, 100 + key)) {
+      if key % 2 == 0 { expect arrive(ticket, 100 + key, value) == :done(:landed) }
+    }
+
+    if each(false, true) {
+      expect size(Numbers) == 40 and Numbers.stats.calls.size == 2
+    } else {
+      expect visited().map(((_, value)) => value).sorted() == List.filled_by(40, n => n)
+      expect Numbers.batch_at.calls.size == 2
+    }
   }
 }
 
