@@ -101,12 +101,13 @@ fn expire_sessions() {
 - **Growth** (buckets.stet). A stripe doubles in place, by splitting its buckets in order. Its lists grow by segments (segmented.stet), so nothing large is ever copied, cleared or freed.
 - **A search** usually waits for one cache miss. Neighboring buckets share a group (groups.stet), which holds their first five entries itself, and only the rest are in a chain (chains.stet). A Text key of up to 32 bytes is stored there too (slots.stet), unless its type is a refined one.
 - **Iteration and sweeps** go through the hashes a block at a time, in an order that growth doesn't change. So a pass only has to keep a stripe and a cursor.
-- **A move** (moves.stet) marks the old entry, stores a copy under the new key, and drops the old entry. Nobody who meets the mark waits for the mover, so a thread that's stopped halfway loses nothing and blocks nobody. If the copy has landed, they finish the move. If it hasn't, a reader uses the old entry and lets the move go on. A change to that entry, a check of it, a sweep that finds it expired or another move from or onto its key calls the move off, and it starts again. Any number of entries may be leaving a stripe at once (departures.stet), so a move whose two keys nobody else touches takes one try.
+- **A move** (moves.stet) within one stripe is a single step, and copies nothing. One to another stripe marks the old entry, stores a copy under the new key, and drops the old entry. Nobody who meets the mark waits for the mover, so a thread that's stopped halfway loses nothing and blocks nobody. If the copy has landed, they finish the move. If it hasn't, a reader uses the old entry and lets the move go on. A change to that entry, a check of it, a sweep that finds it expired or another move from or onto its key calls the move off, and it starts again. Any number of entries may be leaving a stripe at once (departures.stet), so a move whose two keys nobody else touches takes one try.
 
 ## What's proved
 A call is made of steps, each of which holds one stripe's lock. The rules below are proved at any size and partway through any growth. Most are about a single step. A sentence marked proved.stet is about several, whatever other threads do in between.
 - **No step loses an entry.** A step that gets, inserts, updates or removes a key answers as a plain map would, and changes no other key. Migration changes no entry, and a forwarding mark always leads to the key's bucket.
-- **The parts of a move.** Its first step marks the entry and copies its value. No step changes a marked entry until the move ends, and a step that returns its value says which move it's in. The copy lands only under a key that's free, and only once: after a try has landed, been refused or been called off, it can't land. Ending the move drops the old entry just if it's told that the copy landed, and ending it again changes nothing.
+- **A move within a stripe** takes the value from one key and gives it to the other in one step, and changes no other key. It's refused, with no entry changed, just if the first key is missing or the second is in use.
+- **The parts of a move to another stripe.** Its first step marks the entry and copies its value. No step changes a marked entry until the move ends, and a step that returns its value says which move it's in. The copy lands only under a key that's free, and only once: after a try has landed, been refused or been called off, it can't land. Ending the move drops the old entry just if it's told that the copy landed, and ending it again changes nothing.
 - **Reads.** `get`, `for_each`, `size` and `stats` never take the step that calls a move off (proved.stet).
 - **Iteration's step** reads one block of a stripe, and gets each entry there once, and nothing else. Reading a stripe's blocks in order meets a key that's there throughout exactly once, however the stripe changes between blocks (proved.stet).
 - **A check** keeps or removes an entry as its function says of the value that the key has in that step. It returns the changed value, and changes no other key.

@@ -1,5 +1,6 @@
-// The steps of an atomic move. Generic code can't hold two of a port's locks at once, since
-// `atomic` has to name the port. So a move takes one lock at a time:
+// The steps of an atomic move. Within one stripe it's a single step. Generic code can't hold two of
+// a port's locks at once, since `atomic` has to name the port. So a move to another stripe takes
+// one lock at a time:
 //
 // 1. `begin_move` marks the entry as leaving, which freezes it, and copies its value.
 // 2. `arrive` stores the copy under the new key, and writes a receipt in that key's stripe.
@@ -32,19 +33,90 @@ spec fn Stripe.receipt_for(self, ticket: Ticket) -> Receipt { @receipt(ticket.so
 
 internal type Arrival = landed | occupied | called_off
 
-// Returns the ticket and a copy of the value, or none if the key is missing.
+// How far a move's first step took it. `begun` has a copy of the value.
+internal type Progress<V> = over(MoveResult) | begun(Ticket, V)
+
+// A move's first step. `destination` is the route of `to`.
+internal fn Stripe.try_move(
+  edit self,
+  route: Int,
+  from: K,
+  destination: Int,
+  to: K,
+) -> Attempt<Progress<V>> {
+  claim if result is not :done(:over(_)) { identical(@buckets, old @buckets) }
+
+  // Only a move of one of its own keys gets in its way.
+  claim if result is :blocked(ticket) {
+    @leaving.is_taking(ticket, @name(from)) or @leaving.is_taking(ticket, @name(to))
+  }
+
+  if destination % @receipts.size == @index {
+    @move_within(route, from, to)
+  } else {
+    @begin_move(route, from, destination)
+  }
+}
+
+// This copies nothing, so it holds the lock only briefly however large the value is.
+inline fn Stripe.move_within(edit self, route: Int, from: K, to: K) -> Attempt<Progress<V>> {
+  spec moving = (old self).value_of(from)
+  spec in_the_way = (old self).value_of(to)
+
+  claim result is not :done(:begun(_, _))
+  claim if result is :blocked(ticket) {
+    identical(self, old self)
+      and (@leaving.is_taking(ticket, @name(from)) or @leaving.is_taking(ticket, @name(to)))
+  }
+
+  claim if result is :done(:over(ending)) {
+    match ending {
+      :missing => moving is none
+      :occupied => moving is not none and in_the_way is not none
+      :moved => moving is not none and in_the_way is none
+    }
+  }
+
+  // The value leaves one key as it reaches the other, and nothing else changes.
+  claim if result is :done(:over(:moved)) {
+    @value_of(from) is none and identical(@value_of(to), moving) and every other: K {
+      other == from or other == to or identical(@value_of(other), (old self).value_of(other))
+    }
+  } else {
+    identical(@buckets.entries, old @buckets.entries)
+  }
+
+  (from_hash, to_hash) = (hash_of(from, @secret), hash_of(to, @secret))
+  place = @buckets.find(from_hash, from) else {
+    @help_grow(route)
+    return :done(:over(:missing))
+  }
+
+  if @leaving.find(from_hash, from) is some(ticket) { return :blocked(ticket) }
+  if @leaving.find(to_hash, to) is some(ticket) { return :blocked(ticket) }
+  is_free = @buckets.find(to_hash, to) is none
+  if is_free {
+    value = @buckets.remove(place)
+    @buckets.add(to_hash, to, value)
+  }
+
+  @help_grow(route)
+  :done(:over(if is_free { :moved } else { :occupied }))
+}
+
 internal fn Stripe.begin_move(
   edit self,
   route: Int,
   key: K,
   destination: Int,
-) -> Attempt<(Ticket, V)?> {
+) -> Attempt<Progress<V>> {
   // Only a move of the same key gets in its way.
-  claim if result is :blocked(_) { (old self).is_leaving(key) }
-  claim if result is not :done(none) { identical(@buckets, old @buckets) }
+  claim if result is :blocked(ticket) { @leaving.is_taking(ticket, @name(key)) }
+  claim if result is not :done(:over(_)) { identical(@buckets, old @buckets) }
   claim identical(@buckets.entries, old @buckets.entries)
-  claim (result is :done(none)) == (@value_of(key) is none)
-  claim if result is :done(some((ticket, value))) {
+  claim (result is :done(:over(_))) == (@value_of(key) is none)
+  claim if result is :done(:over(ending)) { ending is :missing }
+  claim if result is :done(:begun(ticket, value)) {
     not (old self).is_leaving(key)
       and (old @leaving).at(ticket.gate) is none
       and identical(some(value), @value_of(key))
@@ -60,13 +132,13 @@ internal fn Stripe.begin_move(
   hash = hash_of(key, @secret)
   place = @buckets.find(hash, key) else {
     @help_grow(route)
-    return :done(none)
+    return :done(:over(:missing))
   }
 
   if @leaving.find(hash, key) is some(other) { return :blocked(other) }
   @moves_begun += 1
   ticket = @leaving.add(hash, key, @index, @moves_begun, destination)
-  :done((ticket, @buckets.value(place)))
+  :done(:begun(ticket, @buckets.value(place)))
 }
 
 // Only the mover calls this. It migrates only if it decides the move, so once at most for each call

@@ -18,7 +18,7 @@ spec fn has_helped() -> Bool {
     or Steps.remove returned :done(_)
     or Steps.update returned :done(_)
     or Steps.check returned :done(_)
-    or Steps.begin_move returned :done(none)
+    or Steps.try_move returned :done(:over(_))
     or Steps.arrive returned :done(:landed | :occupied)
 }
 
@@ -30,7 +30,7 @@ pub fn call_on_key(call: Call, key: Int) {
   claim before Steps.remove { not has_helped() }
   claim before Steps.update { not has_helped() }
   claim before Steps.check { not has_helped() }
-  claim before Steps.begin_move { not has_helped() }
+  claim before Steps.try_move { not has_helped() }
   claim before Steps.arrive { not has_helped() }
 
   // A new kind of step has to be listed here, and above too if it can migrate.
@@ -41,7 +41,7 @@ pub fn call_on_key(call: Call, key: Int) {
     Steps.remove,
     Steps.update,
     Steps.check,
-    Steps.begin_move,
+    Steps.try_move,
     Steps.arrive,
     Steps.get,
     Steps.outcome_of,

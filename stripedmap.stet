@@ -159,8 +159,8 @@ pub fn check<K: Hashable, V: Copy + Owned>(
 pub type MoveResult = moved | missing | occupied
 
 // Moves a value to a key that has none. At every instant it's under exactly one of the two keys.
-// Unless the result is `:moved`, nothing changes. The value is copied, so keep a large one in a
-// `Frozen`.
+// Unless the result is `:moved`, nothing changes. The value is copied unless the keys share a
+// stripe, so keep a large one in a `Frozen`.
 pub fn move<K: Hashable, V: Copy + Owned>(map: port Stripe<K, V>, from: K, to: K) -> MoveResult {
   // Such a move would be blocked by its own mark.
   if from == to {
@@ -169,8 +169,12 @@ pub fn move<K: Hashable, V: Copy + Owned>(map: port Stripe<K, V>, from: K, to: K
 
   (source, destination) = (route_of(from), route_of(to))
   loop {
-    (ticket, value) =
-      until_done(map, () => map.begin_move(source, from, destination)) else return :missing
+    progress = until_done(map, () => map.try_move(source, from, destination, to))
+    (ticket, value) = match take progress {
+      :over(result) => return result
+      :begun(ticket, value) => (ticket, value)
+    }
+
     var parcel: V? = value
     arrival = until_done(map, () => map.arrive(destination, ticket, to, edit parcel))
     map.end_move(source, ticket, arrival is :landed)

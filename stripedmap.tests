@@ -1,4 +1,5 @@
-// These play a mover by hand, so that it can stop between any two steps.
+// These play a mover by hand, so that it can stop between any two steps. They do so even within
+// one stripe, where `move` takes a single step, since that puts all the moves in one place.
 import cores
 import ./tests/model {
   Numbers, Request, call_map, call_model, entries_of, fill_until_growing, is_below,
@@ -6,8 +7,9 @@ import ./tests/model {
 }
 
 fn begin(from: Int, to: Int) -> (Ticket, Int) {
-  until_done(Numbers, () => Numbers.begin_move(route_of(from), from, route_of(to)))
-    else panic("the key is there")
+  progress = until_done(Numbers, () => Numbers.begin_move(route_of(from), from, route_of(to)))
+  :begun(ticket, value) = progress else panic("the key is there")
+  (ticket, value)
 }
 
 fn arrive(ticket: Ticket, to: Int, value: Int) -> Attempt<Arrival> {
@@ -294,7 +296,7 @@ test "stopped moves of keys with the same hash are told apart, and their gates a
       var tickets = List<Ticket>()
       for number in 0..5 {
         insert(Twins, Twin { number }, number)
-        :done(some((ticket, _))) =
+        :done(:begun(ticket, _)) =
           Twins.begin_move(route, Twin { number }, route) else panic("nothing is in its way")
         tickets.push(ticket)
       }

@@ -13,16 +13,14 @@ fn value_of(mover: Int) -> List<Int> { List.filled(100_000, mover) }
 
 fn first_key(mover: Int) -> Int { 1_000_000 * mover }
 
-// This is too little memory for the copy that a move makes, so it's stopped halfway.
-fn stop_a_move(from: Int, to: Int) {
-  was_stopped = tasks.isolated(limits: tasks.Limits { memory: 64 << 10 }, () => {
+// This is too little memory for a copy, so a move to another stripe is stopped halfway.
+fn is_move_stopped(from: Int, to: Int) -> Bool {
+  tasks.isolated(limits: tasks.Limits { memory: 64 << 10 }, () => {
     _ = stripedmap.move(Lists, from, to)
     false
   }) catch tasks.StopReport(_) {
     true
   }
-
-  check(was_stopped, "the mover is stopped")
 }
 
 // Moves each mover's value up a key at a time, and returns how long all the moves took.
@@ -31,7 +29,10 @@ fn time_moves(options: Options, threads: Int, has_stopped_mover: Bool) -> Durati
     for mover in 0..mover_count { stripedmap.insert(Lists, first_key(mover), value_of(mover)) }
     if has_stopped_mover {
       stripedmap.insert(Lists, -1, value_of(-1))
-      stop_a_move(-1, -2)
+      check(
+        is_move_stopped(-1, -2) == (options.stripes > 1),
+        "only a move within a stripe is one step",
+      )
     }
 
     start = Clock.monotonic()
