@@ -109,6 +109,7 @@ A call is made of steps, each of which holds one stripe's lock. The rules below 
 - **A move within a stripe** takes the value from one key and gives it to the other in one step, and changes no other key. It's refused, with no entry changed, just if the first key is missing or the second is in use.
 - **The parts of a move to another stripe.** Its first step marks the entry and copies its value. No step changes a marked entry until the move ends, and a step that returns its value says which move it's in. The copy lands only under a key that's free, and only once: after a try has landed, been refused or been called off, it can't land. Ending the move drops the old entry just if it's told that the copy landed, and ending it again changes nothing.
 - **Reads.** `get`, `for_each`, `size` and `stats` never take the step that calls a move off (proved.stet).
+- **Moves of other keys.** A step on a key is blocked only by a move of that key, or for a move's first step, of one of its two. A call on a key, a move or a list calls off only a move that has blocked it (proved.stet).
 - **Iteration's step** reads one block of a stripe, and gets each entry there once, and nothing else. Reading a stripe's blocks in order meets a key that's there throughout exactly once, however the stripe changes between blocks (proved.stet).
 - **A check** keeps or removes an entry as its function says of the value that the key has in that step. It returns the changed value, and changes no other key.
 - **A sweep's step** removes just the entries in its block that the test finds expired in that step. It returns each of them once, and changes no other key. Sweeping all of a stripe's blocks in order can't leave behind a key that's there and expired throughout, however the stripe changes between blocks (proved.stet).
@@ -129,7 +130,7 @@ If your program has no claims, its `stet release` repeats none of these proofs, 
 ## What's only tested
 Apart from the rules above, nothing is proved of how steps are put together into calls. That's tested against a plain Map, with overlapping callers in simulation (tests/), and on real threads (test/).
 - A call goes to its key's stripe and takes effect at one instant, so no update is lost between threads.
-- The steps of a move are taken in the right order, so a value is never under both keys or neither, even if its mover stops halfway. Whoever ends a move says rightly whether its copy landed. A reader uses a marked entry only if it was still there at some point in the call, and lets that move go on.
+- The steps of a move are taken in the right order, so a value is never under both keys or neither, even if its mover stops halfway. One whose keys nobody else touches takes one try. Whoever ends a move says rightly whether its copy landed. A reader uses a marked entry only if it was still there at some point in the call, and lets that move go on.
 - `for_each` reads every block of every stripe in order, and gives its visitor each entry that it reads. It ends however many keys its visitor adds: n keys and k more at each visit make at most n + kn visits, and its memory goes by the keys that are added.
 - A pass of `sweep` goes through every block of every stripe in order, and returns all that its steps removed. A value that `sweep` or `check` removes goes to just one caller and is then under no key, even if it was being moved. A move that's refused or stopped shelters nothing.
 - `remove_keys` removes and answers in its list's order. Each value goes to just one caller, once, with every update, and is then under no key, even if it was being moved. It doesn't copy the values, and a task that's stopped in it drops only listed entries.

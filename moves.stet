@@ -153,6 +153,7 @@ internal fn Stripe.arrive(
   spec was_decided = (old self).receipt_for(ticket).serial >= ticket.serial
 
   claim (result is :done(:called_off)) == was_decided
+  claim if result is :blocked(other) { @leaving.is_taking(other, @name(key)) }
   claim if result is :done(:landed | :occupied) {
     @receipt_for(ticket) == Receipt { serial: ticket.serial, landed: result is :done(:landed) }
   } else {

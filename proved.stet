@@ -2,6 +2,7 @@
 // make the real calls on one of their own. Nothing provides it, so they hold whatever each step
 // answers, and so whatever other threads do between the steps. Users can't import this file.
 import ./buckets { Cursor, end_cursor }
+import ./departures { Ticket }
 import ./hashing { route_of }
 import ./slots { Expiry }
 import ./stripedmap { Pass, Positive, Stripe }
@@ -22,6 +23,15 @@ spec fn has_helped() -> Bool {
     or Steps.arrive returned :done(:landed | :occupied)
 }
 
+// Whether a step on this key has met a move. Each step claims that the move is of that key.
+spec fn has_met(key: Int, ticket: Ticket) -> Bool {
+  Steps.insert(key: key) returned :blocked(ticket)
+    or Steps.insert_new(key: key) returned :blocked(ticket)
+    or Steps.remove(key: key) returned :blocked(ticket)
+    or Steps.update(key: key) returned :blocked(ticket)
+    or Steps.check(key: key) returned :blocked(ticket)
+}
+
 // A call migrates in one of its steps at most, however many moves it meets.
 pub fn call_on_key(call: Call, key: Int) {
   claim before Steps.help_grow { not has_helped() }
@@ -32,6 +42,16 @@ pub fn call_on_key(call: Call, key: Int) {
   claim before Steps.check { not has_helped() }
   claim before Steps.try_move { not has_helped() }
   claim before Steps.arrive { not has_helped() }
+
+  // It calls off only a move of a key that it names.
+  claim before Steps.decide_move(_, ticket) {
+    if call is :move(to) {
+      Steps.try_move(from: key, to: to) returned :blocked(ticket)
+        or Steps.arrive(key: to) returned :blocked(ticket)
+    } else {
+      has_met(key, ticket)
+    }
+  }
 
   // A new kind of step has to be listed here, and above too if it can migrate.
   claim never uses Steps except [
@@ -77,6 +97,11 @@ pub fn remove_list(keys: [Int]) -> List<(Int, Int)> {
   claim before Steps.take_out(route, key) { keys.has(key) and route == route_of(key) }
   claim every key in keys {
     Steps.remove(key: key) returned :done(_) or Steps.take_out(key: key) returned :done(_)
+  }
+
+  // It calls off only a move of a key that it's removing.
+  claim before Steps.decide_move(_, ticket) {
+    Steps.remove returned :blocked(ticket) or Steps.take_out returned :blocked(ticket)
   }
 
   // It returns each value that its steps removed, under its key, and nothing else.

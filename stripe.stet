@@ -11,8 +11,8 @@ pub port type Stripe<K: Hashable, V: Copy + Owned> {
   buckets: Buckets<K, V>,
 
   // moves.stet explains these. There's a list of receipts for each stripe of the map, by its gates.
-  leaving: Departures<K>,
   moves_begun: Size = 0,
+  leaving: Departures<K>,
   receipts: List<List<Receipt>>,
 
   // The next stripe's first fields are read by every call on it.
@@ -157,6 +157,7 @@ internal fn Stripe.help_grow(edit self, _route: Int) {
 // caller who is blocked can try again without having kept a copy.
 internal fn Stripe.insert(edit self, route: Int, key: K, edit parcel: V?) -> Attempt<V?> {
   claim (result is :blocked(_)) == (old self).is_leaving(key)
+  claim if result is :blocked(ticket) { @leaving.is_taking(ticket, @name(key)) }
   claim if result is :blocked(_) { identical(self, old self) and identical(parcel, old parcel) }
   claim if result is :done(replaced) {
     identical(replaced, (old self).value_of(key)) and @has_set(old self, key, old parcel)
@@ -179,6 +180,7 @@ internal fn Stripe.insert(edit self, route: Int, key: K, edit parcel: V?) -> Att
 // Returns whether the key was new.
 internal fn Stripe.insert_new(edit self, route: Int, key: K, edit parcel: V?) -> Attempt<Bool> {
   claim (result is :blocked(_)) == (old self).is_leaving(key)
+  claim if result is :blocked(ticket) { @leaving.is_taking(ticket, @name(key)) }
   claim if result is :blocked(_) { identical(self, old self) and identical(parcel, old parcel) }
   claim if result is :done(is_new) {
     was = (old self).value_of(key)
@@ -195,6 +197,7 @@ internal fn Stripe.insert_new(edit self, route: Int, key: K, edit parcel: V?) ->
 
 internal fn Stripe.remove(edit self, route: Int, key: K) -> Attempt<V?> {
   claim (result is :blocked(_)) == (old self).is_leaving(key)
+  claim if result is :blocked(ticket) { @leaving.is_taking(ticket, @name(key)) }
   claim if result is :blocked(_) { identical(self, old self) }
   claim if result is :done(removed) {
     identical(removed, (old self).value_of(key)) and @has_set(old self, key, none)
@@ -209,6 +212,7 @@ internal fn Stripe.remove(edit self, route: Int, key: K) -> Attempt<V?> {
 internal inline fn Stripe.take_out(edit self, _route: Int, key: K) -> Attempt<V?> {
   claim @buckets.bucket_count == old @buckets.bucket_count
   claim (result is :blocked(_)) == (old self).is_leaving(key)
+  claim if result is :blocked(ticket) { @leaving.is_taking(ticket, @name(key)) }
   claim if result is :blocked(_) { identical(self, old self) }
   claim if result is :done(removed) {
     identical(removed, (old self).value_of(key)) and @has_set(old self, key, none)
@@ -223,6 +227,7 @@ internal inline fn Stripe.take_out(edit self, _route: Int, key: K) -> Attempt<V?
 // Returns whether the key was there.
 internal fn Stripe.update(edit self, route: Int, key: K, change: Change<V, ()>) -> Attempt<Bool> {
   claim (result is :blocked(_)) == (old self).is_leaving(key)
+  claim if result is :blocked(ticket) { @leaving.is_taking(ticket, @name(key)) }
   claim if result is :blocked(_) { identical(self, old self) }
   claim if result is :done(was_there) {
     was = (old self).value_of(key)
@@ -245,6 +250,7 @@ internal fn Stripe.check(
   stays: Change<V, Bool>,
 ) -> Attempt<CheckResult<V>> {
   claim (result is :blocked(_)) == (old self).is_leaving(key)
+  claim if result is :blocked(ticket) { @leaving.is_taking(ticket, @name(key)) }
   claim if result is :blocked(_) { identical(self, old self) }
 
   // The verdict is on the value that the key has now, and what's removed is handed over.
