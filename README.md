@@ -140,7 +140,7 @@ Apart from the rules above, nothing is proved of how steps are put together into
 - The keys that `for_each` gives, and that `sweep` tests and returns, are the ones that were stored, and `size` and `stats` report the right counts.
 - Every call on a key helps a growth along, so the map does grow once it's past the load.
 - Which keys share a bucket depends on every byte of the secret.
-- A program that imports the package is released, whatever it sweeps with (test/releases.sh).
+- A program that imports the package is released, whatever it sweeps with (test/releases.sh). With claims of its own, that's tried for a float and a set in the key (slow/releases_with_claims.sh).
 - No call copies a whole table. A segment has all its room from the start, and iteration's blocks stay short at a high load.
 
 Many indexes and counts are checked at run time. The time that a call takes is only measured, and there's no fixed limit on how often a call tries again when threads fight over a key that's being moved, by changing, moving or expiring it.

@@ -128,9 +128,11 @@ internal inline fn Buckets.value(self, place: Place) -> V {
 
 internal fn Buckets.has_expired(self, place: Place, expiry: Expiry<K, V>) -> Bool {
   proved require @has_place(place)
-  spec name = @entry(place).name()
-  claim (any entry in @entries { entry.name() == name }) and every entry in @entries {
-    if entry.name() == name { result == expiry.applies_to(entry.slot) }
+
+  // An importer's release may need this, so it has to hold even for a key with a NaN in it.
+  spec own = @entry(place)
+  claim (any entry in @entries { identical(entry, own) }) and every entry in @entries {
+    if entry.name() == own.name() { result == expiry.applies_to(entry.slot) }
   }
 
   proof is_only_one_of_its_name(@entries, @entry(place))

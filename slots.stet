@@ -74,9 +74,18 @@ pub inline fn Slot.visit<K: Hashable, V: Copy + Owned, E>(
 pub inline fn Slot.has_expired(self, expiry: Expiry<K, V>, edit scratch: K?) -> Bool {
   claim result == expiry.applies_to(self)
 
-  var verdict = false
-  @visit(edit scratch, (key, value) => verdict = expiry.has_expired(key, value))
-  verdict
+  match self {
+    :whole(key, value) => expiry.has_expired(key, value)
+    :packed(packed, value) => {
+      K.from_packed_key(packed, edit scratch)
+      key = scratch else panic("it was just unpacked")
+
+      // This settles the key first, so that the proof needn't look inside an importer's test.
+      prove identical(some(key), unpacked<K>(packed))
+      expiry.has_expired(key, value)
+    }
+    :vacant => false
+  }
 }
 
 // The rest is only for claims.
@@ -92,7 +101,9 @@ pub fn Change.answer_for<V: Copy + Owned, R: Plain>(self, value: V) -> R {
   @apply(edit changed)
 }
 
+// This is opaque so that no proof depends on what an importer's test does.
 pub spec fn Expiry.applies_to<K: Hashable, V: Copy + Owned>(self, slot: Slot<K, V>) -> Bool {
+  opaque
   @verdict_on(slot) is some(true)
 }
 
@@ -102,13 +113,17 @@ pub fn Expiry.verdict_on<K: Hashable, V: Copy + Owned>(self, slot: Slot<K, V>) -
   match slot {
     :whole(key, value) => @has_expired(key, value)
     :packed(packed, value) => {
-      var unpacked: K? = none
-      K.from_packed_key(packed, edit unpacked)
-      key = try unpacked
+      key = try unpacked<K>(packed)
       @has_expired(key, value)
     }
     :vacant => none
   }
+}
+
+fn unpacked<K: Hashable>(packed: K.Packed) -> K? {
+  var key: K? = none
+  K.from_packed_key(packed, edit key)
+  key
 }
 
 // What tells one entry from another.
