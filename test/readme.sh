@@ -1,0 +1,42 @@
+#!/bin/sh
+# Users copy README.md's samples, so this runs them, and at a real size.
+set -eu
+. test/support/importer.sh
+
+broken() { echo "broken rule: $1"; exit 1; }
+
+# Prints the first sample that has this text.
+sample() {
+  awk -v wanted="$1" '
+    /^```stet/ { block = ""; next }
+    /^```/ { if (index(block, wanted)) { printf "%s", block; found = 1; exit } }
+    { block = block $0 "\n" }
+    END { exit !found }
+  ' "$package/README.md" >sample.txt || broken "README.md has a sample with \"$1\"" >&2
+  cat sample.txt
+}
+
+without_main() { sample "$1" >/dev/null; sed '/^fn main/,$d' sample.txt; }
+
+# A task that's stopped in a list of a million has logged all but a few of the sessions that it took.
+{
+  echo 'import tasks'
+  without_main 'fn sign_out_everywhere'
+  cat <<'END'
+fn main() {
+  tokens: List<Text> = List.filled_by(1_000_000, n => "token {n}")
+  with Devices = stripedmap.new<Text, Text>() {
+    for token in tokens { stripedmap.insert(Devices, token, "a phone") }
+    limits = tasks.Limits { cpu: :total(50ms) }
+    tasks.isolated(limits, () => sign_out_everywhere(tokens)) catch tasks.StopReport(_) {
+      Console.print("{tokens.size - stripedmap.size(Devices)}")
+    }
+  }
+}
+END
+} >src/main.stet
+release "the sample of a long list"
+gone=$(out/main 2>logged)
+[ "${gone:-0}" -gt 0 ] || broken "the task is stopped partway through its list"
+lost=$((gone - $(grep -c 'signed out of' logged || true)))
+[ "$lost" -le 1000 ] || broken "a stopped task loses one short part at most, and not $lost sessions"
