@@ -1,6 +1,7 @@
 // Checks the rules of removing a list of keys, on real threads and at a real size.
 import random
 import stripedmap { Options }
+import tasks
 import ./support/harness { Numbers, Part, add, check, on_threads, remaining }
 
 fn remove_a_million() {
@@ -85,7 +86,43 @@ fn move_while_removing(options: Options) {
   }
 }
 
+locked port Ledger = Answers { record, count }
+
+// The answers that a task has dealt with, which are kept outside it.
+type Answers { count: Size = 0 }
+
+fn Answers.record(edit self, answer: [(Int, Int)]) {
+  for (key, value) in answer {
+    if key != @count or value != key { panic("the answers come in the list's order") }
+    @count += 1
+  }
+}
+
+fn Answers.count(self) -> Size { @count }
+
+fn stop_a_list_in_parts() {
+  (key_count, listed, part_size) = (3_000_000, 1_000_000, 10_000)
+  keys = List.filled_by(listed, key => key)
+  with Numbers = stripedmap.new<Int, Int>(), Ledger = Answers {} {
+    for key in 0..key_count { stripedmap.insert(Numbers, key, key) }
+    tasks.isolated(limits: tasks.Limits { cpu: :total(20ms) }, () => {
+      for part in keys.chunks(part_size) { Ledger.record(stripedmap.remove_keys(Numbers, part)) }
+    }) catch tasks.StopReport(_) {}
+
+    (recorded, gone) = (Ledger.count(), key_count - stripedmap.size(Numbers))
+    check(gone < listed, "the task is stopped partway")
+    check(
+      recorded % part_size == 0 and recorded <= gone <= recorded + part_size,
+      "a stopped task loses only keys of the part that it was in",
+    )
+    for key in gone..key_count {
+      check(stripedmap.get(Numbers, key) == key, "a key that hadn't had its turn stays")
+    }
+  }
+}
+
 fn main() {
+  stop_a_list_in_parts()
   remove_a_million()
   for _ in 0..100 { race_lists(Options {}, 90) }
 

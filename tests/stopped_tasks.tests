@@ -1,0 +1,93 @@
+// A task that's stopped in a call drops the values that the call had taken out, and no other.
+import sim
+import stripedmap { Options, Pass }
+import tasks
+
+locked port Files = stripedmap.Stripe<Text, List<u8>>
+
+type Call =
+  | get
+  | insert
+  | insert_new
+  | remove
+  | remove_keys
+  | update
+  | check_that_keeps
+  | check_that_removes
+  | move
+  | for_each
+  | sweep
+
+fn touch(edit _contents: List<u8>) {}
+fn answer(edit _contents: List<u8>, stays: Bool) -> Bool { stays }
+fn is_named(name: Str, _contents: [u8], wanted: Str) -> Bool { name == wanted }
+
+// Makes a call on one key, in a task with this much memory, and returns whether it was stopped.
+fn is_stopped(call: Call, key: Str, memory: Int) -> Bool {
+  sim.allow_panics(1)  // Reaching the limit counts as one.
+  tasks.isolated(limits: tasks.Limits { memory }, () => {
+    match call {
+      :get => _ = stripedmap.get(Files, key)
+      :insert => _ = stripedmap.insert(Files, key, [9])
+      :insert_new => _ = stripedmap.insert_new(Files, key, [9])
+      :remove => _ = stripedmap.remove(Files, key)
+      :remove_keys => _ = stripedmap.remove_keys<Text, List<u8>>(Files, ["missing", key])
+      :update => _ = stripedmap.update(Files, key, touch)
+      :check_that_keeps => _ = stripedmap.check(Files, key, answer(_, true))
+      :check_that_removes => _ = stripedmap.check(Files, key, answer(_, false))
+      :move => _ = stripedmap.move(Files, key, "new")
+      :for_each => stripedmap.for_each(Files, (_, _) => {})
+      :sweep => {
+        var pass = Pass.new()
+        _ = stripedmap.sweep(Files, edit pass, Int.max_value(), is_named(_, _, key))
+      }
+    }
+
+    false
+  }) catch tasks.StopReport(_) {
+    true
+  }
+}
+
+test "a task that's stopped for a large value has dropped it just if its call took it out" {
+  large = List.filled(50 << 20, u8(7))
+  call: Call = each(:remove, :check_that_removes, :insert, :get)
+  with Files = stripedmap.new<Text, List<u8>>() {
+    stripedmap.insert(Files, "a", large)
+    stripedmap.insert(Files, "b", [1])
+    expect is_stopped(call, "a", 1 << 20)
+    match call {
+      :insert => expect stripedmap.get(Files, "a") == [9]
+      :get => expect stripedmap.get(Files, "a") == large
+      else => expect stripedmap.get(Files, "a") is none
+    }
+
+    expect stripedmap.get(Files, "b") == [1]
+  }
+}
+
+// A value is this many times 100 KB, and so is a limit, so some calls are stopped and some aren't.
+type Bulk = Int where 0 <= it <= 3
+
+test "whichever call a task is stopped in, no value is lost but one that the call took out" (
+  bulks: [Bulk; 3],
+  room: Bulk,
+) {
+  (call, options) = (each(Call.all), Options { stripes: each(1, 64) })
+  values = List.filled_by(3, n => List.filled(1 + bulks[n] * 100_000, u8(n)))
+  with Files = stripedmap.new<Text, List<u8>>(options) {
+    for n, value in values { stripedmap.insert(Files, "{n}", value) }
+    was_stopped = is_stopped(call, "0", (64 << 10) + room * 100_000)
+
+    own = ["0", "new"].filter_map(key => stripedmap.get(Files, key))
+    match call {
+      :insert => expect own == [[9]]
+      :remove | :remove_keys | :check_that_removes | :sweep => expect own.is_empty()
+      else => expect own == [values[0]]
+    }
+
+    expect was_stopped or call != :move or stripedmap.get(Files, "0") is none
+    expect stripedmap.size(Files) == 2 + own.size
+    for n in 1..3 { expect stripedmap.remove(Files, "{n}") == values[n] }
+  }
+}
