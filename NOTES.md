@@ -11,11 +11,12 @@ None.
 5. No call migrates more than its quota. `remove_keys` is one call, however long its list.
 6. The slowest call stays short: none rehashes, copies, clears or frees a whole table. A slice of a sweep takes as long as its budget asks, and `remove_keys` as long as its list asks, but they hold up other callers only briefly.
 7. `check` and `sweep` remove an entry only on a verdict about the value that it has at that instant, so a session that was just refreshed is never lost.
-8. Each value that `check`, `sweep` or `remove_keys` removes is handed to exactly one caller, with every update that was made to it, and is then under no key, even if it was being moved. That's about calls that return: a task that's stopped in the middle of a slice or a list drops the entries that the call had removed.
+8. Each value that `check`, `sweep` or `remove_keys` removes is handed to exactly one caller, with every update that was made to it, and is then under no key, even if it was being moved. That's about calls that return.
 9. A finished pass has removed every entry that was there and expired from its start, unless another call changed, moved or removed it first, however the map grew.
 10. `remove_keys` removes no entry whose key isn't on its list.
 11. A move whose two keys nobody else touches takes one try, however many others are moving in its stripe.
-12. Whether a program can be released doesn't depend on which allowed key, value or test it sweeps with.
+12. A task that's stopped in a call drops the values that the call had taken out of the map, and no other value is lost. A stopped mover loses nothing and blocks nobody.
+13. Whether a program can be released doesn't depend on which allowed key, value or test it sweeps with.
 
 ## Other rules
 - The load is judged for each stripe, so the first one starts to grow before the whole map is past the load.

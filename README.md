@@ -52,14 +52,24 @@ import local/stripedmap
 locked port Devices = stripedmap.Stripe<Text, Text>
 
 fn sign_out_everywhere(tokens: [Text]) {
-  for (_, device) in stripedmap.remove_keys(Devices, tokens) { Log.line("signed out of {device}") }
+  // If this task is stopped, it loses at most the sessions of one part.
+  for part in tokens.chunks(1000) {
+    for (_, device) in stripedmap.remove_keys(Devices, part) { Log.line("signed out of {device}") }
+  }
+}
+
+fn main() {
+  with Devices = stripedmap.new<Text, Text>() {
+    stripedmap.insert(Devices, "7f3a", "a phone")
+    sign_out_everywhere(["7f3a", "c210"])  // signed out of a phone
+  }
 }
 ```
 
 - **It gives the same values, and leaves the same entries,** as removing the keys one after another. A missing key is passed over, so one that's listed twice is returned once, unless it's stored again in between.
 - **Each key goes at an instant of its own,** so other calls may come between two keys. A value that's moved meanwhile to a key that has had its turn stays.
-- **The list may be of any length.** The call holds a lock for one key at a time, and migrates at most one quota in all. An iteration's visitor may call it.
-- **If a task is stopped in the middle of a list,** the entries that it had removed are dropped with it. The rest are still in the map.
+- **A task that may be stopped should give a long list in parts,** and deal with each answer before the next, as the sample does. A server's request is stopped after 250 ms of processor time by default, which is too little for a million keys. "Stopped tasks" below says what it loses.
+- **It holds up other callers only briefly.** However long the list, the call holds a lock for one key at a time, and migrates at most one quota in all. An iteration's visitor may call it.
 
 ## Expiry
 Iterating and then removing would throw out a session that's refreshed in between. `check` and `sweep` test an entry and remove it at one instant, so they never do.
@@ -95,7 +105,11 @@ fn expire_sessions() {
 - **A pass** is a small plain value that holds nothing of the map's. Between slices it may wait, go on in another thread or be dropped, and the budget and the test may change. Several may run at once, also beside an iteration or from its visitor. A pass is for one map, and on another it may miss entries.
 - **A finished pass** has removed every entry that was there and expired from its start, unless another call changed, moved or removed it first. One that's added or moved meanwhile may be left for the next pass. A further slice does nothing.
 - **The budget** is a number of buckets, empty or not, and is at least 1. A slice covers at least that many, unless it finishes the pass. **With the default options it goes over by at most 1,023 buckets.** With any options, it goes over by at most 102,400 / `max_load_percent`, or 1 if that's more, and never by more than 16,383. However large the budget, it holds a lock for only one block of buckets at a time.
-- **If a task is stopped in the middle of a slice,** as by a limit on its memory, the expired entries that the slice had removed are dropped with it. A small budget keeps those few.
+
+## Stopped tasks
+A task can be stopped by a limit on its processor time or its memory, as a server's requests are. **If a task is stopped in a call, the values that the call had taken out of the map are dropped with it, and no other value is lost.** The calls that take values out are `remove`, `remove_keys`, `sweep`, a `check` that says the entry goes, and an `insert` that replaces a value. A task that's stopped in any other call, even halfway through a `move`, loses nothing of the map's.
+
+A value that's returned counts toward the task's memory, so a single large one can stop it. An answer that the task hasn't dealt with yet goes with it too. So where a task may be stopped, give a long list in parts and a sweep a small budget, and leave it room for the largest value.
 
 ## How it works
 - **Growth** (buckets.stet). A stripe doubles in place, by splitting its buckets in order. Its lists grow by segments (segmented.stet), so nothing large is ever copied, cleared or freed.
@@ -133,14 +147,15 @@ Apart from the rules above, nothing is proved of how steps are put together into
 - The steps of a move are taken in the right order, so a value is never under both keys or neither, even if its mover stops halfway. One whose keys nobody else touches takes one try. Whoever ends a move says rightly whether its copy landed. A reader uses a marked entry only if it was still there at some point in the call, and lets that move go on.
 - `for_each` reads every block of every stripe in order, and gives its visitor each entry that it reads. It ends however many keys its visitor adds: n keys and k more at each visit make at most n + kn visits, and its memory goes by the keys that are added.
 - A pass of `sweep` goes through every block of every stripe in order, and returns all that its steps removed. A value that `sweep` or `check` removes goes to just one caller and is then under no key, even if it was being moved. A move that's refused or stopped shelters nothing.
-- `remove_keys` removes and answers in its list's order. Each value goes to just one caller, once, with every update, and is then under no key, even if it was being moved. It doesn't copy the values, and a task that's stopped in it drops only listed entries.
+- `remove_keys` removes and answers in its list's order. Each value goes to just one caller, once, with every update, and is then under no key, even if it was being moved. It doesn't copy the values.
 - A slice covers its budget, and goes over by no more than is said above. It doesn't copy the values that stay, and a pass from another map does no harm.
-- A task that's stopped in the middle of a slice drops only expired entries, and its pass can be taken again from where that slice began.
+- A stopped task loses only what its call had taken out, which for a list or a slice is only listed or expired entries. A pass can be taken again from where the stopped slice began.
 - A panic in the function of an `update`, a `check` or a `sweep` ends the process (test/panics.sh).
 - The keys that `for_each` gives, and that `sweep` tests and returns, are the ones that were stored, and `size` and `stats` report the right counts.
 - Every call on a key helps a growth along, so the map does grow once it's past the load.
 - Which keys share a bucket depends on every byte of the secret.
 - A program that imports the package is released, whatever it sweeps with (test/releases.sh). With claims of its own, that's tried for a float and a set in the key (slow/releases_with_claims.sh).
+- The samples in this file build, and those with a `main` run (test/readme.sh).
 - No call copies a whole table. A segment has all its room from the start, and iteration's blocks stay short at a high load.
 
 Many indexes and counts are checked at run time. The time that a call takes is only measured, and there's no fixed limit on how often a call tries again when threads fight over a key that's being moved, by changing, moving or expiring it.

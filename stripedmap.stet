@@ -7,7 +7,8 @@
 //       cores.each(4, core => stripedmap.insert(Visits, "core {core}", 0))
 //     }
 //
-// Each call on a key takes effect at one instant, and migrates at most `Options.quota` buckets.
+// Each call on a key takes effect at one instant, and migrates at most `Options.quota` buckets. If
+// a task is stopped in a call, the values that the call had taken out are dropped with it.
 
 pub module
 
@@ -108,7 +109,8 @@ pub fn remove<K: Hashable, V: Copy + Owned>(map: port Stripe<K, V>, key: K) -> i
 // Removes each key in turn, and returns those that were there with their values, in the list's
 // order. Each goes at an instant of its own, so other calls may come between two keys, and a value
 // that's moved to a key that has had its turn stays. However long the list, this holds a lock for
-// one key at a time, and migrates at most one quota.
+// one key at a time, and migrates at most one quota. A task that may be stopped should give a long
+// list in parts, and deal with each answer before the next.
 pub fn remove_keys<K: Hashable, V: Copy + Owned>(
   map: port Stripe<K, V>,
   keys: [K],

@@ -18,6 +18,15 @@ sample() {
 
 without_main() { sample "$1" >/dev/null; sed '/^fn main/,$d' sample.txt; }
 
+sample 'locked port Visits' >src/main.stet
+[ "$(stet run src/main.stet)" = "ann: 40" ] || broken "the first sample prints its count"
+
+sample 'fn sign_out_everywhere' >src/main.stet
+stet run src/main.stet 2>&1 | grep -q 'signed out of.*a phone' || broken "a list signs a session out"
+
+{ sample 'fn expire_sessions'; echo 'fn main() {}'; } >src/main.stet
+stet build --dev >log 2>&1 || broken "the sample of expiry builds"
+
 # A task that's stopped in a list of a million has logged all but a few of the sessions that it took.
 {
   echo 'import tasks'
