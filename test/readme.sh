@@ -49,3 +49,25 @@ gone=$(out/main 2>logged)
 [ "${gone:-0}" -gt 0 ] || broken "the task is stopped partway through its list"
 lost=$((gone - $(grep -c 'signed out of' logged || true)))
 [ "$lost" -le 1000 ] || broken "a stopped task loses one short part at most, and not $lost sessions"
+
+# A pass whose test has a million names is quick. This isn't a release, since an optimized build can
+# skip a copy that other builds make.
+{
+  without_main 'fn remove_banned'
+  cat <<'END'
+fn main() {
+  banned = Frozen.of(Set.of(List.filled_by(1_000_000, n => "name {199_990 + n}")))
+  with Visits = stripedmap.new<Text, Int>() {
+    for n in 0..200_000 { stripedmap.insert(Visits, "name {n}", n) }
+    start = Clock.monotonic()
+    remove_banned(banned)
+    time = Clock.monotonic() - start
+    Console.print(if time < 1s { "{stripedmap.size(Visits)} left" } else { "it took {time}" })
+  }
+}
+END
+} >src/main.stet
+output=$(stet run src/main.stet 2>logged) || { cat logged; exit 1; }
+[ "$output" = "199990 left" ] || broken "a pass with a large argument is quick and exact, but: $output"
+[ "$(grep -o 'name [0-9]*' logged | sort)" = "$(seq -f 'name %g' 199990 199999)" ] ||
+  broken "a pass returns just the banned names"
