@@ -105,6 +105,33 @@ fn expire_sessions() {
 - **A pass** is a small plain value that holds nothing of the map's. Between slices it may wait, go on in another thread or be dropped, and the budget and the test may change. Several may run at once, also beside an iteration or from its visitor. A pass is for one map, and on another it may miss entries.
 - **A finished pass** has removed every entry that was there and expired from its start, unless another call changed, moved or removed it first. One that's added or moved meanwhile may be left for the next pass. A further slice does nothing.
 - **The budget** is a number of buckets, empty or not, and is at least 1. A slice covers at least that many, unless it finishes the pass. **With the default options it goes over by at most 1,023 buckets.** With any options, it goes over by at most 102,400 / `max_load_percent`, or 1 if that's more, and never by more than 16,383. However large the budget, it holds a lock for only one block of buckets at a time.
+- **A function's arguments are copied for each call,** which for a sweep is each slice. That's so for `update` and `check` too. It costs nothing for a time or a number, but a set of a million names takes some 30 ms to copy, so a pass of a few hundred slices takes seconds. Making the function once, before the loop, helps only in some builds. Keep a large argument in a `Frozen`, which is shared and not copied:
+
+```stet
+import local/stripedmap
+
+locked port Visits = stripedmap.Stripe<Text, Int>
+
+fn is_banned(name: Str, _visits: Int, banned: Frozen<Set<Text>>) -> Bool { banned.value.has(name) }
+
+fn remove_banned(banned: Frozen<Set<Text>>) {
+  var pass = stripedmap.Pass.new()
+  loop {
+    slice = stripedmap.sweep(Visits, edit pass, 1000, is_banned(_, _, banned))
+    for (name, _) in slice.removed { Log.line("{name} is banned") }
+    if slice.is_finished { return }
+  }
+}
+
+fn main() {
+  // Freeze it once, and not for each call.
+  banned = Frozen.of(Set<Text>.of(["eve", "mallory"]))
+  with Visits = stripedmap.new<Text, Int>() {
+    stripedmap.insert(Visits, "eve", 3)
+    remove_banned(banned)  // eve is banned
+  }
+}
+```
 
 ## Stopped tasks
 A task can be stopped by a limit on its processor time or its memory, as a server's requests are. **If a task is stopped in a call, the values that the call had taken out of the map are dropped with it, and no other value is lost.** The calls that take values out are `remove`, `remove_keys`, `sweep`, a `check` that says the entry goes, and an `insert` that replaces a value. A task that's stopped in any other call, even halfway through a `move`, loses nothing of the map's.
@@ -155,7 +182,7 @@ Apart from the rules above, nothing is proved of how steps are put together into
 - Every call on a key helps a growth along, so the map does grow once it's past the load.
 - Which keys share a bucket depends on every byte of the secret.
 - A program that imports the package is released, whatever it sweeps with (test/releases.sh). With claims of its own, that's tried for a float and a set in the key (slow/releases_with_claims.sh).
-- The samples in this file build, and those with a `main` run (test/readme.sh).
+- The samples in this file build, and those with a `main` run. Those of a long list and a large argument are tried at a real size (test/readme.sh).
 - No call copies a whole table. A segment has all its room from the start, and iteration's blocks stay short at a high load.
 
 Many indexes and counts are checked at run time. The time that a call takes is only measured, and there's no fixed limit on how often a call tries again when threads fight over a key that's being moved, by changing, moving or expiring it.

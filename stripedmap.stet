@@ -132,7 +132,8 @@ pub fn remove_keys<K: Hashable, V: Copy + Owned>(
 
 // Changes a key's value in place, and returns whether the key was there. `change` is a named
 // function with any of its other arguments filled in, as in `add_visits(_, 3)`. It runs once, with
-// the stripe locked, so keep it short. A panic in it ends the process.
+// the stripe locked, so keep it short. A panic in it ends the process. Its arguments are copied for
+// each call, so keep a large one in a `Frozen`.
 pub fn update<K: Hashable, V: Copy + Owned>(
   map: port Stripe<K, V>,
   key: K,
@@ -147,7 +148,8 @@ pub type CheckResult<V> = missing | kept(V) | removed(V)
 
 // Asks `stays` whether a key's entry stays, and if not, removes it at the same instant. `stays` may
 // change the value in place. As in `update`, it's a named function that runs once, with the stripe
-// locked, and a panic in it ends the process. It doesn't run if the key is missing.
+// locked, and a panic in it ends the process. Its arguments are copied too. It doesn't run if the
+// key is missing.
 pub fn check<K: Hashable, V: Copy + Owned>(
   map: port Stripe<K, V>,
   key: K,
@@ -236,7 +238,8 @@ pub data SweepResult<K, V> { removed: List<(K, V)>, is_finished: Bool }
 //
 // An entry is tested and removed at one instant. `has_expired` is a named function with any of its
 // other arguments filled in, as in `is_idle(_, _, now)`. It runs with the stripe locked, so keep it
-// short. A panic in it ends the process.
+// short. A panic in it ends the process. Its arguments are copied for each slice, so keep a large
+// one in a `Frozen`.
 //
 // A finished pass has removed every entry that was there and expired from its start, unless another
 // call changed, moved or removed it first. One that's added or moved may be left for the next pass.

@@ -27,6 +27,9 @@ stet run src/main.stet 2>&1 | grep -q 'signed out of.*a phone' || broken "a list
 { sample 'fn expire_sessions'; echo 'fn main() {}'; } >src/main.stet
 stet build --dev >log 2>&1 || broken "the sample of expiry builds"
 
+sample 'fn remove_banned' >src/main.stet
+stet run src/main.stet 2>&1 | grep -q 'eve.* is banned' || broken "a pass removes a banned name"
+
 # A task that's stopped in a list of a million has logged all but a few of the sessions that it took.
 {
   echo 'import tasks'
