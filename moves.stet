@@ -44,29 +44,23 @@ internal fn Stripe.try_move(
   destination: Int,
   to: K,
 ) -> Attempt<Progress<V>> {
+  spec moving = (old self).value_of(from)
+  spec in_the_way = (old self).value_of(to)
+
   claim if result is not :done(:over(_)) { identical(@buckets, old @buckets) }
 
   // Only a move of one of its own keys gets in its way.
   claim if result is :blocked(ticket) {
-    @leaving.is_taking(ticket, @name(from)) or @leaving.is_taking(ticket, @name(to))
-  }
-
-  if destination % @receipts.size == @index {
-    @move_within(route, from, to)
-  } else {
-    @begin_move(route, from, destination)
-  }
-}
-
-// This copies nothing, so it holds the lock only briefly however large the value is.
-inline fn Stripe.move_within(edit self, route: Int, from: K, to: K) -> Attempt<Progress<V>> {
-  spec moving = (old self).value_of(from)
-  spec in_the_way = (old self).value_of(to)
-
-  claim result is not :done(:begun(_, _))
-  claim if result is :blocked(ticket) {
     identical(self, old self)
       and (@leaving.is_taking(ticket, @name(from)) or @leaving.is_taking(ticket, @name(to)))
+  }
+
+  // Only a move to another stripe takes further steps.
+  claim if result is :done(:begun(ticket, value)) {
+    destination % @receipts.size != @index
+      and identical(some(value), moving)
+      and @leaving.is_taking(ticket, @name(from))
+      and ticket.destination == destination
   }
 
   claim if result is :done(:over(ending)) {
@@ -86,6 +80,15 @@ inline fn Stripe.move_within(edit self, route: Int, from: K, to: K) -> Attempt<P
     identical(@buckets.entries, old @buckets.entries)
   }
 
+  if destination % @receipts.size == @index {
+    @move_within(route, from, to)
+  } else {
+    @begin_move(route, from, destination)
+  }
+}
+
+// This copies nothing, so it holds the lock only briefly however large the value is.
+inline fn Stripe.move_within(edit self, route: Int, from: K, to: K) -> Attempt<Progress<V>> {
   (from_hash, to_hash) = (hash_of(from, @secret), hash_of(to, @secret))
   place = @buckets.find(from_hash, from) else {
     @help_grow(route)
