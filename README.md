@@ -212,4 +212,6 @@ So use it where several threads share a table, or where a pause for a rehash wou
 
 bench/expiry.stet times a pass over two million sessions with Int keys, while three threads refresh the live ones. It takes 25 ms if none has expired, and 60 ms if half have. With a budget of 1,000 or the largest one, the slowest refresh takes under 0.4 ms, or 1 ms if the map has one stripe. It also times a list of a million of those keys, which takes 0.5 s, or 0.8 s with one stripe. The slowest refresh meanwhile takes 1 to 4 ms.
 
+test/crowded_moves.stet has 64 threads each move an 800 KB value of their own 20 times. That takes under 10 ms with one stripe, and up to 0.4 s with two, where values are copied with a lock held and the threads queue for it. `size`, `for_each` and `sweep` take a lock for each move that they meet, so among such a crowd in two stripes `size` took up to 0.8 s, and a slice up to 3.5 s if those values had expired. Keep such values in a `Frozen`, or use more stripes.
+
 package.counts is a profile of the package's branches, which saves 2 to 6%. After changing the busiest code, take it again with `stet build bench/sessions.stet --profile --for-package -- sh -c 'tmp/sessions int; tmp/sessions text'`.

@@ -1,4 +1,5 @@
 # Reviews
+Both bugs below have since been fixed, and the points for the owner settled. README.md says what holds now.
 
 ## 2027-01-07, of 41cc300
 One bug, which stops a release. No lost value or wrong answer was found.
