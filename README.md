@@ -44,6 +44,8 @@ demo/main.stet is a longer example, with a table of sessions that expire. `stet 
 
 A key is an Int, a u64, a Text or a type of yours that's `Hashable`, as stripedmap.stet shows. Buckets are picked by SipHash with a random secret, so keys may come from outside. A key has to equal itself: a value that's stored or moved under a key with a NaN in it can't be looked up, and only a sweep can remove it. A value is anything that can be copied.
 
+A map has 1 to 128 stripes. The load is judged for each stripe, so the first one starts to grow before the whole map is past the load. A stripe holds at least 2^32 - 1 entries, and one that has no more room ends the process, as running out of memory does. A map never shrinks. A removed entry's room is reused, and memory is freed when the map's `with` ends.
+
 ## Removing a list of keys
 ```stet
 import local/stripedmap
