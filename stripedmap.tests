@@ -1,9 +1,9 @@
 // These play a mover by hand, so that it can stop between any two steps. They do so even within
 // one stripe, where `move` takes a single step, since that puts all the moves in one place.
 import cores
-import ./tests/model {
-  Numbers, Request, call_map, call_model, entries_of, fill_until_growing, is_below,
-  remove_keys_from, total_buckets, visited, whole_pass,
+import ./tests/model { Request, call_map, call_model, entries_of, remove_keys_from }
+import ./tests/support {
+  Numbers, fill_until_growing, growing_map, is_below, total_buckets, visited, whole_pass,
 }
 
 fn begin(from: Int, to: Int) -> (Ticket, Int) {
@@ -111,7 +111,7 @@ test "a move is decided at its first try whatever is read meanwhile, and each re
   late: List<Read>,
 ) {
   if to == 0 { return }  // `move` answers this one without a try.
-  with Numbers = new<Int, Int>(Options { stripes: each(1, 3), quota: 1, max_load_percent: 1 }) {
+  with Numbers = growing_map(each(1, 3)) {
     var model = Map.of_pairs([(0, 70), (1, 71), (2, 72)])
     for key, value in model { insert(Numbers, key, value) }
     (ticket, value) = begin(0, to)
@@ -151,7 +151,7 @@ fn disturb(edit movers: List<Mover>, keys: [Int]) {
 test "however many moves are under way, only a call on its own key makes one start again" (
   steps: List<Step>,
 ) {
-  with Numbers = new<Int, Int>(Options { stripes: each(1, 2), quota: 1, max_load_percent: 1 }) {
+  with Numbers = growing_map(each(1, 2)) {
     var model = Map.of_pairs([(0, 70), (1, 71), (2, 72), (3, 73)]), movers = List<Mover>()
     for key, value in model { insert(Numbers, key, value) }
 
@@ -243,7 +243,7 @@ test "a sweep removes the neighbors of a live entry that's moving, and lets its 
 test "a list takes a value whose mover has stopped just once, under the key that it has" (
   keys: List<SmallKey>,
 ) {
-  with Numbers = new<Int, Int>(Options { stripes: each(1, 3), quota: 1, max_load_percent: 1 }) {
+  with Numbers = growing_map(each(1, 3)) {
     var model = Map.of_pairs([(0, 70), (1, 71), (2, 72)])
     for key, value in model { insert(Numbers, key, value) }
     (to, has_arrived) = (each(1, 3), each(false, true))
@@ -312,7 +312,7 @@ test "stopped moves of keys with the same hash are told apart, and their gates a
 }
 
 test "movers that overlap each take one try, if they have their keys to themselves" {
-  with Numbers = new<Int, Int>(Options { stripes: each(1, 2), quota: 1, max_load_percent: 1 }) {
+  with Numbers = growing_map(each(1, 2)) {
     for key in [-1, 0, 10, 20] { insert(Numbers, key, key) }
     _ = begin(-1, -2)
     _ = simulate(only: [], () => cores.map([0, 10, 20], first => {
@@ -342,7 +342,7 @@ test "a read ends all the landed moves that it meets at once, and then reads aga
 }
 
 test "a call that meets other callers' moves migrates no more for that" {
-  with Numbers = new<Int, Int>(Options { stripes: each(1, 3), quota: 1, max_load_percent: 1 }) {
+  with Numbers = growing_map(each(1, 3)) {
     for key in [1, 3] { insert(Numbers, key, 0) }
     fill_until_growing(8)
     before = total_buckets()
@@ -374,7 +374,7 @@ test "a call that meets other callers' moves migrates no more for that" {
 }
 
 test "a try at a move that's called off migrates nothing" {
-  with Numbers = new<Int, Int>(Options { stripes: each(1, 3), quota: 1, max_load_percent: 1 }) {
+  with Numbers = growing_map(each(1, 3)) {
     insert(Numbers, 1, 0)
     fill_until_growing(8)
     before = total_buckets()

@@ -1,7 +1,6 @@
 import stripedmap { Pass }
 import tasks
-
-locked port Numbers = stripedmap.Stripe<Int, Int>
+import ./support { Numbers }
 
 fn add_size(edit value: Int, large: Frozen<List<u8>>) { value += large.value.size }
 fn is_size(edit value: Int, large: Frozen<List<u8>>) -> Bool { value == large.value.size }

@@ -2,18 +2,10 @@
 import concurrency_check { Timing }
 import cores
 import random
-import stripedmap { Options }
-import ./model {
-  Numbers, Request, call_map, call_model, choose_request, fill_until_growing, is_below,
-  total_buckets, visited, whole_pass,
-}
-
-type Few = Int where 1 <= it <= 3
-
-// Stripes that grow from their first entry, as slowly as they can, so that most calls meet a
-// growth.
-fn growing_map(stripes: Few) -> List<stripedmap.Stripe<Int, Int>> {
-  stripedmap.new<Int, Int>(Options { stripes, quota: 1, max_load_percent: 1 })
+import stripedmap
+import ./model { Request, call_map, call_model, choose_request }
+import ./support {
+  Few, Numbers, fill_until_growing, growing_map, is_below, total_buckets, visited, whole_pass,
 }
 
 test "calls that overlap take effect one at a time" (stripes: Few, seed: u64) {

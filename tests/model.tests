@@ -1,7 +1,6 @@
 // What each call should do, written from the spec on a plain Map, and how to make the real call.
 import stripedmap
-
-pub locked port Numbers = stripedmap.Stripe<Int, Int>
+import ./support { Numbers }
 
 pub type Request =
   | get(Int)
@@ -84,13 +83,6 @@ pub fn call_map(request: Request) -> Reply {
   }
 }
 
-// Returns what an iteration visits, sorted.
-pub fn visited() -> List<(Int, Int)> {
-  var entries = List<(Int, Int)>()
-  stripedmap.for_each(Numbers, (key, value) => entries.push((key, value)))
-  entries.sorted()
-}
-
 pub fn entries_of(model: Map<Int, Int>) -> List<(Int, Int)> {
   model.map((key, value) => (key, value)).sorted()
 }
@@ -106,41 +98,5 @@ pub fn choose_request(key_count: Int, below: fn(Int) -> Int) -> Request {
     5 => :update(key, u8(below(256)))
     6 => :check(key, u8(below(256)))
     else => :move(key, below(key_count))
-  }
-}
-
-pub fn is_below(_key: Int, value: Int, limit: Int) -> Bool { value < limit }
-
-// Takes slices until a pass is finished, and returns what they removed, sorted.
-pub fn finish_pass(
-  edit pass: stripedmap.Pass,
-  budget: stripedmap.Positive,
-  take has_expired: fn(Int, Int) -> Bool,
-) -> List<(Int, Int)> {
-  var removed = List<(Int, Int)>()
-  loop {
-    slice = stripedmap.sweep(Numbers, edit pass, budget, has_expired)
-    removed.extend(slice.removed)
-    if slice.is_finished { return removed.sorted() }
-  }
-}
-
-pub fn whole_pass(
-  budget: stripedmap.Positive,
-  take has_expired: fn(Int, Int) -> Bool,
-) -> List<(Int, Int)> {
-  var pass = stripedmap.Pass.new()
-  finish_pass(edit pass, budget, has_expired)
-}
-
-pub fn total_buckets() -> Int { stripedmap.stats(Numbers).sum(each => each.buckets) }
-
-// Leaves every stripe with at least `left` buckets still to migrate.
-pub fn fill_until_growing(left: Int) {
-  var key = 100
-  while not stripedmap.stats(Numbers)
-      .all(each => each.is_growing and each.buckets + left <= 1 << each.buckets.bit_width()) {
-    stripedmap.insert(Numbers, key, 0)
-    key += 1
   }
 }

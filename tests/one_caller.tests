@@ -1,13 +1,11 @@
 import random
 import stripedmap { Options }
-import ./model { Numbers, call_map, call_model, choose_request, entries_of, visited }
-
-type Few = Int where 1 <= it <= 5
-type Load = Int where 10 <= it <= 400
+import ./model { call_map, call_model, choose_request, entries_of }
+import ./support { Load, Numbers, Several, Words, visited }
 
 test "it agrees with a Map, and grows by the rules" (
-  stripes: Few,
-  quota: Few,
+  stripes: Several,
+  quota: Several,
   load: Load,
   seed: u64,
 ) {
@@ -40,7 +38,7 @@ fn plain_growth(buckets: Int, entries: Int, options: Options) -> Int {
 }
 
 test "a stripe has just the buckets that the plain rule gives it" (
-  quota: Few,
+  quota: Several,
   load: Load,
   seed: u64,
 ) {
@@ -90,8 +88,8 @@ test "a move within a stripe that's just at its load doesn't start a growth" {
 }
 
 test "iteration visits what stays exactly once, while its visitor grows and churns the map" (
-  stripes: Few,
-  quota: Few,
+  stripes: Several,
+  quota: Several,
   seed: u64,
 ) {
   // The single stripe takes several batches.
@@ -206,8 +204,6 @@ test "keys and values can be a caller's own types" {
     expect stripedmap.remove_keys(Guests, [Seat { ..seat, row: 4 }, seat]) == [(seat, ["Di"])]
   }
 }
-
-locked port Words = stripedmap.Stripe<Text, Int>
 
 // These start alike, and some end in a zero byte or in a character of several bytes.
 fn texts_of_every_size() -> List<Text> {

@@ -2,12 +2,8 @@ import random
 import sim
 import stripedmap { Options }
 import tasks
-import ./model {
-  Numbers, call_map, call_model, choose_request, entries_of, fill_until_growing, remove_keys_from,
-  total_buckets, visited,
-}
-
-locked port Words = stripedmap.Stripe<Text, Int>
+import ./model { call_map, call_model, choose_request, entries_of, remove_keys_from }
+import ./support { Few, Files, Load, Numbers, Words, fill_until_growing, total_buckets, visited }
 
 test "a list returns what it removed in its own order, and passes over a missing key" {
   with Words = stripedmap.new<Text, Int>() {
@@ -38,9 +34,6 @@ test "a list's text keys are returned just as they were given" {
     expect stripedmap.size(Words) == 1 and stripedmap.get(Words, "keep") == 4
   }
 }
-
-type Few = Int where 1 <= it <= 3
-type Load = Int where 10 <= it <= 400
 
 test "lists agree with a Map and keep to the quota, whatever calls come between them" (
   stripes: Few,
@@ -92,8 +85,6 @@ test "an iteration's visitor can remove a list" {
     expect stripedmap.size(Numbers) == 0
   }
 }
-
-locked port Files = stripedmap.Stripe<Text, List<u8>>
 
 // As with `remove`, a value that's removed counts toward the memory of the task that gets it.
 test "a list takes room for what it returns, and not for a copy or for the missing keys" {

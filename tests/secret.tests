@@ -1,6 +1,6 @@
 // A stripe is visited in the order of its buckets, which shows what they depend on.
 import stripedmap { Options }
-import ./model { Numbers }
+import ./support { Numbers }
 
 // Gives zeros, but for a 1 at one position in all that's drawn.
 shared type OneByte { position: Int, drawn: Int = 0 }

@@ -2,8 +2,7 @@
 import sim
 import stripedmap { Options, Pass }
 import tasks
-
-locked port Files = stripedmap.Stripe<Text, List<u8>>
+import ./support { Files }
 
 type Call =
   | get

@@ -3,9 +3,9 @@ import random
 import sim
 import stripedmap { Options, Pass }
 import tasks
-import ./model {
-  Numbers, call_map, call_model, choose_request, entries_of, finish_pass, is_below, total_buckets,
-  visited, whole_pass,
+import ./model { call_map, call_model, choose_request, entries_of }
+import ./support {
+  Few, Files, Numbers, Words, finish_pass, is_below, total_buckets, visited, whole_pass,
 }
 
 test "a pass returns each expired entry once, and migrates nothing" {
@@ -52,8 +52,6 @@ test "a pass misses nothing though the map grows between its slices" {
   }
 }
 
-locked port Words = stripedmap.Stripe<Text, Int>
-
 fn is_not_keep(key: Str, _value: Int) -> Bool { key != "keep" }
 
 test "a pass tests and returns text keys just as they were stored" {
@@ -82,8 +80,6 @@ test "an iteration's visitor can run a whole pass" {
     expect visits.filter(key => key % 2 == 0).sorted() == List.filled_by(500, n => 2 * n)
   }
 }
-
-type Few = Int where 1 <= it <= 3
 
 // The model doesn't know which part of the map a slice covers. So it takes the slice's word for
 // which entries went, and holds it to their values, the slice's own test and what a whole pass
@@ -190,8 +186,6 @@ test "a pass from another map removes only what has expired, and nothing once it
     }
   }
 }
-
-locked port Files = stripedmap.Stripe<Text, List<u8>>
 
 fn is_empty_file(_name: Str, contents: [u8]) -> Bool { contents.is_empty() }
 
