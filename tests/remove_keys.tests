@@ -1,5 +1,4 @@
 import random
-import sim
 import stripedmap { Options }
 import tasks
 import ./model { call_map, call_model, choose_request, entries_of, remove_keys_from }
@@ -97,24 +96,5 @@ test "a list takes room for what it returns, and not for a copy or for the missi
       () => stripedmap.remove_keys(Files, names).map(((_, contents)) => contents.size),
     )
     expect sizes == [size]
-  }
-}
-
-test "a task that's stopped in a list drops only its first keys, and the list can be given again" {
-  (count, listed) = (40_000, 30_000)
-  keys = List.filled_by(listed, key => key)
-  with Numbers = stripedmap.new<Int, Int>(Options { stripes: each(64, 1) }) {
-    for key in 0..count { stripedmap.insert(Numbers, key, key) }
-
-    // This is too little memory for all that the list removes.
-    sim.allow_panics(1)
-    expect tasks.isolated(limits: tasks.Limits { memory: 64 << 10 }, () => {
-      stripedmap.remove_keys(Numbers, keys)
-    }) fails tasks.StopReport { reason: :memory, .. }
-
-    dropped = count - stripedmap.size(Numbers)
-    expect 0 < dropped < listed
-    expect stripedmap.remove_keys(Numbers, keys) == keys[dropped..].map(key => (key, key))
-    expect visited() == List.filled_by(count - listed, n => (listed + n, listed + n))
   }
 }

@@ -2,7 +2,7 @@
 import sim
 import stripedmap { Options, Pass }
 import tasks
-import ./support { Files }
+import ./support { Files, Numbers, finish_pass, is_below, visited }
 
 type Call =
   | get
@@ -88,5 +88,45 @@ test "whichever call a task is stopped in, no value is lost but one that the cal
     expect was_stopped or call != :move or stripedmap.get(Files, "0") is none
     expect stripedmap.size(Files) == 2 + own.size
     for n in 1..3 { expect stripedmap.remove(Files, "{n}") == values[n] }
+  }
+}
+
+test "a task that's stopped in a list drops only its first keys, and the list can be given again" {
+  (count, listed) = (40_000, 30_000)
+  keys = List.filled_by(listed, key => key)
+  with Numbers = stripedmap.new<Int, Int>(Options { stripes: each(64, 1) }) {
+    for key in 0..count { stripedmap.insert(Numbers, key, key) }
+
+    // This is too little memory for all that the list removes.
+    sim.allow_panics(1)
+    expect tasks.isolated(limits: tasks.Limits { memory: 64 << 10 }, () => {
+      stripedmap.remove_keys(Numbers, keys)
+    }) fails tasks.StopReport { reason: :memory, .. }
+
+    dropped = count - stripedmap.size(Numbers)
+    expect 0 < dropped < listed
+    expect stripedmap.remove_keys(Numbers, keys) == keys[dropped..].map(key => (key, key))
+    expect visited() == List.filled_by(count - listed, n => (listed + n, listed + n))
+  }
+}
+
+test "a task that's stopped in a slice drops only expired entries, and its pass can be taken again" {
+  (count, limit) = (40_000, 30_000)
+  with Numbers = stripedmap.new<Int, Int>(Options { stripes: each(64, 1) }) {
+    for key in 0..count { stripedmap.insert(Numbers, key, key) }
+    var pass = Pass.new()
+
+    // This is too little memory for all that has expired.
+    sim.allow_panics(1)
+    expect tasks.isolated(limits: tasks.Limits { memory: 64 << 10 }, () => {
+      var own = copy pass
+      _ = stripedmap.sweep(Numbers, edit own, Int.max_value(), is_below(_, _, limit))
+    }) fails tasks.StopReport { reason: :memory, .. }
+
+    left = visited()
+    expect count - limit < left.size < count and stripedmap.size(Numbers) == left.size
+    expect finish_pass(edit pass, 1000, is_below(_, _, limit))
+      == left.filter(((_, value)) => value < limit)
+    expect visited() == List.filled_by(count - limit, n => (limit + n, limit + n))
   }
 }

@@ -1,6 +1,5 @@
 import cores
 import random
-import sim
 import stripedmap { Options, Pass }
 import tasks
 import ./model { call_map, call_model, choose_request, entries_of }
@@ -204,26 +203,5 @@ test "a sweep doesn't copy the values that stay" {
     })
 
     expect removed == [("empty", [])]
-  }
-}
-
-test "a task that's stopped in a slice drops only expired entries, and its pass can be taken again" {
-  (count, limit) = (40_000, 30_000)
-  with Numbers = stripedmap.new<Int, Int>(Options { stripes: each(64, 1) }) {
-    for key in 0..count { stripedmap.insert(Numbers, key, key) }
-    var pass = Pass.new()
-
-    // This is too little memory for all that has expired.
-    sim.allow_panics(1)
-    expect tasks.isolated(limits: tasks.Limits { memory: 64 << 10 }, () => {
-      var own = copy pass
-      _ = stripedmap.sweep(Numbers, edit own, Int.max_value(), is_below(_, _, limit))
-    }) fails tasks.StopReport { reason: :memory, .. }
-
-    left = visited()
-    expect count - limit < left.size < count and stripedmap.size(Numbers) == left.size
-    expect finish_pass(edit pass, 1000, is_below(_, _, limit))
-      == left.filter(((_, value)) => value < limit)
-    expect visited() == List.filled_by(count - limit, n => (limit + n, limit + n))
   }
 }

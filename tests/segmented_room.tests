@@ -1,3 +1,5 @@
+// This isn't in segmented.tests, since `stet test --coverage` tries a module's claims on the calls
+// in its own tests, and a limit on memory leaves no room for that.
 import sim
 import tasks
 import ../segmented { Segmented }
