@@ -2,7 +2,7 @@
 import random
 import stripedmap { Options }
 import ./model { call_map, call_model, choose_request, entries_of }
-import ./support { Load, Numbers, Several, visited }
+import ./support { Load, Numbers, Several, is_below, visited, whole_pass }
 
 test "it agrees with a Map, and grows by the rules" (
   stripes: Several,
@@ -77,6 +77,32 @@ test "every kind of call helps a growth along, even one that finds nothing" {
       )
     )
     expect stripedmap.stats(Numbers)[0].buckets == 12
+  }
+}
+
+fn buckets_and_growth() -> (Int, Bool) {
+  stripe = stripedmap.stats(Numbers)[0]
+  (stripe.buckets, stripe.is_growing)
+}
+
+test "a growth starts past the load, goes on only with calls on keys, and is never undone" {
+  with Numbers = stripedmap.new<Int, Int>(Options { stripes: 1, quota: 1, max_load_percent: 100 }) {
+    for key in 1..=4 { stripedmap.insert(Numbers, key, key) }
+    expect buckets_and_growth() == (4, false)
+    stripedmap.insert(Numbers, 5, 5)
+    expect buckets_and_growth() == (5, true)
+
+    expect stripedmap.size(Numbers) == 5 and visited().size == 5
+    expect whole_pass(1, is_below(_, _, 0)).is_empty()
+    expect buckets_and_growth() == (5, true)
+
+    for expected in [(6, true), (7, true), (8, false), (8, false)] {
+      expect stripedmap.get(Numbers, 9) is none
+      expect buckets_and_growth() == expected
+    }
+
+    for key in 1..=5 { expect stripedmap.remove(Numbers, key) == key }
+    expect buckets_and_growth() == (8, false)
   }
 }
 

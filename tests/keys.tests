@@ -1,7 +1,7 @@
 // The kinds of key that a map can have.
 import random
 import stripedmap { Options }
-import ./support { Words }
+import ./support { Words, is_any }
 
 data Seat { row: Int, name: Text }
 
@@ -81,5 +81,57 @@ test "a key can be of a refined type" {
     expect stripedmap.get<Size, Int>(Sizes, 3) == 1
     expect stripedmap.remove_keys<Name, Int>(Names, ["Bo", "Ann"]) == [("Ann", 1)]
     expect stripedmap.remove_keys<Size, Int>(Sizes, [2, 3]) == [(3, 1)]
+  }
+}
+
+type AnyCase { name: Text }
+
+AnyCase is Equal {
+  fn equals(self, other: AnyCase) -> Bool { @name.equals_no_case_ascii(other.name) }
+}
+
+AnyCase is stripedmap.Hashable {
+  fn hash_into(self, edit hasher: stripedmap.Hasher) { hasher.add(@name.lower_ascii()) }
+}
+
+locked port People = stripedmap.Stripe<AnyCase, Int>
+
+test "equal keys are one key, which iteration spells as it was stored and a list as it was given" {
+  with People = stripedmap.new<AnyCase, Int>(Options { stripes: each(1, 64) }) {
+    stripedmap.insert(People, AnyCase { name: "Ann" }, 1)
+    expect stripedmap.insert(People, AnyCase { name: "ANN" }, 2) == 1
+    expect stripedmap.move(People, AnyCase { name: "ann" }, AnyCase { name: "ANN" }) == :occupied
+
+    var entries = List<(Text, Int)>()
+    stripedmap.for_each(People, (key, value) => entries.push((key.name, value)))
+    expect entries == [("Ann", 2)]
+
+    removed = stripedmap.remove_keys(People, [AnyCase { name: "aNN" }])
+    expect removed.map(((key, value)) => (key.name, value)) == [("aNN", 2)]
+  }
+}
+
+data Spot { x: F64 }
+
+Spot is stripedmap.Hashable {
+  fn hash_into(self, edit hasher: stripedmap.Hasher) {
+    hasher.add(if @x == 0.0 { 0 } else { @x.bits() })
+  }
+}
+
+locked port Spots = stripedmap.Stripe<Spot, Int>
+
+test "a value that's moved to a key with a NaN in it can be removed only by a sweep" {
+  (from, nan) = (Spot { x: 1.5 }, Spot { x: 0.0 / 0.0 })
+  with Spots = stripedmap.new<Spot, Int>(Options { stripes: each(1, 64) }) {
+    stripedmap.insert(Spots, from, 7)
+    expect stripedmap.move(Spots, from, nan) == :moved
+    expect stripedmap.get(Spots, from) is none and stripedmap.get(Spots, nan) is none
+    expect stripedmap.remove(Spots, nan) is none and stripedmap.size(Spots) == 1
+
+    var pass = stripedmap.Pass.new()
+    slice = stripedmap.sweep(Spots, edit pass, Int.max_value(), is_any<Spot, Int>)
+    expect slice.is_finished and slice.removed.map(((_, value)) => value) == [7]
+    expect stripedmap.size(Spots) == 0
   }
 }

@@ -2,7 +2,7 @@
 import sim
 import stripedmap { Options, Pass }
 import tasks
-import ./support { Files, Numbers, finish_pass, is_below, visited }
+import ./support { Files, Numbers, finish_pass, is_any, is_below, visited }
 
 type Call =
   | get
@@ -128,5 +128,38 @@ test "a task that's stopped in a slice drops only expired entries, and its pass 
     expect finish_pass(edit pass, 1000, is_below(_, _, limit))
       == left.filter(((_, value)) => value < limit)
     expect visited() == List.filled_by(count - limit, n => (limit + n, limit + n))
+  }
+}
+
+locked port Lists = stripedmap.Stripe<Int, List<Int>>
+
+test "a thousand stopped movers lose nothing, and shelter nothing from a pass" {
+  (count, length) = (2000, 5000)
+  with Lists = stripedmap.new<Int, List<Int>>(Options { stripes: 2 }) {
+    for key in 0..count { stripedmap.insert(Lists, key, List.filled(length, key)) }
+
+    // This is too little memory for a copy, so each move to the other stripe is stopped halfway.
+    sim.allow_panics(count)
+    var stopped = 0
+    for key in 0..count {
+      tasks.isolated(limits: tasks.Limits { memory: 16 << 10 }, () => {
+        _ = stripedmap.move(Lists, key, key + count)
+      }) catch tasks.StopReport(_) {
+        stopped += 1
+      }
+    }
+
+    expect count / 3 < stopped < count * 2 / 3
+    for key in 0..count {
+      expect [key, key + count].filter_map(each => stripedmap.get(Lists, each))
+        == [List.filled(length, key)]
+    }
+
+    var visits = 0, pass = Pass.new()
+    stripedmap.for_each(Lists, (_, _) => visits += 1)
+    expect visits == count and stripedmap.size(Lists) == count
+
+    slice = stripedmap.sweep(Lists, edit pass, Int.max_value(), is_any<Int, List<Int>>)
+    expect slice.is_finished and slice.removed.size == count and stripedmap.size(Lists) == 0
   }
 }

@@ -25,6 +25,8 @@ pub fn visited() -> List<(Int, Int)> {
 
 pub fn is_below(_key: Int, value: Int, limit: Int) -> Bool { value < limit }
 
+pub fn is_any<K, V>(_key: K, _value: V) -> Bool { true }
+
 // Takes slices until a pass is finished, and returns what they removed, sorted.
 pub fn finish_pass(
   edit pass: stripedmap.Pass,
