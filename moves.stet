@@ -2,7 +2,7 @@
 // a port's locks at once, since `atomic` has to name the port. So a move to another stripe takes
 // one lock at a time:
 //
-// 1. `begin_move` marks the entry as leaving, which freezes it, and copies its value.
+// 1. `try_move` marks the entry as leaving, which freezes it, and copies its value.
 // 2. `arrive` stores the copy under the new key, and writes a receipt in that key's stripe.
 // 3. `end_move` drops the mark, and the old entry too if the copy landed.
 //
@@ -36,7 +36,8 @@ internal type Arrival = landed | occupied | called_off
 // How far a move's first step took it. `begun` has a copy of the value.
 internal type Progress<V> = over(MoveResult) | begun(Ticket, V)
 
-// A move's first step. `destination` is the route of `to`.
+// A move's first step, which is the whole move if both keys are in this stripe. `destination` is
+// the route of `to`.
 internal fn Stripe.try_move(
   edit self,
   route: Int,
@@ -47,29 +48,38 @@ internal fn Stripe.try_move(
   spec moving = (old self).value_of(from)
   spec in_the_way = (old self).value_of(to)
 
+  // There's a list of receipts for each stripe of the map.
+  spec is_within = destination % old @receipts.size == old @index
+
   claim if result is not :done(:over(_)) { identical(@buckets, old @buckets) }
 
   // Only a move of one of its own keys gets in its way.
   claim if result is :blocked(ticket) {
     identical(self, old self)
-      and (@leaving.is_taking(ticket, @name(from)) or @leaving.is_taking(ticket, @name(to)))
+      and (@leaving.is_taking(ticket, @name(from))
+        or (is_within and @leaving.is_taking(ticket, @name(to))))
   }
 
-  // Only a move to another stripe takes further steps.
+  // Only a move to another stripe takes further steps. Its entry is now leaving, by a gate that was
+  // free and with a new ticket, and no other entry has started or stopped leaving.
   claim if result is :done(:begun(ticket, value)) {
-    destination % @receipts.size != @index
+    not is_within
       and identical(some(value), moving)
+      and not (old self).is_leaving(from)
       and @leaving.is_taking(ticket, @name(from))
-      and ticket.destination == destination
+      and (old @leaving).at(ticket.gate) is none
+      and @leaving.has_set(old @leaving, ticket.gate, @leaving.leaving_by(ticket))
+      and ticket
+        == Ticket { source: @index, gate: ticket.gate, serial: old @moves_begun + 1, destination }
+      and @moves_begun == ticket.serial
+  } else {
+    identical(@leaving, old @leaving)
   }
 
-  claim if result is :done(:over(ending)) {
-    match ending {
-      :missing => moving is none
-      :occupied => moving is not none and in_the_way is not none
-      :moved => moving is not none and in_the_way is none
-    }
-  }
+  // A move that ends here has the right answer.
+  claim (result is :done(:over(:missing))) == (moving is none)
+  claim if result is :done(:over(:occupied)) { is_within and in_the_way is not none }
+  claim if result is :done(:over(:moved)) { is_within and in_the_way is none }
 
   // The value leaves one key as it reaches the other, and nothing else changes.
   claim if result is :done(:over(:moved)) {
@@ -80,10 +90,10 @@ internal fn Stripe.try_move(
     identical(@buckets.entries, old @buckets.entries)
   }
 
-  if destination % @receipts.size == @index {
+  if destination % @count_stripes(route) == @index {
     @move_within(route, from, to)
   } else {
-    @begin_move(route, from, destination)
+    @depart(route, from, destination)
   }
 }
 
@@ -107,31 +117,14 @@ inline fn Stripe.move_within(edit self, route: Int, from: K, to: K) -> Attempt<P
   :done(:over(if is_free { :moved } else { :occupied }))
 }
 
-internal fn Stripe.begin_move(
+// Starts a move to another stripe. This is `internal` so that tests can play a mover by hand even
+// within one stripe.
+internal inline fn Stripe.depart(
   edit self,
   route: Int,
   key: K,
   destination: Int,
 ) -> Attempt<Progress<V>> {
-  // Only a move of the same key gets in its way.
-  claim if result is :blocked(ticket) { @leaving.is_taking(ticket, @name(key)) }
-  claim if result is not :done(:over(_)) { identical(@buckets, old @buckets) }
-  claim identical(@buckets.entries, old @buckets.entries)
-  claim (result is :done(:over(_))) == (@value_of(key) is none)
-  claim if result is :done(:over(ending)) { ending is :missing }
-  claim if result is :done(:begun(ticket, value)) {
-    not (old self).is_leaving(key)
-      and (old @leaving).at(ticket.gate) is none
-      and identical(some(value), @value_of(key))
-      and @leaving.is_taking(ticket, @name(key))
-      and @leaving.has_set(old @leaving, ticket.gate, @leaving.leaving_by(ticket))
-      and ticket
-        == Ticket { source: @index, gate: ticket.gate, serial: old @moves_begun + 1, destination }
-      and @moves_begun == ticket.serial
-  } else {
-    identical(@leaving, old @leaving)
-  }
-
   hash = hash_of(key, @secret)
   place = @buckets.find(hash, key) else {
     @help_grow(route)

@@ -7,7 +7,7 @@ import ./tests/support {
 }
 
 fn begin(from: Int, to: Int) -> (Ticket, Int) {
-  progress = until_done(Numbers, () => Numbers.begin_move(route_of(from), from, route_of(to)))
+  progress = until_done(Numbers, () => Numbers.depart(route_of(from), from, route_of(to)))
   :begun(ticket, value) = progress else panic("the key is there")
   (ticket, value)
 }
@@ -297,7 +297,7 @@ test "stopped moves of keys with the same hash are told apart, and their gates a
       for number in 0..5 {
         insert(Twins, Twin { number }, number)
         :done(:begun(ticket, _)) =
-          Twins.begin_move(route, Twin { number }, route) else panic("nothing is in its way")
+          Twins.depart(route, Twin { number }, route) else panic("nothing is in its way")
         tickets.push(ticket)
       }
 
