@@ -231,48 +231,3 @@ internal fn Stripe.end_move(edit self, _route: Int, ticket: Ticket, landed: Bool
     _ = @buckets.remove(@buckets.find(leaving.hash, leaving.key) else panic("it was frozen"))
   }
 }
-
-// Repeats a step until it isn't blocked, and ends each move that's in its way.
-inline fn until_done<K: Hashable, V: Copy + Owned, T: Owned>(
-  map: port Stripe<K, V>,
-  step: fn() -> Attempt<T>,
-) -> T {
-  loop {
-    match take step() {
-      :done(answer) => return answer
-      :blocked(ticket) =>
-        map.end_move(ticket.source, ticket, map.decide_move(ticket.destination, ticket))
-    }
-  }
-}
-
-// Takes a step that reads, and takes it again if a move that it relied on has been decided. One
-// that's still undecided can't have landed before, so it's left to go on. Twice is enough however
-// many are moving, since an entry that's marked the second time was there at some point in this
-// call.
-inline fn read_past_moves<K: Hashable, V: Copy + Owned, T: Owned>(
-  map: port Stripe<K, V>,
-  step: fn() -> Reading<T>,
-) -> T {
-  var is_second = false
-  loop {
-    Reading { answer, unless_landed } = step()
-    if unless_landed.is_empty() or is_second or not end_decided(map, unless_landed) {
-      return answer
-    }
-
-    is_second = true
-  }
-}
-
-// Ends those of some moves that have been decided, and returns whether there were any.
-fn end_decided<K: Hashable, V: Copy + Owned>(map: port Stripe<K, V>, tickets: [Ticket]) -> Bool {
-  var has_ended_any = false
-  for ticket in tickets {
-    landed = map.outcome_of(ticket.destination, ticket) else continue
-    map.end_move(ticket.source, ticket, landed)
-    has_ended_any = true
-  }
-
-  has_ended_any
-}

@@ -91,13 +91,6 @@ internal spec fn Stripe.can_follow(self, before: Stripe<K, V>) -> Bool {
   @secret == before.secret and @buckets.keeps_cursors_of(before.buckets)
 }
 
-// A step that would change an entry on its way to another key does nothing, and says which move it
-// met.
-internal type Attempt<T> = done(T) | blocked(Ticket)
-
-// A step that only reads takes such an entry to be still here, and says which moves that relies on.
-internal data Reading<T> { answer: T, unless_landed: List<Ticket> }
-
 // Readers share the lock and so can't migrate. They're told when to come back and help.
 internal data Lookup<V> { value: V?, needs_help: Bool }
 

@@ -12,7 +12,7 @@
 
 pub module
 
-part stripe, moves
+part stripe, retries, moves
 
 import ./buckets {
   Buckets, Cursor, Policy, end_cursor, has_changed, lists_each_key_once, sweeps_each_key, value_in,
