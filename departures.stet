@@ -1,4 +1,4 @@
-// The entries that are on their way out of one stripe. Each holds a numbered gate until its move
+// The entries that are leaving one stripe for another. Each holds a numbered gate until its move
 // ends, and the gate is then used again. moves.stet says why.
 //
 // A mover that's stopped for good may never give up its gate. So that any number of those slow no

@@ -1,16 +1,16 @@
-// The steps of an atomic move. Within one stripe it's a single step. Generic code can't hold two of
-// a port's locks at once, since `atomic` has to name the port. So a move to another stripe takes
-// one lock at a time:
+// The steps of an atomic move. `move` starts each try with `try_move`, which does the whole move if
+// both keys are in one stripe. Generic code can't hold two of a port's locks at once, since
+// `atomic` has to name the port. So a move to another stripe takes one lock at a time:
 //
-// 1. `try_move` marks the entry as leaving, which freezes it, and copies its value.
+// 1. `try_move` lists the entry as leaving, and copies its value. It returns a ticket for this try.
 // 2. `arrive` stores the copy under the new key, and writes a receipt in that key's stripe.
-// 3. `end_move` drops the mark, and the old entry too if the copy landed.
+// 3. `end_move` takes the entry off that list, and removes it too if the copy landed.
 //
-// The move happens at the instant of step 2. A marked entry may or may not still count, so whoever
-// meets one asks for the receipt, and if there is one, does step 3 itself. If there's none yet, a
-// reader keeps what it read, and a caller that needs the mark gone calls the move off. So nobody
-// waits for a mover, even one that's been stopped for good, and a mover that's been called off
-// starts again.
+// The move happens at the instant of step 2. An entry that's leaving can't be changed, and may or
+// may not still count. So whoever meets one asks for the receipt, and if there is one, does step 3
+// itself (retries.stet). If there's none yet, a reader keeps what it read, and a caller that has to
+// change the entry calls the move off, by `decide_move`. So nobody waits for a mover, even one
+// that's been stopped for good, and a mover that's been called off starts again.
 //
 // Any number of entries may be leaving a stripe, each by a gate of its own (departures.stet), so
 // moves of different keys never meet. Only the latest receipt from each gate has to be kept, since
@@ -139,6 +139,11 @@ internal inline fn Stripe.depart(
 
 // Only the mover calls this. It migrates only if it decides the move, so once at most for each call
 // of `move`.
+//
+// `stet check` warns that `parcel` is copied in and back if the mover is a request or another
+// isolated task. That's acceptable: a move to another stripe copies its value anyway, nothing is
+// added to the parcel from one call to the next, and once the copy has landed there's nothing to
+// copy back. With `take`, every mover would have to keep a spare copy, in case it was blocked.
 internal fn Stripe.arrive(
   edit self,
   route: Int,
@@ -228,6 +233,8 @@ internal fn Stripe.end_move(edit self, _route: Int, ticket: Ticket, landed: Bool
 
   leaving = @leaving.remove(ticket) else return
   if landed {
-    _ = @buckets.remove(@buckets.find(leaving.hash, leaving.key) else panic("it was frozen"))
+    _ = @buckets.remove(
+      @buckets.find(leaving.hash, leaving.key) else panic("it stays until its move ends")
+    )
   }
 }

@@ -28,7 +28,7 @@ internal data Reading<T> { answer: T, unless_landed: List<Ticket> }
 
 // Takes a step that reads, and takes it again if a move that it relied on has been decided. One
 // that's still undecided can't have landed before, so it's left to go on. Twice is enough however
-// many are moving, since an entry that's marked the second time was there at some point in this
+// many are moving, since an entry that's leaving the second time was there at some point in this
 // call.
 inline fn read_past_moves<K: Hashable, V: Copy + Owned, T: Owned>(
   map: port Stripe<K, V>,

@@ -28,7 +28,7 @@ pub port type Stripe<K: Hashable, V: Copy + Owned> {
       and Groups.split.calls.size <= @policy.quota
   }
 
-  // Growth starts only past the load, not counting the entries that are on their way out.
+  // Growth starts only past the load, not counting the entries that are leaving.
   claim every method {
     if not (old self).buckets.is_growing()
         and @buckets.bucket_count != (old self).buckets.bucket_count {
@@ -47,7 +47,7 @@ pub port type Stripe<K: Hashable, V: Copy + Owned> {
     }
   }
 
-  // An entry that's leaving stays marked, and keeps its value, until its move ends.
+  // An entry that's leaving goes on leaving, and keeps its value, until its move ends.
   claim every method except [end_move] { @keeps_leaving(old self, none) }
 
 internal spec fn Stripe.name(self, key: K) -> Name<K> { name_of(hash_of(key, @secret), key) }
@@ -400,7 +400,7 @@ fn Stripe.expired_move_at(self, start: Cursor, expiry: Expiry<K, V>) -> Ticket? 
   if @leaving.count == 0 { return none }
   for held in @leaving.gates {
     if held is some(leaving) and @buckets.is_in_block(start, leaving.hash) {
-      place = @buckets.find(leaving.hash, leaving.key) else panic("it was frozen")
+      place = @buckets.find(leaving.hash, leaving.key) else panic("it stays until its move ends")
       if @buckets.has_expired(place, expiry) { return leaving.ticket }
     }
   }

@@ -166,7 +166,7 @@ pub type MoveResult = moved | missing | occupied
 // Unless the result is `:moved`, nothing changes. The value is copied unless the keys share a
 // stripe, so keep a large one in a `Frozen`.
 pub fn move<K: Hashable, V: Copy + Owned>(map: port Stripe<K, V>, from: K, to: K) -> MoveResult {
-  // Such a move would be blocked by its own mark.
+  // A move onto the same key changes nothing, so it only has to read.
   if from == to {
     return if get(map, from) is none { :missing } else { :occupied }
   }
