@@ -66,6 +66,21 @@ spec fn Stripe.has_set(self, before: Stripe<K, V>, key: K, value: V?) -> Bool {
 
 spec fn Stripe.is_leaving(self, key: K) -> Bool { @leaving.has(@name(key)) }
 
+// Whether a step on a key was blocked just if that key was leaving, and if so, named the key's move
+// and changed nothing.
+spec fn Stripe.is_blocked_just_if_leaving<K: Hashable, V: Copy + Owned, T: Owned>(
+  self,
+  before: Stripe<K, V>,
+  key: K,
+  attempt: Attempt<T>,
+) -> Bool {
+  match attempt {
+    :done(_) => not before.is_leaving(key)
+    :blocked(ticket) =>
+      before.is_leaving(key) and @leaving.is_taking(ticket, @name(key)) and identical(self, before)
+  }
+}
+
 // Whether each entry that was leaving still is, with the same value, unless its move is `ended`.
 spec fn Stripe.keeps_leaving(self, before: Stripe<K, V>, ended: Ticket?) -> Bool {
   every gate, held in before.leaving.gates {
@@ -151,9 +166,8 @@ internal fn Stripe.help_grow(edit self, _route: Int) {
 // Returns the value that the key had. The new one stays in `parcel` until it's stored, so that a
 // caller who is blocked can try again without having kept a copy.
 internal fn Stripe.insert(edit self, route: Int, key: K, edit parcel: V?) -> Attempt<V?> {
-  claim (result is :blocked(_)) == (old self).is_leaving(key)
-  claim if result is :blocked(ticket) { @leaving.is_taking(ticket, @name(key)) }
-  claim if result is :blocked(_) { identical(self, old self) and identical(parcel, old parcel) }
+  claim @is_blocked_just_if_leaving(old self, key, result)
+  claim if result is :blocked(_) { identical(parcel, old parcel) }
   claim if result is :done(replaced) {
     identical(replaced, (old self).value_of(key)) and @has_set(old self, key, old parcel)
   }
@@ -174,9 +188,8 @@ internal fn Stripe.insert(edit self, route: Int, key: K, edit parcel: V?) -> Att
 
 // Returns whether the key was new.
 internal fn Stripe.insert_new(edit self, route: Int, key: K, edit parcel: V?) -> Attempt<Bool> {
-  claim (result is :blocked(_)) == (old self).is_leaving(key)
-  claim if result is :blocked(ticket) { @leaving.is_taking(ticket, @name(key)) }
-  claim if result is :blocked(_) { identical(self, old self) and identical(parcel, old parcel) }
+  claim @is_blocked_just_if_leaving(old self, key, result)
+  claim if result is :blocked(_) { identical(parcel, old parcel) }
   claim if result is :done(is_new) {
     was = (old self).value_of(key)
     is_new == (was is none) and @has_set(old self, key, if is_new { old parcel } else { was })
@@ -191,9 +204,7 @@ internal fn Stripe.insert_new(edit self, route: Int, key: K, edit parcel: V?) ->
 }
 
 internal fn Stripe.remove(edit self, route: Int, key: K) -> Attempt<V?> {
-  claim (result is :blocked(_)) == (old self).is_leaving(key)
-  claim if result is :blocked(ticket) { @leaving.is_taking(ticket, @name(key)) }
-  claim if result is :blocked(_) { identical(self, old self) }
+  claim @is_blocked_just_if_leaving(old self, key, result)
   claim if result is :done(removed) {
     identical(removed, (old self).value_of(key)) and @has_set(old self, key, none)
   }
@@ -206,9 +217,7 @@ internal fn Stripe.remove(edit self, route: Int, key: K) -> Attempt<V?> {
 // Removes a key and migrates nothing, for a call that has already helped a growth.
 internal inline fn Stripe.take_out(edit self, _route: Int, key: K) -> Attempt<V?> {
   claim @buckets.bucket_count == old @buckets.bucket_count
-  claim (result is :blocked(_)) == (old self).is_leaving(key)
-  claim if result is :blocked(ticket) { @leaving.is_taking(ticket, @name(key)) }
-  claim if result is :blocked(_) { identical(self, old self) }
+  claim @is_blocked_just_if_leaving(old self, key, result)
   claim if result is :done(removed) {
     identical(removed, (old self).value_of(key)) and @has_set(old self, key, none)
   }
@@ -221,9 +230,7 @@ internal inline fn Stripe.take_out(edit self, _route: Int, key: K) -> Attempt<V?
 
 // Returns whether the key was there.
 internal fn Stripe.update(edit self, route: Int, key: K, change: Change<V, ()>) -> Attempt<Bool> {
-  claim (result is :blocked(_)) == (old self).is_leaving(key)
-  claim if result is :blocked(ticket) { @leaving.is_taking(ticket, @name(key)) }
-  claim if result is :blocked(_) { identical(self, old self) }
+  claim @is_blocked_just_if_leaving(old self, key, result)
   claim if result is :done(was_there) {
     was = (old self).value_of(key)
     was_there == (was is not none)
@@ -244,9 +251,7 @@ internal fn Stripe.check(
   key: K,
   stays: Change<V, Bool>,
 ) -> Attempt<CheckResult<V>> {
-  claim (result is :blocked(_)) == (old self).is_leaving(key)
-  claim if result is :blocked(ticket) { @leaving.is_taking(ticket, @name(key)) }
-  claim if result is :blocked(_) { identical(self, old self) }
+  claim @is_blocked_just_if_leaving(old self, key, result)
 
   // The verdict is on the value that the key has now, and what's removed is handed over.
   claim if result is :done(checked) {
