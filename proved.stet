@@ -90,18 +90,28 @@ fn spend(edit value: Int, cost: Int) -> Bool {
 pub fn remove_list(keys: [Int]) -> List<(Int, Int)> {
   // However long the list, it migrates in one step at most, since only `remove` of these can.
   claim before Steps.remove { not has_helped() }
-  claim never uses Steps except [Steps.remove, Steps.take_out, Steps.decide_move, Steps.end_move]
+  claim never uses Steps except [
+    Steps.remove,
+    Steps.remove_without_migrating,
+    Steps.decide_move,
+    Steps.end_move,
+  ]
 
   // It removes no key that isn't listed, and passes over none that is.
   claim before Steps.remove(route, key) { keys.has(key) and route == route_of(key) }
-  claim before Steps.take_out(route, key) { keys.has(key) and route == route_of(key) }
+  claim before Steps.remove_without_migrating(route, key) {
+    keys.has(key) and route == route_of(key)
+  }
+
   claim every key in keys {
-    Steps.remove(key: key) returned :done(_) or Steps.take_out(key: key) returned :done(_)
+    Steps.remove(key: key) returned :done(_)
+      or Steps.remove_without_migrating(key: key) returned :done(_)
   }
 
   // It calls off only a move of a key that it's removing.
   claim before Steps.decide_move(_, ticket) {
-    Steps.remove returned :blocked(ticket) or Steps.take_out returned :blocked(ticket)
+    Steps.remove returned :blocked(ticket)
+      or Steps.remove_without_migrating returned :blocked(ticket)
   }
 
   // It returns each value that its steps removed, under its key, and nothing else.
@@ -109,13 +119,13 @@ pub fn remove_list(keys: [Int]) -> List<(Int, Int)> {
     if answer is :done(some(value)) { result.has((key, value)) }
   }
 
-  claim every Steps.take_out(_, key) returned answer {
+  claim every Steps.remove_without_migrating(_, key) returned answer {
     if answer is :done(some(value)) { result.has((key, value)) }
   }
 
   claim every (key, value) in result {
     Steps.remove(key: key) returned :done(some(value))
-      or Steps.take_out(key: key) returned :done(some(value))
+      or Steps.remove_without_migrating(key: key) returned :done(some(value))
   }
 
   stripedmap.remove_keys(Steps, keys)

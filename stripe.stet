@@ -209,13 +209,13 @@ internal fn Stripe.remove(edit self, route: Int, key: K) -> Attempt<V?> {
     identical(removed, (old self).value_of(key)) and @has_set(old self, key, none)
   }
 
-  attempt = @take_out(route, key)
+  attempt = @remove_without_migrating(route, key)
   if attempt is :done(_) { @help_grow(route) }
   attempt
 }
 
-// Removes a key and migrates nothing, for a call that has already helped a growth.
-internal inline fn Stripe.take_out(edit self, _route: Int, key: K) -> Attempt<V?> {
+// This is for a call that has already helped a growth, and so has used up its quota.
+internal inline fn Stripe.remove_without_migrating(edit self, _route: Int, key: K) -> Attempt<V?> {
   claim @buckets.bucket_count == old @buckets.bucket_count
   claim @is_blocked_just_if_leaving(old self, key, result)
   claim if result is :done(removed) {

@@ -121,7 +121,7 @@ pub fn remove_keys<K: Hashable, V: Copy + Owned>(
     found = if index == 0 {
       remove(map, key)
     } else {
-      until_done(map, () => map.take_out(route_of(key), key))
+      until_done(map, () => map.remove_without_migrating(route_of(key), key))
     }
 
     if take found is some(value) { removed.push((key, value)) }
