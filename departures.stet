@@ -86,6 +86,16 @@ pub inline fn Departures.tickets_where(self, test: fn(Leaving<K>) -> Bool) -> Li
   tickets
 }
 
+// Returns the move of the first entry that passes a test, and tests no more after that.
+pub inline fn Departures.first_ticket_where(self, test: fn(Leaving<K>) -> Bool) -> Ticket? {
+  if @count == 0 { return none }
+  for held in @gates {
+    if held is some(leaving) and test(leaving) { return leaving.ticket }
+  }
+
+  none
+}
+
 // Gives an entry a gate, and returns the ticket for that try. As in buckets.stet, the `proved
 // require` is why this isn't `pub`.
 internal inline fn Departures.add(

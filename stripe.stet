@@ -402,15 +402,11 @@ fn Stripe.expired_move_at(self, start: Cursor, expiry: Expiry<K, V>) -> Ticket? 
     }
   }
 
-  if @leaving.count == 0 { return none }
-  for held in @leaving.gates {
-    if held is some(leaving) and @buckets.is_in_block(start, leaving.hash) {
-      place = @buckets.find(leaving.hash, leaving.key) else panic("it stays until its move ends")
-      if @buckets.has_expired(place, expiry) { return leaving.ticket }
-    }
-  }
-
-  none
+  @leaving.first_ticket_where(leaving => {
+    if not @buckets.is_in_block(start, leaving.hash) { return false }
+    place = @buckets.find(leaving.hash, leaving.key) else panic("it stays until its move ends")
+    @buckets.has_expired(place, expiry)
+  })
 }
 
 // Returns the entries that count toward growth. One that's leaving may already be gone.
