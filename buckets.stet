@@ -1,12 +1,12 @@
 // One stripe's hash table, which knows nothing of locks. The caller supplies hashes.
 //
 // Neighboring buckets share a group, and groups.stet stores their entries. This file finds, adds
-// and removes one entry, and migration.stet grows the table.
+// and removes one entry, migration.stet grows the table, and blocks.stet goes through all of it.
 //
 // A function with a `proved require` is `internal`. If it were `pub`, every importer's release
 // would have to prove that again, for its own types and functions.
 
-part migration, proofs/buckets
+part migration, blocks, proofs/buckets
 
 import ./chains { Seat, has_seat, item_at, with_item }
 import ./groups {
@@ -208,135 +208,6 @@ internal fn Buckets.remove(edit self, place: Place) -> V {
   removed.slot.into_value()
 }
 
-// How far an iteration has got. It goes through the hashes in an order that doesn't depend on the
-// table's size, so growth can't take an entry from one side of a cursor to the other. That's the
-// order of a hash's block number with its bits reversed, in which the two halves of a block that
-// splits are neighbors, and together take up the same range as the block did.
-pub type Cursor = Int where 0 <= it <= 1 << 32
-
-pub const end_cursor: Cursor = 1 << 32
-
-// Where iteration meets a hash.
-pub inline fn Buckets.position_of(self, hash: u32) -> Int {
-  claim 0 <= result < end_cursor
-
-  Int((hash >> (@group_bits + @block_bits)).reverse_bits())
-}
-
-// Returns the cursor that follows the block at `cursor`.
-pub fn Buckets.next_cursor(self, cursor: Cursor) -> Cursor {
-  claim result > cursor and result == cursor + (end_cursor >> @block_depth())
-  claim if @is_between_blocks(cursor) { @is_between_blocks(result) }
-
-  cursor + (end_cursor >> @block_depth())
-}
-
-// Returns the cursor of the block that a position is in.
-pub fn Buckets.block_start(self, position: Cursor) -> Cursor {
-  claim result <= position and @is_between_blocks(result)
-  claim if @is_between_blocks(position) { result == position }
-
-  position - (position & ((end_cursor >> @block_depth()) - 1))
-}
-
-// Whether an entry with this hash is in the block at `cursor`.
-pub fn Buckets.is_in_block(self, cursor: Cursor, hash: u32) -> Bool {
-  cursor <= @position_of(hash) < @next_cursor(cursor)
-}
-
-// Returns copies of the entries in the block at `cursor`.
-pub fn Buckets.entries_at(self, cursor: Cursor) -> List<Entry<K, V>> {
-  spec end = cursor + (end_cursor >> @block_depth())
-  claim if @is_between_blocks(cursor) { @are_entries_from(cursor, end, result) }
-
-  var entries = List<Entry<K, V>>()
-  entries.reserve(min(@size, 6 << @block_bits))
-
-  // The current growth may have started on the block's other half.
-  block = Int(u32(cursor).reverse_bits())
-  @copy_block(block, edit entries)
-  @copy_block(block + (1 << @block_depth()), edit entries)
-  proof if @is_between_blocks(cursor) { halves_make_range(self, cursor) }
-  entries
-}
-
-inline fn Buckets.copy_block(self, block: Size, edit out: List<Entry<K, V>>) {
-  claim every entry: Entry<K, V> {
-    is_in_it = group_for(entry.hash, @bucket_count, @group_bits) >> @block_bits == block
-    out.count_of(entry)
-      == (old out).count_of(entry) + if is_in_it { @entries.count_of(entry) } else { 0 }
-  } by {
-    block_has_its_entries(self, block, entry)
-  }
-
-  start = block << @block_bits
-  end = min(start + (1 << @block_bits), @groups.count())
-  if start < end { @groups.copy_entries(start, end, edit out) }
-}
-
-// Removes the expired entries in the block at `cursor`, and returns them.
-internal fn Buckets.sweep_at(edit self, cursor: Cursor, expiry: Expiry<K, V>) -> List<Entry<K, V>> {
-  proved require @is_between_blocks(cursor)
-  spec end = cursor + (end_cursor >> (old self).block_depth())
-  claim @has_swept(old self, cursor, end, expiry, result)
-  claim @bucket_count == old @bucket_count and @depth == old @depth
-
-  var removed = List<Entry<K, V>>()
-  block = Int(u32(cursor).reverse_bits())
-  proof halves_make_range(self, cursor)
-  @sweep_block(block, expiry, edit removed)
-  @sweep_block(block + (1 << @block_depth()), expiry, edit removed)
-  removed
-}
-
-inline fn Buckets.sweep_block(
-  edit self,
-  block: Size,
-  expiry: Expiry<K, V>,
-  edit out: List<Entry<K, V>>,
-) {
-  claim every entry: Entry<K, V> {
-    is_in_it = group_for(entry.hash, @bucket_count, @group_bits) >> @block_bits == block
-    gone = if is_in_it and expiry.applies_to(entry.slot) {
-      (old @entries).count_of(entry)
-    } else {
-      0
-    }
-
-    @entries.count_of(entry) == (old @entries).count_of(entry) - gone
-      and out.count_of(entry) == (old out).count_of(entry) + gone
-  }
-
-  claim @bucket_count == old @bucket_count and @depth == old @depth
-
-  end = min((block + 1) << @block_bits, @groups.count())
-  start = min(block << @block_bits, end)
-  proof block_has_groups(self, block, start, end)
-  spec (contents, earlier) = (@groups.contents, out)
-  before = out.size
-  @groups.sweep(start, end, expiry, edit out)
-  proof sweeps_a_range(
-    @entries, contents, @groups.contents, earlier, out, @bucket_count, @group_bits, start, end,
-    expiry,
-  )
-  @entries = proof_only(without_added(@entries, earlier, out))
-  @size -= out.size - before
-}
-
-// Returns how many buckets the block at `cursor` has, in both of its halves.
-pub fn Buckets.count_buckets_at(self, cursor: Cursor) -> Size {
-  block = Int(u32(cursor).reverse_bits())
-  @count_buckets_in(block) + @count_buckets_in(block + (1 << @block_depth()))
-}
-
-fn Buckets.count_buckets_in(self, block: Size) -> Size {
-  bits = @group_bits + @block_bits
-  (@bucket_count - (block << bits)).clamp(0, 1 << bits)
-}
-
-// There are 2^block_depth blocks, not counting those that the current growth has added.
-fn Buckets.block_depth(self) -> Int { max(0, Int(@depth) - @group_bits - @block_bits) }
-
 // Returns the group for a hash, following a forwarding mark if there is one.
 inline fn Buckets.group_of(self, hash: u32) -> Size {
   claim result == group_for(hash, @bucket_count, @group_bits) and result < @groups.marks.size
@@ -436,45 +307,4 @@ pub spec fn Buckets.entry(self, place: Place) -> Entry<K, V> {
   require @has_place(place)
 
   @groups.entry(place)
-}
-
-// Whether a cursor is at the start of a block, or at the end of them all.
-pub spec fn Buckets.is_between_blocks(self, cursor: Cursor) -> Bool {
-  is_aligned(cursor, @block_depth())
-}
-
-// Whether an iteration that started on an earlier table can go on in this one.
-pub spec fn Buckets.keeps_cursors_of(self, before: Buckets<K, V>) -> Bool {
-  (every hash: u32 { @position_of(hash) == before.position_of(hash) }) and every cursor: Cursor {
-    if before.is_between_blocks(cursor) { @is_between_blocks(cursor) }
-  }
-}
-
-spec fn is_aligned(cursor: Cursor, block_depth: Int) -> Bool {
-  0 <= block_depth <= 32 and cursor & ((end_cursor >> block_depth) - 1) == 0
-}
-
-// Whether a list has just the table's entries whose positions are from `start` up to `end`.
-pub spec fn Buckets.are_entries_from(self, start: Int, end: Int, list: [Entry<K, V>]) -> Bool {
-  every entry: Entry<K, V> {
-    list.count_of(entry)
-      == if start <= @position_of(entry.hash) < end { @entries.count_of(entry) } else { 0 }
-  }
-}
-
-// Whether just the expired entries whose positions are from `start` up to `end` have left an
-// earlier table, and `removed` has just those.
-pub spec fn Buckets.has_swept(
-  self,
-  before: Buckets<K, V>,
-  start: Int,
-  end: Int,
-  expiry: Expiry<K, V>,
-  removed: [Entry<K, V>],
-) -> Bool {
-  every entry: Entry<K, V> {
-    goes = start <= before.position_of(entry.hash) < end and expiry.applies_to(entry.slot)
-    removed.count_of(entry) == (if goes { before.entries.count_of(entry) } else { 0 })
-      and @entries.count_of(entry) == (if goes { 0 } else { before.entries.count_of(entry) })
-  }
 }

@@ -1,4 +1,4 @@
-// The steps of the proofs in buckets.stet.
+// The steps of the proofs in buckets.stet, migration.stet and blocks.stet.
 
 part of buckets
 
