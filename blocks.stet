@@ -39,18 +39,33 @@ pub fn Buckets.is_in_block(self, cursor: Cursor, hash: u32) -> Bool {
   cursor <= @position_of(hash) < @next_cursor(cursor)
 }
 
+// Returns the numbers of the two halves of the block at `cursor`. The second has the entries that
+// the current growth has migrated out of the first, and so may not exist yet.
+inline fn Buckets.halves_at(self, cursor: Cursor) -> (Size, Size) {
+  low = Int(u32(cursor).reverse_bits())
+  (low, low + (1 << @block_depth()))
+}
+
+// Returns where a block's groups start and end. There are none if it doesn't exist yet.
+inline fn Buckets.groups_in(self, block: Size) -> (Size, Size) {
+  end = min((block + 1) << @block_bits, @groups.count())
+  (min(block << @block_bits, end), end)
+}
+
+// With the default options a group has 8 buckets, and grows once they're 75% full. So room for this
+// many entries a group usually saves a block's list from growing while the lock is held.
+const usual_group_entries = 6
+
 // Returns copies of the entries in the block at `cursor`.
 pub fn Buckets.entries_at(self, cursor: Cursor) -> List<Entry<K, V>> {
   spec end = cursor + (end_cursor >> @block_depth())
   claim if @is_between_blocks(cursor) { @are_entries_from(cursor, end, result) }
 
   var entries = List<Entry<K, V>>()
-  entries.reserve(min(@size, 6 << @block_bits))
-
-  // The current growth may have started on the block's other half.
-  block = Int(u32(cursor).reverse_bits())
-  @copy_block(block, edit entries)
-  @copy_block(block + (1 << @block_depth()), edit entries)
+  entries.reserve(min(@size, usual_group_entries << @block_bits))
+  (low, high) = @halves_at(cursor)
+  @copy_block(low, edit entries)
+  @copy_block(high, edit entries)
   proof if @is_between_blocks(cursor) { halves_make_range(self, cursor) }
   entries
 }
@@ -64,8 +79,7 @@ inline fn Buckets.copy_block(self, block: Size, edit out: List<Entry<K, V>>) {
     block_has_its_entries(self, block, entry)
   }
 
-  start = block << @block_bits
-  end = min(start + (1 << @block_bits), @groups.count())
+  (start, end) = @groups_in(block)
   if start < end { @groups.copy_entries(start, end, edit out) }
 }
 
@@ -77,10 +91,10 @@ internal fn Buckets.sweep_at(edit self, cursor: Cursor, expiry: Expiry<K, V>) ->
   claim @bucket_count == old @bucket_count and @depth == old @depth
 
   var removed = List<Entry<K, V>>()
-  block = Int(u32(cursor).reverse_bits())
+  (low, high) = @halves_at(cursor)
   proof halves_make_range(self, cursor)
-  @sweep_block(block, expiry, edit removed)
-  @sweep_block(block + (1 << @block_depth()), expiry, edit removed)
+  @sweep_block(low, expiry, edit removed)
+  @sweep_block(high, expiry, edit removed)
   removed
 }
 
@@ -104,8 +118,7 @@ inline fn Buckets.sweep_block(
 
   claim @bucket_count == old @bucket_count and @depth == old @depth
 
-  end = min((block + 1) << @block_bits, @groups.count())
-  start = min(block << @block_bits, end)
+  (start, end) = @groups_in(block)
   proof block_has_groups(self, block, start, end)
   spec (contents, earlier) = (@groups.contents, out)
   before = out.size
@@ -120,8 +133,8 @@ inline fn Buckets.sweep_block(
 
 // Returns how many buckets the block at `cursor` has, in both of its halves.
 pub fn Buckets.count_buckets_at(self, cursor: Cursor) -> Size {
-  block = Int(u32(cursor).reverse_bits())
-  @count_buckets_in(block) + @count_buckets_in(block + (1 << @block_depth()))
+  (low, high) = @halves_at(cursor)
+  @count_buckets_in(low) + @count_buckets_in(high)
 }
 
 fn Buckets.count_buckets_in(self, block: Size) -> Size {
