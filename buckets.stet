@@ -2,9 +2,6 @@
 //
 // Neighboring buckets share a group, and groups.stet stores their entries. This file finds, adds
 // and removes one entry, migration.stet grows the table, and blocks.stet goes through all of it.
-//
-// A function with a `proved require` is `internal`. If it were `pub`, every importer's release
-// would have to prove that again, for its own types and functions.
 
 part migration, blocks, proofs/buckets
 

@@ -1,8 +1,5 @@
 // Numbered chains of entries, which share one list of nodes. The caller keeps each chain's first
 // link. Only proofs need a chain's number.
-//
-// A function with a `proved require` is `internal`. If it were `pub`, every importer's release
-// would have to prove that again, for its own types and functions.
 
 part proofs/chains
 

@@ -96,8 +96,7 @@ pub inline fn Departures.first_ticket_where(self, test: fn(Leaving<K>) -> Bool) 
   none
 }
 
-// Gives an entry a gate, and returns the ticket for that try. As in buckets.stet, the `proved
-// require` is why this isn't `pub`.
+// Gives an entry a gate, and returns the ticket for that try.
 internal inline fn Departures.add(
   edit self,
   hash: u32,

@@ -2,9 +2,6 @@
 //
 // A group holds its first few entries itself. A search can therefore ask for all the memory that
 // it's likely to need at once, and waits for one cache miss. The rest go in a chain.
-//
-// A function with a `proved require` is `internal`. If it were `pub`, every importer's release
-// would have to prove that again, for its own types and functions.
 
 part proofs/groups
 

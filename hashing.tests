@@ -1,8 +1,8 @@
 const secret: Secret = [7; 16]
 
-data Seat { row: Int, name: Text }
+data Booth { row: Int, name: Text }
 
-Seat is Hashable {
+Booth is Hashable {
   fn hash_into(self, edit hasher: Hasher) {
     hasher.add(@row)
     hasher.add(@name)
@@ -20,7 +20,7 @@ test "keys that follow a pattern spread over the stripes" {
   expect is_even(n => route_of(n * 64))
   expect is_even(n => route_of(u64(n) << 40))
   expect is_even(n => route_of(Text("session-{n}")))
-  expect is_even(n => route_of(Seat { row: n / 80, name: "{n % 80}" }))
+  expect is_even(n => route_of(Booth { row: n / 80, name: "{n % 80}" }))
 }
 
 test "a text's stripe depends on each of its bytes" {
@@ -37,10 +37,10 @@ test "the keys of one stripe spread over its buckets" {
 }
 
 test "a key's bucket depends on the secret, and on each of its parts" {
-  seat = Seat { row: 1, name: "a" }
-  expect hash_of(seat, secret) != hash_of(seat, [8; 16])
-  expect hash_of(seat, secret) != hash_of(Seat { ..seat, row: 2 }, secret)
-  expect hash_of(seat, secret) != hash_of(Seat { ..seat, name: "b" }, secret)
+  booth = Booth { row: 1, name: "a" }
+  expect hash_of(booth, secret) != hash_of(booth, [8; 16])
+  expect hash_of(booth, secret) != hash_of(Booth { ..booth, row: 2 }, secret)
+  expect hash_of(booth, secret) != hash_of(Booth { ..booth, name: "b" }, secret)
 }
 
 test "a text is packed if it fits, and unpacks as it was" (text: Text, earlier: Text?) {

@@ -229,11 +229,12 @@ pub fn removes_expired_key(states: [Stripe<Int, Int>], key: Int, limit: Int) -> 
   proof_only(true)
 }
 
-// An importer's proofs take in this package's at its own types. These show that they carry over to
-// a key with several parts or a refined one, and to values whose `==` isn't `identical`.
-pub data Seat { row: Int, name: Text }
+// An importer that has claims of its own repeats some of this package's proofs, at its own types.
+// One with no claims repeats none. The rest of this file shows that the proofs carry over to a key
+// with several parts or a refined one, and to values whose `==` isn't `identical`.
+pub data Booth { row: Int, name: Text }
 
-pub Seat is stripedmap.Hashable {
+pub Booth is stripedmap.Hashable {
   fn hash_into(self, edit hasher: stripedmap.Hasher) {
     hasher.add(@row)
     hasher.add(@name)
@@ -242,7 +243,7 @@ pub Seat is stripedmap.Hashable {
 
 pub type Player = Text where it.size > 0
 
-pub locked port Prices = Stripe<Seat, Map<Text, F64>>
+pub locked port Prices = Stripe<Booth, Map<Text, F64>>
 pub locked port Scores = Stripe<Player, F64>
 pub locked port Tokens = Stripe<Text, Int>
 
@@ -253,23 +254,24 @@ fn lower(edit score: F64, by: F64) -> Bool {
   score > 0.0
 }
 
-fn is_unsold(seat: Seat, prices: Map<Text, F64>) -> Bool { prices.size < seat.row }
+fn is_unsold(booth: Booth, prices: Map<Text, F64>) -> Bool { prices.size < booth.row }
 fn has_lost(_player: Player, score: F64) -> Bool { score < 0.0 }
 
 // This one may panic, as an importer's may.
 fn is_stale(token: Str, uses_left: Int, now: Int) -> Bool { uses_left + token.size < now }
 
-pub fn use_other_types(seat: Seat, player: Player, now: Int) -> Int {
+pub fn use_other_types(booth: Booth, player: Player, now: Int) -> Int {
+  // This isn't a rule of the map. It stands for an importer's own claim about code that uses one.
   claim result >= 0
 
-  with Prices = stripedmap.new<Seat, Map<Text, F64>>(),
+  with Prices = stripedmap.new<Booth, Map<Text, F64>>(),
       Scores = stripedmap.new<Player, F64>(),
       Tokens = stripedmap.new<Text, Int>() {
-    stripedmap.insert(Prices, seat, Map<Text, F64>())
+    stripedmap.insert(Prices, booth, Map<Text, F64>())
     stripedmap.insert<Player, F64>(Scores, player, 1.0)
     _ = stripedmap.update<Player, F64>(Scores, player, raise(_, 1.0))
     _ = stripedmap.check<Player, F64>(Scores, player, lower(_, 1.0))
-    stripedmap.remove_keys(Prices, [seat])
+    stripedmap.remove_keys(Prices, [booth])
     stripedmap.remove_keys<Player, F64>(Scores, [player])
     stripedmap.remove_keys(Tokens, ["a", "b"])
     var passes = [Pass.new(); 3]

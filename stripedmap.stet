@@ -12,6 +12,9 @@
 
 pub module
 
+// In all of this package's modules, a function with a `proved require` is `internal`. If it were
+// `pub`, every importer's release would have to prove that again, for its own types and functions.
+
 part stripe, retries, moves
 
 import ./buckets {
@@ -25,7 +28,7 @@ import ./slots { Change, Entry, Expiry, Name, name_of }
 
 // Int, u64 and Text are keys already. For a type of your own, add each part that `==` compares:
 //
-//     Seat is stripedmap.Hashable {
+//     Booth is stripedmap.Hashable {
 //       fn hash_into(self, edit hasher: stripedmap.Hasher) {
 //         hasher.add(@row)
 //         hasher.add(@name)

@@ -3,28 +3,28 @@ import random
 import stripedmap { Options }
 import ./support { Words, is_any }
 
-data Seat { row: Int, name: Text }
+data Booth { row: Int, name: Text }
 
-Seat is stripedmap.Hashable {
+Booth is stripedmap.Hashable {
   fn hash_into(self, edit hasher: stripedmap.Hasher) {
     hasher.add(@row)
     hasher.add(@name)
   }
 }
 
-locked port Guests = stripedmap.Stripe<Seat, List<Text>>
+locked port Guests = stripedmap.Stripe<Booth, List<Text>>
 
 fn invite(edit guests: List<Text>, name: Str) { guests.push(name) }
 
 test "keys and values can be a caller's own types" {
-  with Guests = stripedmap.new<Seat, List<Text>>() {
-    seat = Seat { row: 3, name: "window" }
-    stripedmap.insert(Guests, seat, ["Ann"])
-    expect stripedmap.update(Guests, seat, invite(_, "Bo"))
-    expect not stripedmap.update(Guests, Seat { ..seat, row: 4 }, invite(_, "Cy"))
-    expect stripedmap.remove(Guests, seat) == ["Ann", "Bo"]
-    stripedmap.insert(Guests, seat, ["Di"])
-    expect stripedmap.remove_keys(Guests, [Seat { ..seat, row: 4 }, seat]) == [(seat, ["Di"])]
+  with Guests = stripedmap.new<Booth, List<Text>>() {
+    booth = Booth { row: 3, name: "window" }
+    stripedmap.insert(Guests, booth, ["Ann"])
+    expect stripedmap.update(Guests, booth, invite(_, "Bo"))
+    expect not stripedmap.update(Guests, Booth { ..booth, row: 4 }, invite(_, "Cy"))
+    expect stripedmap.remove(Guests, booth) == ["Ann", "Bo"]
+    stripedmap.insert(Guests, booth, ["Di"])
+    expect stripedmap.remove_keys(Guests, [Booth { ..booth, row: 4 }, booth]) == [(booth, ["Di"])]
   }
 }
 
