@@ -2,7 +2,7 @@
 import cores
 import stripedmap { Options }
 import tasks
-import ./support/harness { check }
+import ./support/harness { ensure }
 
 locked port Lists = stripedmap.Stripe<Int, List<Int>>
 
@@ -29,7 +29,7 @@ fn time_moves(options: Options, threads: Int, has_stopped_mover: Bool) -> Durati
     for mover in 0..mover_count { stripedmap.insert(Lists, first_key(mover), value_of(mover)) }
     if has_stopped_mover {
       stripedmap.insert(Lists, -1, value_of(-1))
-      check(
+      ensure(
         is_move_stopped(-1, -2) == (options.stripes > 1),
         "only a move within a stripe is one step",
       )
@@ -39,22 +39,22 @@ fn time_moves(options: Options, threads: Int, has_stopped_mover: Bool) -> Durati
     cores.each(threads, thread => {
       for mover in thread..mover_count by threads {
         for key in first_key(mover)..first_key(mover) + move_count {
-          check(stripedmap.move(Lists, key, key + 1) == :moved, "a value moves to a free key")
+          ensure(stripedmap.move(Lists, key, key + 1) == :moved, "a value moves to a free key")
         }
       }
     })
 
     time = Clock.monotonic() - start
-    check(stripedmap.size(Lists) == mover_count + Int(has_stopped_mover), "a move adds no entry")
+    ensure(stripedmap.size(Lists) == mover_count + Int(has_stopped_mover), "a move adds no entry")
     for mover in 0..mover_count {
-      check(
+      ensure(
         stripedmap.get(Lists, first_key(mover) + move_count) == value_of(mover),
         "a moved value is unchanged",
       )
     }
 
     if has_stopped_mover {
-      check(
+      ensure(
         [-1, -2].filter_map(key => stripedmap.get(Lists, key)) == [value_of(-1)],
         "a stopped mover's value is under exactly one of its keys",
       )
@@ -72,6 +72,6 @@ fn main() {
     alone = time_moves(options, 1, has_stopped_mover)
     crowded = time_moves(options, mover_count, has_stopped_mover)
     Console.print("{stripes.with_noun("stripe", "stripes")}: {alone} alone, {crowded} in a crowd")
-    check(crowded < max(1s, alone * 20), "moves of unrelated keys finish promptly")
+    ensure(crowded < max(1s, alone * 20), "moves of unrelated keys finish promptly")
   }
 }

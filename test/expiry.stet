@@ -1,18 +1,18 @@
 // Checks the rules of expiry on real threads and at a real size.
 import random
 import stripedmap { Options, Pass }
-import ./support/harness { Numbers, Part, add, check, on_threads, remaining }
+import ./support/harness { Numbers, Tally, add, ensure, on_threads, remaining }
 
 fn is_below(_key: Int, value: Int, limit: Int) -> Bool { value < limit }
 
 // Runs a whole pass, in which the values below `limit` have expired.
-fn run_pass(budget: stripedmap.Positive, limit: Int) -> Part {
-  var pass = Pass.new(), part = Part {}
+fn run_pass(budget: stripedmap.Positive, limit: Int) -> Tally {
+  var pass = Pass.new(), tally = Tally {}
   loop {
     slice = stripedmap.sweep(Numbers, edit pass, budget, is_below(_, _, limit))
-    part.removed.extend(slice.removed)
-    part.slices += 1
-    if slice.is_finished { return part }
+    tally.removed.extend(slice.removed)
+    tally.slices += 1
+    if slice.is_finished { return tally }
   }
 }
 
@@ -21,24 +21,27 @@ fn refresh_while_sweeping(options: Options) {
   key_count = 100_000
   with Numbers = stripedmap.new<Int, Int>(options) {
     for key in 0..key_count { stripedmap.insert(Numbers, key, 0) }
-    parts = on_threads(5, thread => {
+    tallies = on_threads(5, thread => {
       if thread % 2 == 1 { return run_pass(100, 1) }
       var rng = random.new(u64(thread)), updates = 0
       for _ in 0..key_count {
         updates += Int(stripedmap.update(Numbers, rng.below(key_count), add(_, 1)))
       }
 
-      Part { updates }
+      Tally { updates }
     })
 
-    (removed, left) = (parts.flat_map(part => part.removed), remaining())
-    check(removed.all(((_, value)) => value == 0), "only what has expired is removed")
-    check(left.all(((_, value)) => value != 0), "a pass leaves nothing that had expired")
-    check(
+    (removed, left) = (tallies.flat_map(tally => tally.removed), remaining())
+    ensure(removed.all(((_, value)) => value == 0), "only what has expired is removed")
+    ensure(left.all(((_, value)) => value != 0), "a pass leaves nothing that had expired")
+    ensure(
       (removed + left).map(((key, _)) => key).sorted() == List.filled_by(key_count, key => key),
       "each key is returned once, or else remains",
     )
-    check(left.sum(((_, value)) => value) == parts.sum(part => part.updates), "no refresh is lost")
+    ensure(
+      left.sum(((_, value)) => value) == tallies.sum(tally => tally.updates),
+      "no refresh is lost",
+    )
   }
 }
 
@@ -46,26 +49,26 @@ fn refresh_while_sweeping(options: Options) {
 fn move_while_sweeping(options: Options) {
   (rounds, key_count) = (50_000, 8)
   with Numbers = stripedmap.new<Int, Int>(options) {
-    parts = on_threads(4, thread => {
-      var rng = random.new(u64(thread)), part = Part {}
+    tallies = on_threads(4, thread => {
+      var rng = random.new(u64(thread)), tally = Tally {}
       for round in 0..rounds {
         if thread < 2 {
           value = 2 * round + thread
-          if stripedmap.insert_new(Numbers, rng.below(key_count), value) { part.added.push(value) }
+          if stripedmap.insert_new(Numbers, rng.below(key_count), value) { tally.added.push(value) }
           for _ in 0..3 {
             _ = stripedmap.move(Numbers, rng.below(key_count), rng.below(key_count))
           }
         } else {
-          part.removed.extend(run_pass(1, 2 * rounds).removed)
+          tally.removed.extend(run_pass(1, 2 * rounds).removed)
         }
       }
 
-      part
+      tally
     })
 
-    found = (parts.flat_map(part => part.removed) + remaining()).map(((_, value)) => value)
-    check(
-      found.sorted() == parts.flat_map(part => part.added).sorted(),
+    found = (tallies.flat_map(tally => tally.removed) + remaining()).map(((_, value)) => value)
+    ensure(
+      found.sorted() == tallies.flat_map(tally => tally.added).sorted(),
       "a value is returned once, or else remains, even if it was being moved",
     )
   }
@@ -79,30 +82,34 @@ fn grow_while_sweeping(options: Options) {
   (threads, expired, rounds, added) = (4, 25_000, 100, 1000)
   with Numbers = stripedmap.new<Int, Int>(options) {
     for key in 0..threads * expired { stripedmap.insert(Numbers, key, key % threads) }
-    parts = on_threads(threads, thread => {
-      var pass = Pass.new(), part = Part {}
+    tallies = on_threads(threads, thread => {
+      var pass = Pass.new(), tally = Tally {}
       loop {
         slice = stripedmap.sweep(Numbers, edit pass, 1, has_value(_, _, thread))
-        part.removed.extend(slice.removed)
-        part.slices += 1
-        if slice.is_finished { return part }
-        if part.slices > rounds { continue }
+        tally.removed.extend(slice.removed)
+        tally.slices += 1
+        if slice.is_finished { return tally }
+        if tally.slices > rounds { continue }
         for _ in 0..added {
-          key = -1 - (part.added.size * threads + thread)
+          key = -1 - (tally.added.size * threads + thread)
           stripedmap.insert(Numbers, key, -1)
-          part.added.push(key)
+          tally.added.push(key)
         }
       }
     })
 
-    check(parts.all(part => part.added.size == rounds * added), "the map grows during each pass")
-    check(
-      parts.flat_map(part => part.removed).sorted()
+    ensure(
+      tallies.all(tally => tally.added.size == rounds * added),
+      "the map grows during each pass",
+    )
+    ensure(
+      tallies.flat_map(tally => tally.removed).sorted()
         == List.filled_by(threads * expired, key => (key, key % threads)),
       "a pass returns all that had expired, however the map grows",
     )
-    check(
-      remaining().map(((key, _)) => key).sorted() == parts.flat_map(part => part.added).sorted(),
+    ensure(
+      remaining().map(((key, _)) => key).sorted()
+        == tallies.flat_map(tally => tally.added).sorted(),
       "a pass leaves all that was added",
     )
   }
@@ -117,10 +124,10 @@ fn sweep_emptied_map() {
     for key in 0..peak { stripedmap.insert(Numbers, key, 0) }
     for key in 10..peak { stripedmap.remove(Numbers, key) }
     buckets = stripedmap.stats(Numbers).sum(each => each.buckets)
-    Part { removed, slices, .. } = run_pass(budget, 0)
-    check(removed.is_empty(), "only what has expired is removed")
-    check(slices <= buckets / budget + 1, "a slice covers at least its budget")
-    check(slices * (budget + most_over_budget) >= buckets, "empty buckets count toward a budget")
+    Tally { removed, slices, .. } = run_pass(budget, 0)
+    ensure(removed.is_empty(), "only what has expired is removed")
+    ensure(slices <= buckets / budget + 1, "a slice covers at least its budget")
+    ensure(slices * (budget + most_over_budget) >= buckets, "empty buckets count toward a budget")
   }
 }
 

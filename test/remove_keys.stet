@@ -2,14 +2,14 @@
 import random
 import stripedmap { Options }
 import tasks
-import ./support/harness { Numbers, Part, add, check, on_threads, remaining }
+import ./support/harness { Numbers, Tally, add, ensure, on_threads, remaining }
 
 fn remove_a_million() {
   with Numbers = stripedmap.new<Int, Int>() {
     for key in 0..10 { stripedmap.insert(Numbers, key, key) }
     removed = stripedmap.remove_keys(Numbers, List.filled_by(1_000_000, n => 999_999 - n))
-    check(removed == List.filled_by(10, n => (9 - n, 9 - n)), "missing keys are passed over")
-    check(stripedmap.size(Numbers) == 0, "a list leaves none of its keys")
+    ensure(removed == List.filled_by(10, n => (9 - n, 9 - n)), "missing keys are passed over")
+    ensure(stripedmap.size(Numbers) == 0, "a list leaves none of its keys")
   }
 }
 
@@ -20,18 +20,18 @@ fn race_lists(options: Options, listed: Size) {
   lists = [rising, rising.reversed()]
   with Numbers = stripedmap.new<Int, Int>(options) {
     for (key, value) in entries { stripedmap.insert(Numbers, key, value) }
-    parts = on_threads(4, thread => {
+    tallies = on_threads(4, thread => {
       removed = stripedmap.remove_keys(Numbers, lists[thread % 2])
-      Part { removed: if thread % 2 == 0 { removed } else { removed.reversed() } }
+      Tally { removed: if thread % 2 == 0 { removed } else { removed.reversed() } }
     })
 
     // The answers to the falling lists were turned round.
-    check(parts.all(part => part.removed.is_sorted()), "an answer is in its own list's order")
-    check(
-      parts.flat_map(part => part.removed).sorted() == entries[..listed],
+    ensure(tallies.all(tally => tally.removed.is_sorted()), "an answer is in its own list's order")
+    ensure(
+      tallies.flat_map(tally => tally.removed).sorted() == entries[..listed],
       "each listed key is returned to just one thread",
     )
-    check(remaining().sorted() == entries[listed..], "a key that isn't listed stays")
+    ensure(remaining().sorted() == entries[listed..], "a key that isn't listed stays")
   }
 }
 
@@ -40,19 +40,19 @@ fn update_until_removed(head_start: Int) {
   (a, z) = (1, 26)
   with Numbers = stripedmap.new<Int, Int>() {
     stripedmap.insert(Numbers, a, 0)
-    parts = on_threads(4, thread => {
+    tallies = on_threads(4, thread => {
       if thread == 0 {
         while stripedmap.get(Numbers, a) is some(count) and count < head_start {}
-        return Part { removed: stripedmap.remove_keys(Numbers, [z, a]) }
+        return Tally { removed: stripedmap.remove_keys(Numbers, [z, a]) }
       }
 
       var updates = 0
       while stripedmap.update(Numbers, a, add(_, 1)) { updates += 1 }
-      Part { updates }
+      Tally { updates }
     })
 
-    check(
-      parts.flat_map(part => part.removed) == [(a, parts.sum(part => part.updates))],
+    ensure(
+      tallies.flat_map(tally => tally.removed) == [(a, tallies.sum(tally => tally.updates))],
       "a value is returned with every update that was made to it",
     )
   }
@@ -62,25 +62,25 @@ fn update_until_removed(head_start: Int) {
 fn move_while_removing(options: Options) {
   (rounds, key_count) = (50_000, 8)
   with Numbers = stripedmap.new<Int, Int>(options) {
-    parts = on_threads(4, thread => {
-      var rng = random.new(u64(thread)), part = Part {}
+    tallies = on_threads(4, thread => {
+      var rng = random.new(u64(thread)), tally = Tally {}
       for round in 0..rounds {
         keys = List.filled_by(3, _ => rng.below(key_count))
         if thread < 2 {
           value = 2 * round + thread
-          if stripedmap.insert_new(Numbers, rng.below(key_count), value) { part.added.push(value) }
+          if stripedmap.insert_new(Numbers, rng.below(key_count), value) { tally.added.push(value) }
           for key in keys { _ = stripedmap.move(Numbers, key, rng.below(key_count)) }
         } else {
-          part.removed.extend(stripedmap.remove_keys(Numbers, keys))
+          tally.removed.extend(stripedmap.remove_keys(Numbers, keys))
         }
       }
 
-      part
+      tally
     })
 
-    found = (parts.flat_map(part => part.removed) + remaining()).map(((_, value)) => value)
-    check(
-      found.sorted() == parts.flat_map(part => part.added).sorted(),
+    found = (tallies.flat_map(tally => tally.removed) + remaining()).map(((_, value)) => value)
+    ensure(
+      found.sorted() == tallies.flat_map(tally => tally.added).sorted(),
       "a value is returned once, or else remains, even if it was being moved",
     )
   }
@@ -110,13 +110,13 @@ fn stop_a_list_in_parts() {
     }) catch tasks.StopReport(_) {}
 
     (recorded, gone) = (Ledger.count(), key_count - stripedmap.size(Numbers))
-    check(gone < listed, "the task is stopped partway")
-    check(
+    ensure(gone < listed, "the task is stopped partway")
+    ensure(
       recorded % part_size == 0 and recorded <= gone <= recorded + part_size,
       "a stopped task loses only keys of the part that it was in",
     )
     for key in gone..key_count {
-      check(stripedmap.get(Numbers, key) == key, "a key that hadn't had its turn stays")
+      ensure(stripedmap.get(Numbers, key) == key, "a key that hadn't had its turn stays")
     }
   }
 }

@@ -3,21 +3,9 @@
 import cores
 import random
 import stripedmap { Options }
+import ./support/harness { Numbers, add, ensure }
 
-locked port Numbers = stripedmap.Stripe<Int, Int>
 locked port Purses = stripedmap.Stripe<Text, List<Int>>
-
-type Broken { rule: Text }
-
-Broken is Shown {
-  fn text(self) -> Text { "broken rule: {@rule}" }
-}
-
-fn check(is_kept: Bool, rule: Str) {
-  if not is_kept { fail Broken { rule } }
-}
-
-fn add(edit count: Int, more: Int) { count += more }
 
 // Three threads count on the same new keys, while a fourth iterates.
 fn grow_under_load(options: Options, key_count: Int) {
@@ -28,7 +16,7 @@ fn grow_under_load(options: Options, key_count: Int) {
       if thread < 3 {
         for key in 0..key_count {
           _ = stripedmap.insert_new(Numbers, key, 0)
-          check(stripedmap.update(Numbers, key, add(_, 1)), "a key stays once it's inserted")
+          ensure(stripedmap.update(Numbers, key, add(_, 1)), "a key stays once it's inserted")
         }
 
         return
@@ -37,13 +25,13 @@ fn grow_under_load(options: Options, key_count: Int) {
       for _ in 0..100 {
         var visits = List.filled(staying, 0)
         stripedmap.for_each(Numbers, (key, value) => if key < 0 { visits[value] += 1 })
-        check(visits.all(count => count == 1), "iteration visits what stays exactly once")
+        ensure(visits.all(count => count == 1), "iteration visits what stays exactly once")
       }
     })
 
-    check(stripedmap.size(Numbers) == key_count + staying, "no key is added twice")
+    ensure(stripedmap.size(Numbers) == key_count + staying, "no key is added twice")
     for key in 0..key_count {
-      check(stripedmap.get(Numbers, key) == 3, "no update is lost")
+      ensure(stripedmap.get(Numbers, key) == 3, "no update is lost")
     }
   }
 }
@@ -74,7 +62,7 @@ fn fight_over_moves(options: Options) {
         _ = stripedmap.move(Purses, "name {rng.below(name_count)}", "name {rng.below(name_count)}")
         added += Int(stripedmap.update(Purses, "name {rng.below(name_count)}", add_coin(_)))
         if round % 100 == 0 {
-          check(
+          ensure(
             all_purses().map(purse => purse[0]) == List.filled_by(purse_count, n => n),
             "a moved value is never under both keys or neither",
           )
@@ -84,7 +72,7 @@ fn fight_over_moves(options: Options) {
       added
     })
 
-    check(all_purses().sum(purse => purse[1]) == coins.sum(), "a move loses no update")
+    ensure(all_purses().sum(purse => purse[1]) == coins.sum(), "a move loses no update")
   }
 }
 

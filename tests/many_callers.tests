@@ -126,7 +126,11 @@ test "iteration visits what stays exactly once, while others change the map" (
 }
 
 // What one caller did in a race.
-data Part { removed: List<(Int, Int)> = [], moved: stripedmap.MoveResult? = none, updates: Int = 0 }
+data Tally {
+  removed: List<(Int, Int)> = [],
+  moved: stripedmap.MoveResult? = none,
+  updates: Int = 0,
+}
 
 test "a move and a pass have just three endings, and a refused move shelters nothing" (
   stripes: Few,
@@ -137,12 +141,12 @@ test "a move and a pass have just three endings, and a refused move shelters not
   with Numbers = growing_map(stripes) {
     stripedmap.insert(Numbers, a, 0)
     if is_occupied { stripedmap.insert(Numbers, b, 1) }
-    parts = simulate(only: [], () => cores.map([0, 1], caller => {
-      if caller == 0 { return Part { moved: stripedmap.move(Numbers, a, b) } }
-      Part { removed: whole_pass(1, is_below(_, _, 1)) }
+    tallies = simulate(only: [], () => cores.map([0, 1], caller => {
+      if caller == 0 { return Tally { moved: stripedmap.move(Numbers, a, b) } }
+      Tally { removed: whole_pass(1, is_below(_, _, 1)) }
     }))
 
-    (moved, removed, left) = (parts[0].moved, parts[1].removed, visited())
+    (moved, removed, left) = (tallies[0].moved, tallies[1].removed, visited())
     if is_occupied {
       expect moved is some(:occupied | :missing) and removed == [(a, 0)] and left == [(b, 1)]
     } else {
@@ -166,26 +170,26 @@ test "passes and checks hand each expired value to one caller, while others refr
     // Nobody but the passes touches 6 and 7.
     first = [0, 1, 2, 3, 6, 7]
     for key in first { stripedmap.insert(Numbers, key, key) }
-    parts = simulate(only: [], () => cores.map([0, 1, 2, 3], caller => {
-      plan = plans.get(caller) else return Part { removed: whole_pass(1, is_below(_, _, 100)) }
-      var part = Part {}
+    tallies = simulate(only: [], () => cores.map([0, 1, 2, 3], caller => {
+      plan = plans.get(caller) else return Tally { removed: whole_pass(1, is_below(_, _, 100)) }
+      var tally = Tally {}
       for (kind, key, other) in plan {
         match kind {
-          0 => part.updates += Int(stripedmap.update(Numbers, key, add(_, 100)))
+          0 => tally.updates += Int(stripedmap.update(Numbers, key, add(_, 100)))
           1 => if stripedmap.check(Numbers, key, is_fresh) is :removed(value) {
-            part.removed.push((key, value))
+            tally.removed.push((key, value))
           }
           else => _ = stripedmap.move(Numbers, key, other)
         }
       }
 
-      part
+      tally
     }))
 
-    (removed, left) = (parts.flat_map(part => part.removed), visited())
+    (removed, left) = (tallies.flat_map(tally => tally.removed), visited())
     expect removed.all(((_, value)) => value < 100) and left.all(((key, _)) => key < 6)
     expect (removed + left).map(((_, value)) => value % 100).sorted() == first[..]
-    expect left.sum(((_, value)) => value / 100) == parts.sum(part => part.updates)
+    expect left.sum(((_, value)) => value / 100) == tallies.sum(tally => tally.updates)
   }
 }
 
@@ -198,12 +202,12 @@ test "a move and a list have just two endings, or three if the new key comes fir
   keys = if is_new_key_first { [b, a] } else { [a, b] }
   with Numbers = growing_map(stripes) {
     stripedmap.insert(Numbers, a, 7)
-    parts = simulate(only: [], () => cores.map([0, 1], caller => {
-      if caller == 0 { return Part { moved: stripedmap.move(Numbers, a, b) } }
-      Part { removed: stripedmap.remove_keys(Numbers, keys) }
+    tallies = simulate(only: [], () => cores.map([0, 1], caller => {
+      if caller == 0 { return Tally { moved: stripedmap.move(Numbers, a, b) } }
+      Tally { removed: stripedmap.remove_keys(Numbers, keys) }
     }))
 
-    (moved, removed, left) = (parts[0].moved, parts[1].removed, visited())
+    (moved, removed, left) = (tallies[0].moved, tallies[1].removed, visited())
     expect (moved == :missing and removed == [(a, 7)] and left.is_empty())
       or (moved == :moved and removed == [(b, 7)] and left.is_empty())
       or (is_new_key_first and moved == :moved and removed.is_empty() and left == [(b, 7)])
@@ -224,29 +228,29 @@ test "lists hand each value to one caller with its updates, while others update 
     for key in first { stripedmap.insert(Numbers, key, key) }
     fill_until_growing(20)
     before = total_buckets()
-    parts = simulate(only: [], () => cores.map([0, 1, 2, 3], caller => {
+    tallies = simulate(only: [], () => cores.map([0, 1, 2, 3], caller => {
       if caller < 2 {
-        return Part { removed: stripedmap.remove_keys(Numbers, lists[caller]) }
+        return Tally { removed: stripedmap.remove_keys(Numbers, lists[caller]) }
       }
 
-      var part = Part {}
+      var tally = Tally {}
       for (kind, key, other) in plans[caller - 2] {
         match kind {
-          0 => part.updates += Int(stripedmap.update(Numbers, key, add(_, 100)))
+          0 => tally.updates += Int(stripedmap.update(Numbers, key, add(_, 100)))
           else => _ = stripedmap.move(Numbers, key, other)
         }
       }
 
-      part
+      tally
     }))
 
     for caller, list in lists {
-      expect parts[caller].removed.all(((key, _)) => list.has(key))
+      expect tallies[caller].removed.all(((key, _)) => list.has(key))
     }
 
-    found = parts.flat_map(part => part.removed) + visited().filter(((key, _)) => key < 100)
+    found = tallies.flat_map(tally => tally.removed) + visited().filter(((key, _)) => key < 100)
     expect found.map(((_, value)) => value % 100).sorted() == first[..]
-    expect found.sum(((_, value)) => value / 100) == parts.sum(part => part.updates)
+    expect found.sum(((_, value)) => value / 100) == tallies.sum(tally => tally.updates)
 
     // Each of the two lists and the twelve other calls migrated one quota.
     expect total_buckets() == before + 14 and stripedmap.get(Numbers, 6) == 6

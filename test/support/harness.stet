@@ -1,4 +1,4 @@
-// What the scripts that race real threads on one map have in common.
+// What the scripts that race real threads have in common.
 import cores
 import stripedmap
 
@@ -10,32 +10,32 @@ pub Broken is Shown {
   fn text(self) -> Text { "broken rule: {@rule}" }
 }
 
-pub fn check(is_kept: Bool, rule: Str) {
+pub fn ensure(is_kept: Bool, rule: Str) {
   if not is_kept { fail Broken { rule } }
 }
 
 pub fn add(edit count: Int, more: Int) { count += more }
 
 // What one thread did.
-pub data Part {
+pub data Tally {
   added: List<Int> = [],
   removed: List<(Int, Int)> = [],
   slices: Int = 0,
   updates: Int = 0,
 }
 
-locked port Parts = PartList { push, all }
+locked port Tallies = TallyList { push, all }
 
-type PartList { parts: List<Part> = [] }
+type TallyList { tallies: List<Tally> = [] }
 
-fn PartList.push(edit self, take part: Part) { @parts.push(part) }
-fn PartList.all(self) -> List<Part> { @parts }
+fn TallyList.push(edit self, take tally: Tally) { @tallies.push(tally) }
+fn TallyList.all(self) -> List<Tally> { @tallies }
 
 // Unlike `cores.map`, this runs all the threads at once even if there are fewer cores.
-pub fn on_threads(count: Int, work: concurrent fn(Int) -> Part) -> List<Part> {
-  with Parts = PartList {} {
-    cores.each(count, thread => Parts.push(work(thread)))
-    Parts.all()
+pub fn on_threads(count: Int, work: concurrent fn(Int) -> Tally) -> List<Tally> {
+  with Tallies = TallyList {} {
+    cores.each(count, thread => Tallies.push(work(thread)))
+    Tallies.all()
   }
 }
 
