@@ -1,19 +1,29 @@
 // Checks the rules of expiry on real threads and at a real size.
 import random
 import stripedmap { Options, Pass }
-import ./support/harness { Numbers, Tally, add, ensure, on_threads, remaining }
+import ./support/harness { Numbers, Tally, add, ensure, move_while_removing, on_threads, remaining }
 
 fn is_below(_key: Int, value: Int, limit: Int) -> Bool { value < limit }
 
-// Runs a whole pass, in which the values below `limit` have expired.
-fn run_pass(budget: stripedmap.Positive, limit: Int) -> Tally {
+// Runs a whole pass, and calls `between` with the tally so far between each two slices.
+fn run_pass_with(
+  budget: stripedmap.Positive,
+  take has_expired: fn(Int, Int) -> Bool,
+  between: fn(edit Tally),
+) -> Tally {
   var pass = Pass.new(), tally = Tally {}
   loop {
-    slice = stripedmap.sweep(Numbers, edit pass, budget, is_below(_, _, limit))
+    slice = stripedmap.sweep(Numbers, edit pass, budget, has_expired)
     tally.removed.extend(slice.removed)
     tally.slices += 1
     if slice.is_finished { return tally }
+    between(edit tally)
   }
+}
+
+// Runs a whole pass, in which the values below `limit` have expired.
+fn run_pass(budget: stripedmap.Positive, limit: Int) -> Tally {
+  run_pass_with(budget, is_below(_, _, limit), (edit _) => {})
 }
 
 // Three threads refresh drawn keys, while two more each run a pass.
@@ -45,35 +55,6 @@ fn refresh_while_sweeping(options: Options) {
   }
 }
 
-// Two threads keep adding expired values and moving them among a few keys, while two more sweep.
-fn move_while_sweeping(options: Options) {
-  (rounds, key_count) = (50_000, 8)
-  with Numbers = stripedmap.new<Int, Int>(options) {
-    tallies = on_threads(4, thread => {
-      var rng = random.new(u64(thread)), tally = Tally {}
-      for round in 0..rounds {
-        if thread < 2 {
-          value = 2 * round + thread
-          if stripedmap.insert_new(Numbers, rng.below(key_count), value) { tally.added.push(value) }
-          for _ in 0..3 {
-            _ = stripedmap.move(Numbers, rng.below(key_count), rng.below(key_count))
-          }
-        } else {
-          tally.removed.extend(run_pass(1, 2 * rounds).removed)
-        }
-      }
-
-      tally
-    })
-
-    found = (tallies.flat_map(tally => tally.removed) + remaining()).map(((_, value)) => value)
-    ensure(
-      found.sorted() == tallies.flat_map(tally => tally.added).sorted(),
-      "a value is returned once, or else remains, even if it was being moved",
-    )
-  }
-}
-
 fn has_value(_key: Int, value: Int, wanted: Int) -> Bool { value == wanted }
 
 // Four threads each run a pass, and add keys between its first slices. Each pass looks for a value
@@ -83,19 +64,14 @@ fn grow_while_sweeping(options: Options) {
   with Numbers = stripedmap.new<Int, Int>(options) {
     for key in 0..threads * expired { stripedmap.insert(Numbers, key, key % threads) }
     tallies = on_threads(threads, thread => {
-      var pass = Pass.new(), tally = Tally {}
-      loop {
-        slice = stripedmap.sweep(Numbers, edit pass, 1, has_value(_, _, thread))
-        tally.removed.extend(slice.removed)
-        tally.slices += 1
-        if slice.is_finished { return tally }
-        if tally.slices > rounds { continue }
+      run_pass_with(1, has_value(_, _, thread), (edit tally) => {
+        if tally.slices > rounds { return }
         for _ in 0..added {
           key = -1 - (tally.added.size * threads + thread)
           stripedmap.insert(Numbers, key, -1)
           tally.added.push(key)
         }
-      }
+      })
     })
 
     ensure(
@@ -133,7 +109,12 @@ fn sweep_emptied_map() {
 
 fn main() {
   for stripes in [1, 64] { refresh_while_sweeping(Options { stripes }) }
-  for stripes in [1, 2, 8] { move_while_sweeping(Options { stripes }) }
+  for stripes in [1, 2, 8] {
+    with Numbers = stripedmap.new<Int, Int>(Options { stripes }) {
+      move_while_removing(_ => run_pass(1, Int.max_value()).removed)
+    }
+  }
+
   for options in [Options {}, Options { stripes: 1 }, Options { stripes: 2, quota: 1 }] {
     grow_while_sweeping(options)
   }

@@ -1,8 +1,7 @@
 // Checks the rules of removing a list of keys, on real threads and at a real size.
-import random
 import stripedmap { Options }
 import tasks
-import ./support/harness { Numbers, Tally, add, ensure, on_threads, remaining }
+import ./support/harness { Numbers, Tally, add, ensure, move_while_removing, on_threads, remaining }
 
 fn remove_a_million() {
   with Numbers = stripedmap.new<Int, Int>() {
@@ -58,34 +57,6 @@ fn update_until_removed(head_start: Int) {
   }
 }
 
-// Two threads keep adding values and moving them among a few keys, while two more give lists.
-fn move_while_removing(options: Options) {
-  (rounds, key_count) = (50_000, 8)
-  with Numbers = stripedmap.new<Int, Int>(options) {
-    tallies = on_threads(4, thread => {
-      var rng = random.new(u64(thread)), tally = Tally {}
-      for round in 0..rounds {
-        keys = List.filled_by(3, _ => rng.below(key_count))
-        if thread < 2 {
-          value = 2 * round + thread
-          if stripedmap.insert_new(Numbers, rng.below(key_count), value) { tally.added.push(value) }
-          for key in keys { _ = stripedmap.move(Numbers, key, rng.below(key_count)) }
-        } else {
-          tally.removed.extend(stripedmap.remove_keys(Numbers, keys))
-        }
-      }
-
-      tally
-    })
-
-    found = (tallies.flat_map(tally => tally.removed) + remaining()).map(((_, value)) => value)
-    ensure(
-      found.sorted() == tallies.flat_map(tally => tally.added).sorted(),
-      "a value is returned once, or else remains, even if it was being moved",
-    )
-  }
-}
-
 locked port Ledger = Answers { record, count }
 
 // The answers that a task has dealt with, which are kept outside it.
@@ -129,5 +100,9 @@ fn main() {
   // These lists are long enough that the threads are sure to overlap.
   for stripes in [1, 64] { race_lists(Options { stripes }, 200_000) }
   for round in 0..100 { update_until_removed(100 * round) }
-  for stripes in [1, 2, 8] { move_while_removing(Options { stripes }) }
+  for stripes in [1, 2, 8] {
+    with Numbers = stripedmap.new<Int, Int>(Options { stripes }) {
+      move_while_removing(keys => stripedmap.remove_keys(Numbers, keys))
+    }
+  }
 }
