@@ -15,14 +15,20 @@ fn main() {
   with Visits = stripedmap.new<Text, Int>() {
     stripedmap.insert(Visits, "guest", 0)
     cores.each(4, _ => {
-      if not stripedmap.update(Visits, "guest", add(_, 10)) { Log.line("the guest has left") }
+      if not stripedmap.update(Visits, "guest", add(_, 10)) { Console.print("the guest has left") }
     })
 
     if stripedmap.move(Visits, "guest", "ann") == :moved {
-      stripedmap.for_each(Visits, (name, count) => Console.print("{name}: {count}"))  // ann: 40
+      stripedmap.for_each(Visits, (name, count) => Console.print("{name}: {count}"))
     }
   }
 }
+```
+
+It prints:
+
+```text
+ann: 40
 ```
 
 demo/main.stet is a longer example, with a table of sessions that expire. `stet run demo/main.stet` runs it.
@@ -56,16 +62,24 @@ locked port Devices = stripedmap.Stripe<Text, Text>
 fn sign_out_everywhere(tokens: [Text]) {
   // If this task is stopped, it loses at most the sessions of one part.
   for part in tokens.chunks(1000) {
-    for (_, device) in stripedmap.remove_keys(Devices, part) { Log.line("signed out of {device}") }
+    for (_, device) in stripedmap.remove_keys(Devices, part) {
+      Console.print("signed out of {device}")
+    }
   }
 }
 
 fn main() {
   with Devices = stripedmap.new<Text, Text>() {
     stripedmap.insert(Devices, "7f3a", "a phone")
-    sign_out_everywhere(["7f3a", "c210"])  // signed out of a phone
+    sign_out_everywhere(["7f3a", "c210"])
   }
 }
+```
+
+It prints:
+
+```text
+signed out of a phone
 ```
 
 - **It gives the same values, and leaves the same entries,** as removing the keys one after another. A missing key is passed over, so one that's listed twice is returned once, unless it's stored again in between.
@@ -98,10 +112,26 @@ fn expire_sessions() {
   var pass = stripedmap.Pass.new()
   loop {
     slice = stripedmap.sweep(Sessions, edit pass, 1000, has_expired(_, _, Clock.now()))
-    for (_, expires) in slice.removed { Log.line("a session expired at {expires}") }
+    for (token, _) in slice.removed { Console.print("{token} has expired") }
     if slice.is_finished { return }
   }
 }
+
+fn main() {
+  with Sessions = stripedmap.new<Text, Moment>() {
+    stripedmap.insert(Sessions, "7f3a", Clock.now() + 10m)
+    stripedmap.insert(Sessions, "c210", Clock.now() - 10m)
+    if resume_session("7f3a") { Console.print("7f3a is renewed") }
+    expire_sessions()
+  }
+}
+```
+
+It prints:
+
+```text
+7f3a is renewed
+c210 has expired
 ```
 
 - **A pass** is a small plain value that holds nothing of the map's. Between slices it may wait, go on in another thread or be dropped, and the budget and the test may change. Several may run at once, also beside an iteration or from its visitor. A pass is for one map, and on another it may miss entries.
@@ -120,7 +150,7 @@ fn remove_banned(banned: Frozen<Set<Text>>) {
   var pass = stripedmap.Pass.new()
   loop {
     slice = stripedmap.sweep(Visits, edit pass, 1000, is_banned(_, _, banned))
-    for (name, _) in slice.removed { Log.line("{name} is banned") }
+    for (name, _) in slice.removed { Console.print("{name} is banned") }
     if slice.is_finished { return }
   }
 }
@@ -130,9 +160,15 @@ fn main() {
   banned = Frozen.of(Set<Text>.of(["eve", "mallory"]))
   with Visits = stripedmap.new<Text, Int>() {
     stripedmap.insert(Visits, "eve", 3)
-    remove_banned(banned)  // eve is banned
+    remove_banned(banned)
   }
 }
+```
+
+It prints:
+
+```text
+eve is banned
 ```
 
 ## Stopped tasks
@@ -184,7 +220,7 @@ Apart from the rules above, nothing is proved of how steps are put together into
 - Every call on a key helps a growth along, so the map does grow once it's past the load.
 - Which keys share a bucket depends on every byte of the secret.
 - A program that imports the package is released, whatever it sweeps with (test/releases.sh). With claims of its own, that's tried for a float and a set in the key (slow/releases_with_claims.sh).
-- The samples in this file build, and those with a `main` run. Those of a long list and a large argument are tried at a real size (test/readme.sh).
+- The samples in this file run, and print just what they show. Those of a long list and a large argument are tried at a real size (test/readme.sh).
 - No call copies a whole table. A segment has all its room from the start, and iteration's blocks stay short at a high load.
 
 Many indexes and counts are checked at run time. The time that a call takes is only measured, and there's no fixed limit on how often a call tries again when threads fight over a key that's being moved, by changing, moving or expiring it.

@@ -18,19 +18,22 @@ sample() {
 
 without_main() { sample "$1" >/dev/null; sed '/^fn main/,$d' sample.txt; }
 
-sample 'locked port Visits' >src/main.stet
-[ "$(stet run src/main.stet)" = "ann: 40" ] || broken "the first sample prints its count"
+# Each sample prints just what the block of text after it shows, and logs nothing.
+awk '
+  /^```stet/ { file = "sample-" ++count ".stet"; next }
+  /^```text/ { file = "sample-" count ".out"; next }
+  /^```/ { file = ""; next }
+  file { print >file }
+' "$package/README.md"
 
-sample 'fn sign_out_everywhere' >src/main.stet
-stet run src/main.stet 2>&1 | grep -q 'signed out of.*a phone' || broken "a list signs a session out"
+for source in sample-*.stet; do
+  mv "$source" src/main.stet
+  stet build src/main.stet --dev -o program >log 2>&1 || { cat log; broken "$source builds"; }
+  ./program >printed 2>&1 || { cat printed; broken "$source runs"; }
+  diff "${source%.stet}.out" printed || broken "$source prints just what it shows"
+done
 
-{ sample 'fn expire_sessions'; echo 'fn main() {}'; } >src/main.stet
-stet build --dev >log 2>&1 || broken "the sample of expiry builds"
-
-sample 'fn remove_banned' >src/main.stet
-stet run src/main.stet 2>&1 | grep -q 'eve.* is banned' || broken "a pass removes a banned name"
-
-# A task that's stopped in a list of a million has logged all but a few of the sessions that it took.
+# A task that's stopped in a list of a million has printed all but a few of the sessions that it took.
 {
   echo 'import tasks'
   without_main 'fn sign_out_everywhere'
@@ -41,16 +44,17 @@ fn main() {
     for token in tokens { stripedmap.insert(Devices, token, "a phone") }
     limits = tasks.Limits { cpu: :total(50ms) }
     tasks.isolated(limits, () => sign_out_everywhere(tokens)) catch tasks.StopReport(_) {
-      Console.print("{tokens.size - stripedmap.size(Devices)}")
+      Console.print("gone: {tokens.size - stripedmap.size(Devices)}")
     }
   }
 }
 END
 } >src/main.stet
 release "the sample of a long list"
-gone=$(out/main 2>logged)
+out/main >printed 2>logged
+gone=$(sed -n 's/^gone: //p' printed)
 [ "${gone:-0}" -gt 0 ] || broken "the task is stopped partway through its list"
-lost=$((gone - $(grep -c 'signed out of' logged || true)))
+lost=$((gone - $(grep -c 'signed out of' printed || true)))
 [ "$lost" -le 1000 ] || broken "a stopped task loses one short part at most, and not $lost sessions"
 
 # A pass whose test has a million names is quick. This isn't a release, since an optimized build can
@@ -70,7 +74,8 @@ fn main() {
 }
 END
 } >src/main.stet
-output=$(stet run src/main.stet 2>logged) || { cat logged; exit 1; }
+stet run src/main.stet >printed 2>logged || { cat logged; exit 1; }
+output=$(tail -n 1 printed)
 [ "$output" = "199990 left" ] || broken "a pass with a large argument is quick and exact, but: $output"
-[ "$(grep -o 'name [0-9]*' logged | sort)" = "$(seq -f 'name %g' 199990 199999)" ] ||
+[ "$(grep -o 'name [0-9]*' printed | sort)" = "$(seq -f 'name %g' 199990 199999)" ] ||
   broken "a pass returns just the banned names"
