@@ -18,6 +18,16 @@ sample() {
 
 without_main() { sample "$1" >/dev/null; sed '/^fn main/,$d' sample.txt; }
 
+# The commands that it starts with make a program that runs its first sample.
+sed -n '/^```sh/,/^```$/p' "$package/README.md" | sed '/^```/d; s/DIR/"$package"/' >start.sh
+sample 'locked port Visits' >first.stet
+elsewhere=$(mktemp -d)
+trap 'rm -rf "$project" "$elsewhere"' EXIT
+printf '%s\n' 'cp "$project/first.stet" src/main.stet' 'stet run >"$project/printed"' >>start.sh
+(cd "$elsewhere" && package=$package project=$project sh -e "$project/start.sh") >log 2>&1 ||
+  { cat log; broken "the commands for getting started work"; }
+[ "$(cat printed)" = "ann: 40" ] || broken "the first sample prints its count"
+
 # Each sample prints just what the block of text after it shows, and logs nothing.
 awk '
   /^```stet/ { file = "sample-" ++count ".stet"; next }
