@@ -236,3 +236,17 @@ These rates are in millions of calls a second, with 4 million Int keys in random
 - **A busy table** (bench/sessions.stet). Four threads add two million sessions, and make twenty million mixed calls. That takes 2.6 s and 138 MB with Int keys, or 3.2 s and 210 MB with Texts of 32 bytes. The slowest call takes 2 ms, which is mostly the machine pausing a thread. Calling `cores.use_huge_pages()` saves a tenth of the time, for a fifth more memory and more calls that take over 0.1 ms.
 - **Expiry** (bench/expiry.stet). A pass over two million sessions takes 25 to 60 ms, and another thread's slowest call meanwhile takes up to 1 ms. A list of a million keys takes 0.5 to 0.8 s, and the slowest call up to 4 ms.
 - **A crowd of movers** (test/crowded_moves.stet). When 64 threads each move an 800 KB value 20 times, that takes under 10 ms with one stripe, and up to 0.4 s with two. `size`, `for_each` and `sweep` take a lock for each move that they meet. So among such a crowd in two stripes, `size` took up to 0.8 s, and a slice up to 3.5 s if those values had expired. Keep such values in a `Frozen`, or use more stripes.
+
+## Working on the package
+Start reading at stripedmap.stet, which has the public calls. Each call is made of steps that hold one stripe's lock (stripe.stet, moves.stet and retries.stet). Below those is one stripe's table (buckets.stet). Each file's first comment says how its piece works. NOTES.md lists the rules that must always hold.
+
+| Where | What's there | What runs it |
+|-|-|-|
+| NAME.tests | Tests of the insides of NAME.stet | `stet test` |
+| tests/ | Tests by subject, nearly all through the public calls, with the slow model and the helpers that they share | `stet test` |
+| test/ | Scripts that need a built program, for real threads, real sizes, panics, releases and this page's samples | `stet test --scripts` |
+| slow/ | Scripts that take minutes | You do, from this folder, after changing a claim or the code under one |
+| proved.stet, proofs/ | The claims about whole calls, and the steps of the longer proofs | `stet prove` |
+| bench/ | Benchmarks | `stet build bench/sessions.stet -o tmp/sessions && tmp/sessions text` |
+
+package.counts is a profile of the package's branches, which saves 2 to 6%. After changing the busiest code, take it again with `stet build bench/sessions.stet --profile --for-package -- sh -c 'tmp/sessions int; tmp/sessions text'`.
