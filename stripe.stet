@@ -123,8 +123,7 @@ internal data Swept<K: Hashable, V: Copy + Owned> {
 // How full one stripe is. `buckets` goes up by one for each bucket that's migrated.
 pub data Stats { entries: Size, buckets: Size, is_growing: Bool }
 
-// A port doesn't tell how many stripes it has, but each stripe has a list of receipts for every
-// one.
+// A port doesn't tell how many stripes it has, but each of them has a list in `receipts`.
 internal fn Stripe.count_stripes(self, _route: Int) -> Size { @receipts.size }
 
 // This counts an entry that's leaving, even if its copy has landed.
